@@ -1,0 +1,21 @@
+# Notes
+
+## Open questions
+- **Can every pause be told from drift?** SPEC.md says "never", but timestamps can't tell a tiny
+  pause from a late report, nor a tiny pause in every second from a slow clock. So the user says how
+  far timestamps can be trusted (`jitter`, 2 ms by default), and the rule is about longer pauses.
+- **What happens to items that don't fit?** SPEC.md doesn't say. They're refused, and count as
+  neither written nor dropped, so the matcher never drops an item that the user didn't agree to.
+- **Should the ratio react after a pause?** A pause can leave the buffer off its target. The ratio
+  steers that back, as it would any other surplus or shortage, but the estimated drift ignores it.
+
+## Rules that must always hold
+1. No item goes missing or appears from nowhere: items written plus repeats equal items read,
+   dropped and still buffered.
+2. No fraction of an item is lost between calls, however the stream is cut into blocks.
+3. My ratio never changes faster than its limit, and never leaves its range.
+4. A paused stream is never mistaken for drift.
+5. Nothing is dropped or repeated except where I said that it's harmless.
+6. I'm never told to read an item that isn't there, or to store one that doesn't fit.
+7. While both streams run, my buffer settles near its target, and block transfers don't make the
+   ratio wobble.
