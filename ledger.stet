@@ -21,8 +21,8 @@ internal fn Ledger.new(capacity: Size) -> Ledger { Ledger { capacity } }
 internal fn Ledger.store(edit self, offered: Size) -> Size {
   stored = min(offered, @capacity - @buffered)
   @buffered += stored
-  @written += stored
-  @refused += offered - stored
+  @written = added(@written, stored)
+  @refused = added(@refused, offered - stored)
   stored
 }
 
@@ -31,7 +31,12 @@ internal fn Ledger.remove(edit self, taken: Size, dropped: Size = 0, repeated: S
   proved require dropped <= taken <= @buffered
 
   @buffered -= taken
-  @read += taken - dropped + repeated
-  @dropped += dropped
-  @repeated += repeated
+  @read = added(@read, taken - dropped + repeated)
+  @dropped = added(@dropped, dropped)
+  @repeated = added(@repeated, repeated)
+}
+
+// At a billion items a second, a total lasts for 292 years.
+fn added(total: Int, count: Int) -> Int {
+  total.checked_add(count) else panic("a total stays under 2^63 items")
 }

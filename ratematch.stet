@@ -1,7 +1,132 @@
 // Keeps a buffer between two independently clocked streams near its target fill.
+//
+// The buffer and its items stay with the caller, who reports each transfer and is told what to do.
+// A timestamp is the time since any origin, as long as both streams use the same clock and origin.
 
 pub module
 
-import ./ledger
+must only panic explicitly
 
+import ./conversion
+import ./exact { units_per_item }
+import ./ledger
+import ./settings
+
+pub type Rate = settings.Rate
+
+pub type Exact = exact.Exact
+
+pub type Conversion = conversion.Conversion
 pub type Ledger = ledger.Ledger
+pub type Phase = exact.Phase
+pub type Ratio = exact.Ratio
+pub type Settings = settings.Settings
+
+// A report was dated before the same stream's previous one. It changed nothing.
+pub data OutOfOrder { at: Duration, previous: Duration }
+
+OutOfOrder is Shown {
+  fn text(self) -> Text { "a report at {@at} came after one at {@previous}" }
+}
+
+pub type Matcher {
+  pub readonly settings: Settings,
+  pub readonly ledger: Ledger,
+  // Items taken from the buffer for each one that's delivered. Above 1, it drains the buffer.
+  pub readonly ratio: Ratio = 1,
+  // The fraction of an item that conversions have passed, and not yet taken.
+  pub readonly phase: Phase = 0,
+  // Reads are waiting for the buffer to reach its target, as they do at first and after an
+  // underrun.
+  pub readonly is_filling: Bool = true,
+  pub readonly underruns: Int = 0,
+  pub readonly last_write: Duration? = none,
+  pub readonly last_read: Duration? = none,
+}
+  claim @ledger.capacity == @settings.capacity
+
+pub fn Matcher.new(settings: Settings) -> Matcher {
+  Matcher { settings, ledger: Ledger(settings.capacity) }
+}
+
+// Reports that the producer has `count` more items, and returns how many of them to store. The rest
+// don't fit, and are lost.
+pub fn Matcher.write(edit self, at: Duration, count: Size) -> Size fails OutOfOrder {
+  claim fails == (old @last_write is some(previous) and at < previous)
+  claim if fails { identical(self, old self) }
+  claim if succeeds {
+    result == min(count, @settings.capacity - old @ledger.buffered)
+      and @ledger.buffered == old @ledger.buffered + result
+      and @ledger.written == old @ledger.written + result
+  }
+
+  _ = time_since(@last_write, at)
+  @last_write = at
+  @ledger.store(count)
+}
+
+// Reports that the consumer needs `count` items, and returns how to interpolate them. `lookahead`
+// is how many items the interpolator reads after the one at an output's position, such as 1 for a
+// straight line. While the buffer is filling, it returns none, and the consumer should take
+// nothing.
+pub fn Matcher.convert(edit self, at: Duration, count: Size, lookahead: Size = 0) -> Conversion?
+    fails OutOfOrder {
+  claim fails == (old @last_read is some(previous) and at < previous)
+  claim if fails { identical(self, old self) }
+
+  // Each conversion starts exactly where the last one ended.
+  claim if succeeds and result is some(made) {
+    made.outputs == count
+      and made.ratio == @ratio
+      and made.phase == old @phase
+      and made.taken * units_per_item + @phase.units == made.phase.units + count * made.ratio.units
+      and @ledger.buffered == old @ledger.buffered - made.taken
+      and @ledger.read == old @ledger.read + made.taken
+  }
+
+  claim if succeeds and result is none { @ledger == old @ledger and @phase == old @phase }
+
+  if not @begin_read(at) { return none }
+  (planned, phase) = conversion.plan(@phase, @ratio, count, lookahead, @ledger.buffered) else {
+    @underrun()
+    return none
+  }
+
+  @phase = phase
+  @ledger.remove(planned.taken)
+  planned
+}
+
+// Drops the oldest items until at most `keep` are left, and returns how many to throw away. Keep
+// the target to catch up at once after the consumer has paused, or keep 0 to start afresh.
+pub fn Matcher.discard_to(edit self, keep: Size) -> Size {
+  claim @ledger.buffered == min(keep, old @ledger.buffered)
+  claim result == old @ledger.buffered - @ledger.buffered
+  claim @ledger.dropped == old @ledger.dropped + result
+
+  if @ledger.buffered <= keep { return 0 }
+  surplus = @ledger.buffered - keep
+  @ledger.remove(surplus, dropped: surplus)
+  if keep < @settings.target { @is_filling = true }
+  surplus
+}
+
+// Records the consumer's report, and returns whether it may read.
+fn Matcher.begin_read(edit self, at: Duration) -> Bool {
+  _ = time_since(@last_read, at)
+  @last_read = at
+  if @ledger.buffered >= @settings.target { @is_filling = false }
+  not @is_filling
+}
+
+// One gap while the buffer refills is better than a stutter in every block.
+fn Matcher.underrun(edit self) {
+  @is_filling = true
+  @underruns += 1
+}
+
+fn time_since(last_report: Duration?, at: Duration) -> Duration {
+  previous = last_report else return 0s
+  if at < previous { fail OutOfOrder { at, previous } }
+  at - previous
+}

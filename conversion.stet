@@ -1,0 +1,37 @@
+// Tells a resampler where its outputs lie among the buffered items.
+
+import ./exact { Phase, Ratio, advance, units_per_item }
+
+// Output k lies `phase + k * ratio` items past the front of the buffer.
+pub type Conversion {
+  pub readonly outputs: Size,
+  pub readonly phase: Phase,
+  pub readonly ratio: Ratio,
+  // How many items to remove from the front of the buffer, once the outputs are made.
+  pub readonly taken: Size,
+}
+
+// Returns the item at or before an output, counted from the front of the buffer, and how far the
+// output is from there to the next item.
+pub fn Conversion.position(self, output: Size) -> (Int, F64) {
+  require output < @outputs
+
+  claim result.0 == (@phase.units + output * @ratio.units) / units_per_item
+
+  (item, fraction) = advance(@phase, @ratio, output)
+  (item, F64(fraction))
+}
+
+// Returns a conversion and the phase that it leaves, or none if too few items are buffered.
+internal fn plan(
+  phase: Phase,
+  ratio: Ratio,
+  outputs: Size,
+  lookahead: Size,
+  buffered: Size,
+) -> (Conversion, Phase)? {
+  (taken, next_phase) = advance(phase, ratio, outputs)
+  if taken > buffered { return none }
+  if outputs > 0 and advance(phase, ratio, outputs - 1).0 + lookahead >= buffered { return none }
+  (Conversion { outputs, phase, ratio, taken }, next_phase)
+}

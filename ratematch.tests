@@ -1,0 +1,65 @@
+fn small_matcher() -> Matcher { Matcher(Settings { rate: 1000.0, target: 20, capacity: 40 }) }
+
+test "reads wait until the buffer first reaches its target" {
+  var matcher = small_matcher()
+  expect matcher.write(0ms, 19) == 19
+  expect matcher.convert(1ms, 5) is none
+  expect matcher.write(2ms, 1) == 1
+  expect matcher.convert(3ms, 5)?.taken == 5
+  expect matcher.convert(8ms, 5)?.taken == 5
+  expect matcher.ledger.buffered == 10 and matcher.underruns == 0
+}
+
+test "after an underrun, reads wait for the target again" {
+  var matcher = small_matcher()
+  _ = matcher.write(0ms, 20)
+  expect matcher.convert(0ms, 15) is not none
+  expect matcher.convert(15ms, 15) is none
+  _ = matcher.write(20ms, 10)
+  expect matcher.convert(30ms, 15) is none
+  _ = matcher.write(40ms, 10)
+  expect matcher.convert(45ms, 15) is not none
+  expect matcher.underruns == 1
+}
+
+test "a conversion leaves room for the interpolator to look ahead" {
+  lookahead = each(0, 1, 2, 3)
+  var matcher = small_matcher()
+  _ = matcher.write(0ms, 20)
+  expect (matcher.convert(0ms, 18, lookahead) is not none) == (lookahead <= 2)
+}
+
+test "outputs lie one ratio apart, from where the last conversion ended" {
+  var matcher = Matcher { ..small_matcher(), ratio: 1.25, phase: 0.5 }
+  _ = matcher.write(0ms, 20)
+  made = matcher.convert(0ms, 3) else panic("the buffer is at its target")
+  expect [0, 1, 2].map(output => made.position(output)) == [(0, 0.5), (1, 0.75), (3, 0.0)]
+  expect made.taken == 4 and matcher.phase == 0.25
+}
+
+test "a write that overflows says how much fits" {
+  var matcher = small_matcher()
+  expect matcher.write(0ms, 30) == 30
+  expect matcher.write(30ms, 30) == 10
+  expect matcher.ledger.written == 40 and matcher.ledger.refused == 20
+}
+
+test "each stream's reports have to be in order, but the two streams may cross" {
+  var matcher = small_matcher()
+  _ = matcher.write(10ms, 30)
+  expect matcher.convert(9ms, 5) is not none
+  expect matcher.write(9ms, 5) fails OutOfOrder { at: 9ms, previous: 10ms }
+  expect matcher.convert(8ms, 5) fails OutOfOrder { at: 8ms, previous: 9ms }
+  expect matcher.write(10ms, 5) == 5
+  expect "{OutOfOrder { at: 8ms, previous: 9ms }}" == "a report at 8ms came after one at 9ms"
+}
+
+test "discarding below the target makes reads wait" {
+  var matcher = small_matcher()
+  _ = matcher.write(0ms, 40)
+  expect matcher.discard_to(50) == 0 and matcher.discard_to(20) == 20
+  expect matcher.convert(0ms, 5) is not none
+  expect matcher.discard_to(10) == 5
+  expect matcher.convert(5ms, 5) is none
+  expect matcher.ledger.dropped == 25 and matcher.underruns == 0
+}
