@@ -10,7 +10,17 @@ must only panic explicitly
 import ./conversion
 import ./exact { units_per_item }
 import ./ledger
+import ./level { Level }
 import ./settings
+import ./steering
+
+pub type ResponseTime = settings.ResponseTime
+
+pub type Slew = settings.Slew
+
+pub type Ppm = exact.Ppm
+
+pub type Trim = settings.Trim
 
 pub type Rate = settings.Rate
 
@@ -34,6 +44,8 @@ pub type Matcher {
   pub readonly ledger: Ledger,
   // Items taken from the buffer for each one that's delivered. Above 1, it drains the buffer.
   pub readonly ratio: Ratio = 1,
+  // Where the ratio is heading.
+  pub readonly goal: Ratio = 1,
   // The fraction of an item that conversions have passed, and not yet taken.
   pub readonly phase: Phase = 0,
   // Reads are waiting for the buffer to reach its target, as they do at first and after an
@@ -42,12 +54,19 @@ pub type Matcher {
   pub readonly underruns: Int = 0,
   pub readonly last_write: Duration? = none,
   pub readonly last_read: Duration? = none,
+  level: Level,
 }
   claim @ledger.capacity == @settings.capacity
+  claim steering.is_in_range(@ratio, @settings) and steering.is_in_range(@goal, @settings)
 
 pub fn Matcher.new(settings: Settings) -> Matcher {
-  Matcher { settings, ledger: Ledger(settings.capacity) }
+  // The filter is fast enough beside the response time that its lag can't cause an overshoot.
+  level = Level(time_constant: settings.response_seconds() / 16.0)
+  Matcher { settings, ledger: Ledger(settings.capacity), level }
 }
+
+// The recent average fill, without the sawtooth.
+pub fn Matcher.smoothed_fill(self) -> F64 { @level.mean() }
 
 // Reports that the producer has `count` more items, and returns how many of them to store. The rest
 // don't fit, and are lost.
@@ -62,7 +81,12 @@ pub fn Matcher.write(edit self, at: Duration, count: Size) -> Size fails OutOfOr
 
   _ = time_since(@last_write, at)
   @last_write = at
-  @ledger.store(count)
+  stored = @ledger.store(count)
+  @level.record(at, @fill())
+
+  // Only new items change the goal, so the ratio doesn't chase a buffer that a pause is draining.
+  if count > 0 { @goal = steering.goal(@settings, @surplus()) }
+  stored
 }
 
 // Reports that the consumer needs `count` items, and returns how to interpolate them. `lookahead`
@@ -94,6 +118,7 @@ pub fn Matcher.convert(edit self, at: Duration, count: Size, lookahead: Size = 0
 
   @phase = phase
   @ledger.remove(planned.taken)
+  @level.record(at, @fill())
   planned
 }
 
@@ -107,16 +132,33 @@ pub fn Matcher.discard_to(edit self, keep: Size) -> Size {
   if @ledger.buffered <= keep { return 0 }
   surplus = @ledger.buffered - keep
   @ledger.remove(surplus, dropped: surplus)
+  @level.restart(@fill(), mean: @fill())
   if keep < @settings.target { @is_filling = true }
   surplus
 }
 
-// Records the consumer's report, and returns whether it may read.
+// Records the consumer's report and moves the ratio. Returns whether the consumer may read.
 fn Matcher.begin_read(edit self, at: Duration) -> Bool {
-  _ = time_since(@last_read, at)
+  elapsed = time_since(@last_read, at)
   @last_read = at
-  if @ledger.buffered >= @settings.target { @is_filling = false }
-  not @is_filling
+  if @is_filling {
+    if @ledger.buffered < @settings.target { return false }
+    @is_filling = false
+
+    // The filter remembers an empty buffer, which needs no correcting now that it has refilled.
+    @level.restart(@fill(), mean: F64(@settings.target))
+    return true
+  }
+
+  time = steering.slewing_time(@settings, elapsed)
+  @ratio = exact.approach(@ratio, @goal, @settings.max_slew, time)
+  true
+}
+
+fn Matcher.fill(self) -> F64 { F64(@ledger.buffered) - F64(@phase) }
+
+fn Matcher.surplus(self) -> F64 {
+  if @is_filling { 0.0 } else { @level.mean() - F64(@settings.target) }
 }
 
 // One gap while the buffer refills is better than a stutter in every block.

@@ -30,7 +30,8 @@ test "a conversion leaves room for the interpolator to look ahead" {
 }
 
 test "outputs lie one ratio apart, from where the last conversion ended" {
-  var matcher = Matcher { ..small_matcher(), ratio: 1.25, phase: 0.5 }
+  settings = Settings { rate: 1000.0, target: 20, capacity: 40, max_trim: 250_000 }
+  var matcher = Matcher { ..Matcher(settings), ratio: 1.25, phase: 0.5 }
   _ = matcher.write(0ms, 20)
   made = matcher.convert(0ms, 3) else panic("the buffer is at its target")
   expect [0, 1, 2].map(output => made.position(output)) == [(0, 0.5), (1, 0.75), (3, 0.0)]

@@ -1,7 +1,17 @@
 // What a user says about the streams and the buffer.
 
+import ./exact { Ppm }
+
 // Items per second. The range keeps every time that's worked out from it finite.
 pub type Rate = F64 where 1e-9 <= it <= 1e15
+
+// The upper limit is the range of a Ratio.
+pub type Trim = Ppm where 0 <= it <= 500_000
+
+// Parts per million in each second.
+pub type Slew = Ppm where it > 0
+
+pub type ResponseTime = Duration where it > 0s
 
 pub data Settings {
   // The rate that both streams claim.
@@ -10,4 +20,19 @@ pub data Settings {
   target: Size,
   // The most items that the buffer holds. Twice the target is usual.
   capacity: Size,
+  // How far the ratio may be from 1. It has to be more than the drift.
+  max_trim: Trim = 1000,
+  // How fast the ratio may change.
+  max_slew: Slew = 100,
+  // About how long it takes to correct most of an error in the fill. Shorter is less smooth. The
+  // default is 10 seconds, or 100 times as long as the target lasts if that's more.
+  response_time: ResponseTime? = none,
 } where 0 < target <= capacity
+
+// How many seconds the target lasts. No block should be longer.
+internal fn Settings.target_seconds(self) -> F64 { F64(@target) / @rate }
+
+internal fn Settings.response_seconds(self) -> F64 {
+  if @response_time is some(time) { return time.float_seconds() }
+  max(10.0, 100.0 * @target_seconds())
+}

@@ -1,0 +1,38 @@
+// Decides where the ratio should go, and how soon.
+
+import ./exact { Exact, Ratio, units_per_item }
+import ./settings { Settings }
+
+// One part per billion, which is a Ppm's unit, in an Exact's units.
+const units_per_ppb = 1_000_000
+
+// Returns the ratio that removes a surplus of items, or makes up a negative one.
+pub fn goal(settings: Settings, surplus: F64) -> Ratio {
+  claim is_in_range(result, settings)
+
+  trim = correction(settings, surplus / settings.rate)
+  limit = settings.max_trim.units * units_per_ppb
+  Exact.units(units_per_item + (trim * F64(units_per_item)).round().to_int_clamped(-limit, limit))
+}
+
+// A small surplus is spread over the response time. A large one gets its square root, as a braking
+// distance does, so that the slew limit can always undo the correction before the fill overshoots.
+fn correction(settings: Settings, surplus_seconds: F64) -> F64 {
+  slew = F64(settings.max_slew) / 1e6
+  knee = slew * settings.response_seconds()
+  2.0 * slew * surplus_seconds / ((2.0 * slew * surplus_seconds.abs() + knee * knee).sqrt() + knee)
+}
+
+// Returns how much of the time since the last read the ratio may use for moving. A gap that
+// outlasts the target is a pause, and to use all of it would sound like a jump.
+pub fn slewing_time(settings: Settings, elapsed: Duration) -> Duration {
+  require elapsed >= 0s
+
+  claim 0s <= result <= elapsed
+
+  (settings.target_seconds() * 1e6).ceil().to_int_clamped(0, elapsed.micros()) * 1us
+}
+
+pub spec fn is_in_range(ratio: Ratio, settings: Settings) -> Bool {
+  (ratio.units - 1_000_000_000_000_000).abs() <= settings.max_trim.units * 1_000_000
+}

@@ -1,0 +1,82 @@
+// Two simulated streams around a matcher. The rig knows their true clocks, and the matcher doesn't.
+
+import random
+import ratematch { Matcher, Settings }
+
+pub const audio = Settings { rate: 48_000.0, target: 2400, capacity: 4800 }
+
+pub data Stream {
+  block: Size,
+  // How fast its clock really is.
+  ppm: F64 = 0.0,
+  // Each report is late by a random time, up to this.
+  lateness: Duration = 0s,
+  // When its next block is due, in seconds.
+  due: F64 = 0.0,
+}
+
+// What happened during one call of `run`.
+pub data Trace {
+  low_ppm: F64 = F64.infinity(),
+  high_ppm: F64 = -F64.infinity(),
+  // The fill's average over time, which the rig works out for itself.
+  mean_fill: F64 = 0.0,
+}
+
+pub data Rig {
+  matcher: Matcher,
+  producer: Stream,
+  consumer: Stream,
+  rng: random.Rng,
+  now: F64 = 0.0,
+  next_write: F64 = 0.0,
+  next_read: F64 = 0.0,
+  buffered: Int = 0,
+}
+
+pub fn Rig.new(settings: Settings, producer: Stream, consumer: Stream, seed: Int = 1) -> Rig {
+  Rig { matcher: Matcher(settings), producer, consumer, rng: random.new(seed) }
+}
+
+pub fn Rig.run(edit self, time: Duration) -> Trace {
+  end = @now + time.float_seconds()
+  var trace = Trace {}
+  loop {
+    next = min(min(@next_write, @next_read), end)
+    trace.mean_fill += F64(@buffered) * (next - @now) / time.float_seconds()
+    @now = next
+    if @now == end { return trace }
+    if @next_write <= @next_read { @write() } else { @read() }
+    expect @buffered == @matcher.ledger.buffered
+    trace.low_ppm = min(trace.low_ppm, @trim_ppm())
+    trace.high_ppm = max(trace.high_ppm, @trim_ppm())
+  }
+}
+
+pub fn Rig.trim_ppm(self) -> F64 { (F64(@matcher.ratio) - 1.0) * 1e6 }
+
+fn Rig.write(edit self) {
+  @buffered += @matcher.write(@timestamp(), @producer.block)
+  @next_write = max(@now, @producer.tick(@matcher.settings.rate, edit @rng))
+}
+
+fn Rig.read(edit self) {
+  before = @trim_ppm()
+  elapsed = @timestamp() - (@matcher.last_read else @timestamp())
+  if @matcher.convert(@timestamp(), @consumer.block) is some(made) { @buffered -= made.taken }
+
+  // The allowance is for the rig's own rounding.
+  limit = F64(@matcher.settings.max_slew) * elapsed.float_seconds()
+  expect (@trim_ppm() - before).abs() <= limit + 1e-9
+  @next_read = max(@now, @consumer.tick(@matcher.settings.rate, edit @rng))
+}
+
+fn Rig.timestamp(self) -> Duration {
+  Duration.from_float_seconds(@now) else panic("a test is shorter than a Duration's range")
+}
+
+// Moves on by a block, and returns when the next one will be reported.
+fn Stream.tick(edit self, rate: F64, edit rng: random.Rng) -> F64 {
+  @due += F64(@block) / (rate * (1.0 + @ppm / 1e6))
+  @due + rng.float() * @lateness.float_seconds()
+}
