@@ -14,6 +14,8 @@ import ./level { Level }
 import ./settings
 import ./steering
 
+pub type Jitter = settings.Jitter
+
 pub type ResponseTime = settings.ResponseTime
 
 pub type Slew = settings.Slew

@@ -11,6 +11,7 @@ pub type Trim = Ppm where 0 <= it <= 500_000
 // Parts per million in each second.
 pub type Slew = Ppm where it > 0
 
+pub type Jitter = Duration where it > 0s
 pub type ResponseTime = Duration where it > 0s
 
 pub data Settings {
@@ -20,10 +21,14 @@ pub data Settings {
   target: Size,
   // The most items that the buffer holds. Twice the target is usual.
   capacity: Size,
-  // How far the ratio may be from 1. It has to be more than the drift.
+  // How far the ratio may be from 1. It has to be more than the drift, and a stream whose rate is
+  // much further than this from the claimed one isn't measured.
   max_trim: Trim = 1000,
   // How fast the ratio may change.
   max_slew: Slew = 100,
+  // How late even the most punctual reports can be, including the clock's resolution. A delay
+  // that's longer than this, and is never made up, is a pause.
+  jitter: Jitter = 2ms,
   // About how long it takes to correct most of an error in the fill. Shorter is less smooth. The
   // default is 10 seconds, or 100 times as long as the target lasts if that's more.
   response_time: ResponseTime? = none,

@@ -1,0 +1,104 @@
+import random
+
+const audio = Settings { rate: 48_000.0, target: 2400, capacity: 4800 }
+
+// Returns the ppm that's measured for 10 ms blocks. Each is reported `delay` after it's due.
+fn measure(ppm: F64, blocks: Int, delay: fn(Int) -> Duration, settings: Settings = audio) -> F64? {
+  var pace = Pace(), at = 0s
+  for block in 0..blocks {
+    due = (F64(block) * 10_000.0 / (1.0 + ppm / 1e6)).round().to_int() else panic("it's small")
+    at = max(at, due * 1us + delay(block))
+    pace.record(settings, at, 480)
+  }
+
+  pace.slowness.map(slowness => (1.0 / slowness - 1.0) * 1e6)
+}
+
+fn is_within(measured: F64?, truth: F64, tolerance: F64) -> Bool {
+  measured is some(ppm) and ppm.is_near(truth, tolerance)
+}
+
+test "a steady stream is measured within seconds, and not guessed before that" {
+  ppm = each(-900.0, -3.0, 0.0, 120.0, 900.0)
+  expect measure(ppm, 300, _ => 0s) is none
+  expect is_within(measure(ppm, 700, _ => 0s), ppm, 0.5)
+}
+
+test "late reports hardly matter, as long as some are punctual" (seed: u8) {
+  var rng = random.new(seed)
+  expect is_within(measure(120.0, 7000, _ => rng.below(8000) * 1us), 120.0, 3.0)
+}
+
+test "a stall that the stream catches up from changes nothing" {
+  stall = each(30ms, 700ms, 5s)
+  expect is_within(measure(120.0, 2000, block => if block == 950 { stall } else { 0s }), 120.0, 0.1)
+}
+
+test "timestamps in whole milliseconds still show a small drift" {
+  measured = measure(-50.0, 7000, block => (1ms - block * 1us / 2 % 1ms) % 1ms)
+  expect is_within(measured, -50.0, 10.0)
+}
+
+type Block = Int where 0 <= it < 1500
+
+test "a pause isn't drift, whenever it comes and however long it is" (start: Block) {
+  ppm = each(-900.0, 0.0, 900.0)
+  pause = each(2100us, 10ms, 1s, 1000h)
+  measured = measure(ppm, 1500, block => if block >= start { pause } else { 0s })
+  expect is_within(measured, ppm, 0.5)
+}
+
+test "pauses in every period give no estimate, and don't disturb an earlier one" {
+  expect measure(120.0, 9000, block => block / 50 * 10ms) is none
+  expect is_within(measure(120.0, 12_000, block => max(block - 2000, 0) / 50 * 10ms), 120.0, 0.5)
+}
+
+test "a stream that comes in spurts of a few seconds is still measured" {
+  expect is_within(measure(120.0, 6000, block => block / 370 * 1500ms), 120.0, 0.5)
+}
+
+test "precise timestamps let a much shorter pause be seen" {
+  settings = Settings { ..audio, jitter: 10us }
+  measured = measure(120.0, 2000, block => if block >= 950 { 21us } else { 0s }, settings)
+  expect is_within(measured, 120.0, 0.1)
+}
+
+test "an old rate is forgotten" {
+  measured = measure(0.0, 9000, block => max(block - 2000, 0) * 1us)
+  expect is_within(measured, -100.0, 0.1)
+}
+
+type Step { nominal: u8, lag: i8, is_break: Bool }
+
+test "the running sums are those of textbook least squares" (steps: List<Step>) {
+  var fit = Fit {}, runs: List<List<Span>> = [[Span { nominal: 0.0, lag: 0.0 }]]
+  var point = Span { nominal: 0.0, lag: 0.0 }
+  for step in steps {
+    span = Span { nominal: F64(step.nominal), lag: F64(step.lag) }
+    point = Span { nominal: point.nominal + span.nominal, lag: point.lag + span.lag }
+    if step.is_break {
+      fit.break_run()
+      runs.push([])
+    } else {
+      fit.extend(span)
+    }
+
+    runs[runs.size - 1].push(point)
+  }
+
+  var spread = 0.0, covariance = 0.0
+  for run in runs {
+    var x = 0.0, y = 0.0
+    for each in run {
+      x += each.nominal / F64(run.size)
+      y += each.lag / F64(run.size)
+    }
+
+    for each in run {
+      spread += (each.nominal - x) * (each.nominal - x)
+      covariance += (each.nominal - x) * (each.lag - y)
+    }
+  }
+
+  expect fit.spread.is_near(spread, 1e-3) and fit.covariance.is_near(covariance, 1e-3)
+}
