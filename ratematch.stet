@@ -11,6 +11,7 @@ import ./conversion
 import ./exact { units_per_item }
 import ./ledger
 import ./level { Level }
+import ./pace { Pace }
 import ./settings
 import ./steering
 
@@ -57,6 +58,8 @@ pub type Matcher {
   pub readonly last_write: Duration? = none,
   pub readonly last_read: Duration? = none,
   level: Level,
+  producer: Pace = Pace(),
+  consumer: Pace = Pace(),
 }
   claim @ledger.capacity == @settings.capacity
   claim steering.is_in_range(@ratio, @settings) and steering.is_in_range(@goal, @settings)
@@ -66,6 +69,10 @@ pub fn Matcher.new(settings: Settings) -> Matcher {
   level = Level(time_constant: settings.response_seconds() / 16.0)
   Matcher { settings, ledger: Ledger(settings.capacity), level }
 }
+
+// How much faster the producer's clock is than the consumer's. It's none until both streams have
+// run for about half the response time.
+pub fn Matcher.drift_ppm(self) -> F64? { (try @drift()) * 1e6 }
 
 // The recent average fill, without the sawtooth.
 pub fn Matcher.smoothed_fill(self) -> F64 { @level.mean() }
@@ -83,11 +90,12 @@ pub fn Matcher.write(edit self, at: Duration, count: Size) -> Size fails OutOfOr
 
   _ = time_since(@last_write, at)
   @last_write = at
+  @producer.record(@settings, at, count)
   stored = @ledger.store(count)
   @level.record(at, @fill())
 
   // Only new items change the goal, so the ratio doesn't chase a buffer that a pause is draining.
-  if count > 0 { @goal = steering.goal(@settings, @surplus()) }
+  if count > 0 { @goal = steering.goal(@settings, @drift(), @surplus()) }
   stored
 }
 
@@ -112,7 +120,7 @@ pub fn Matcher.convert(edit self, at: Duration, count: Size, lookahead: Size = 0
 
   claim if succeeds and result is none { @ledger == old @ledger and @phase == old @phase }
 
-  if not @begin_read(at) { return none }
+  if not @begin_read(at, count) { return none }
   (planned, phase) = conversion.plan(@phase, @ratio, count, lookahead, @ledger.buffered) else {
     @underrun()
     return none
@@ -140,9 +148,10 @@ pub fn Matcher.discard_to(edit self, keep: Size) -> Size {
 }
 
 // Records the consumer's report and moves the ratio. Returns whether the consumer may read.
-fn Matcher.begin_read(edit self, at: Duration) -> Bool {
+fn Matcher.begin_read(edit self, at: Duration, count: Size) -> Bool {
   elapsed = time_since(@last_read, at)
   @last_read = at
+  @consumer.record(@settings, at, count)
   if @is_filling {
     if @ledger.buffered < @settings.target { return false }
     @is_filling = false
@@ -156,6 +165,9 @@ fn Matcher.begin_read(edit self, at: Duration) -> Bool {
   @ratio = exact.approach(@ratio, @goal, @settings.max_slew, time)
   true
 }
+
+// Any error in the clock that gives the timestamps is in both measurements, and cancels out.
+fn Matcher.drift(self) -> F64? { (try @consumer.slowness) / (try @producer.slowness) - 1.0 }
 
 fn Matcher.fill(self) -> F64 { F64(@ledger.buffered) - F64(@phase) }
 

@@ -21,6 +21,8 @@ pub data Trace {
   high_ppm: F64 = -F64.infinity(),
   // The fill's average over time, which the rig works out for itself.
   mean_fill: F64 = 0.0,
+  // The furthest that an estimate of the drift was from the truth, in ppm.
+  drift_error: F64 = 0.0,
 }
 
 pub data Rig {
@@ -50,10 +52,27 @@ pub fn Rig.run(edit self, time: Duration) -> Trace {
     expect @buffered == @matcher.ledger.buffered
     trace.low_ppm = min(trace.low_ppm, @trim_ppm())
     trace.high_ppm = max(trace.high_ppm, @trim_ppm())
+    if @matcher.drift_ppm() is some(estimate) {
+      trace.drift_error = max(trace.drift_error, (estimate - @true_drift_ppm()).abs())
+    }
   }
 }
 
 pub fn Rig.trim_ppm(self) -> F64 { (F64(@matcher.ratio) - 1.0) * 1e6 }
+
+pub fn Rig.true_drift_ppm(self) -> F64 {
+  ((1e6 + @producer.ppm) / (1e6 + @consumer.ppm) - 1.0) * 1e6
+}
+
+pub fn Rig.pause_producer(edit self, time: Duration) {
+  @producer.due += time.float_seconds()
+  @next_write += time.float_seconds()
+}
+
+pub fn Rig.pause_consumer(edit self, time: Duration) {
+  @consumer.due += time.float_seconds()
+  @next_read += time.float_seconds()
+}
 
 fn Rig.write(edit self) {
   @buffered += @matcher.write(@timestamp(), @producer.block)
