@@ -8,11 +8,13 @@ pub module
 must only panic explicitly
 
 import ./conversion
+import ./debt { Debt }
 import ./exact { units_per_item }
 import ./ledger
 import ./level { Level }
 import ./pace { Pace }
 import ./settings
+import ./slips
 import ./steering
 
 pub type Jitter = settings.Jitter
@@ -33,6 +35,8 @@ pub type Conversion = conversion.Conversion
 pub type Ledger = ledger.Ledger
 pub type Phase = exact.Phase
 pub type Ratio = exact.Ratio
+pub type Schedule = slips.Schedule
+pub type Slip = slips.Slip
 pub type Settings = settings.Settings
 
 // A report was dated before the same stream's previous one. It changed nothing.
@@ -57,6 +61,7 @@ pub type Matcher {
   pub readonly underruns: Int = 0,
   pub readonly last_write: Duration? = none,
   pub readonly last_read: Duration? = none,
+  debt: Debt = Debt(),
   level: Level,
   producer: Pace = Pace(),
   consumer: Pace = Pace(),
@@ -74,8 +79,12 @@ pub fn Matcher.new(settings: Settings) -> Matcher {
 // run for about half the response time.
 pub fn Matcher.drift_ppm(self) -> F64? { (try @drift()) * 1e6 }
 
-// The recent average fill, without the sawtooth.
+// The recent average fill, without the sawtooth, and as if the slips that are owed had been made.
 pub fn Matcher.smoothed_fill(self) -> F64 { @level.mean() }
+
+// The drops that are owed and not yet made, or the repeats if it's negative. If this grows toward
+// the target, too few items are being marked as harmless.
+pub fn Matcher.slips_owed(self) -> F64 { @debt.items() }
 
 // Reports that the producer has `count` more items, and returns how many of them to store. The rest
 // don't fit, and are lost.
@@ -132,6 +141,45 @@ pub fn Matcher.convert(edit self, at: Duration, count: Size, lookahead: Size = 0
   planned
 }
 
+// Reports that the consumer needs `count` items that can't be interpolated, and returns which to
+// deliver. While a slip is due, it asks `is_harmless` about places, which count from the front of
+// the buffer. While the buffer is filling, it returns none, and the consumer should take nothing.
+pub fn Matcher.schedule(
+  edit self,
+  at: Duration,
+  count: Size,
+  is_harmless: pure fn(Size, Slip) -> Bool,
+) -> Schedule? fails OutOfOrder {
+  claim fails == (old @last_read is some(previous) and at < previous)
+  claim if fails { identical(self, old self) }
+
+  // What the ratio asks for is either taken or still owed, exactly.
+  claim if succeeds and result is some(made) {
+    made.outputs == count
+      and made.taken * units_per_item + @debt.units == old @debt.units + count * @ratio.units
+  }
+
+  claim if succeeds and result is some(made) {
+    @ledger.buffered == old @ledger.buffered - made.taken
+      and @ledger.read == old @ledger.read + count
+      and @ledger.dropped == old @ledger.dropped + made.drops.size
+      and @ledger.repeated == old @ledger.repeated + made.repeats.size
+  }
+
+  claim if succeeds and result is none { @ledger == old @ledger }
+
+  if not @begin_read(at, count) { return none }
+  if count > @ledger.buffered {
+    @underrun()
+    return none
+  }
+
+  planned = @debt.pay(@settings, @ratio, count, @ledger.buffered, is_harmless)
+  @ledger.remove(planned.taken, dropped: planned.drops.size, repeated: planned.repeats.size)
+  @level.record(at, @fill())
+  planned
+}
+
 // Drops the oldest items until at most `keep` are left, and returns how many to throw away. Keep
 // the target to catch up at once after the consumer has paused, or keep 0 to start afresh.
 pub fn Matcher.discard_to(edit self, keep: Size) -> Size {
@@ -142,6 +190,7 @@ pub fn Matcher.discard_to(edit self, keep: Size) -> Size {
   if @ledger.buffered <= keep { return 0 }
   surplus = @ledger.buffered - keep
   @ledger.remove(surplus, dropped: surplus)
+  @debt.write_off()
   @level.restart(@fill(), mean: @fill())
   if keep < @settings.target { @is_filling = true }
   surplus
@@ -169,7 +218,8 @@ fn Matcher.begin_read(edit self, at: Duration, count: Size) -> Bool {
 // Any error in the clock that gives the timestamps is in both measurements, and cancels out.
 fn Matcher.drift(self) -> F64? { (try @consumer.slowness) / (try @producer.slowness) - 1.0 }
 
-fn Matcher.fill(self) -> F64 { F64(@ledger.buffered) - F64(@phase) }
+// Slips that are owed count as made, so a long wait for a harmless place doesn't ask for more.
+fn Matcher.fill(self) -> F64 { F64(@ledger.buffered) - F64(@phase) - @debt.items() }
 
 fn Matcher.surplus(self) -> F64 {
   if @is_filling { 0.0 } else { @level.mean() - F64(@settings.target) }
@@ -179,6 +229,7 @@ fn Matcher.surplus(self) -> F64 {
 fn Matcher.underrun(edit self) {
   @is_filling = true
   @underruns += 1
+  @debt.write_off()
 }
 
 fn time_since(last_report: Duration?, at: Duration) -> Duration {

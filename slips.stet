@@ -33,13 +33,15 @@ internal fn with_drops(
   most: Size,
   is_harmless: pure fn(Size, Slip) -> Bool,
 ) -> Schedule {
-  proved require outputs + most <= 1 << 56
+  require outputs + most <= 1 << 56
 
   claim result.outputs == outputs and result.drops.size <= most and result.repeats.is_empty()
   claim every place in result.drops { first <= place < result.taken and is_harmless(place, :drop) }
 
   var drops = List<Size>()
   for place in first..outputs + most {
+    invariant drops.size <= most
+
     if drops.size == most or place - drops.size >= outputs { break }
     if is_harmless(place, :drop) { drops.push(place) }
   }

@@ -34,6 +34,10 @@ pub data Rig {
   next_write: F64 = 0.0,
   next_read: F64 = 0.0,
   buffered: Int = 0,
+  // With this, reads are of whole items, and one in this many is harmless. 0 means that none is.
+  harmless_every: Int? = none,
+  // The number in the stream of the item at the front of the buffer.
+  front: Int = 0,
 }
 
 pub fn Rig.new(settings: Settings, producer: Stream, consumer: Stream, seed: Int = 1) -> Rig {
@@ -82,12 +86,28 @@ fn Rig.write(edit self) {
 fn Rig.read(edit self) {
   before = @trim_ppm()
   elapsed = @timestamp() - (@matcher.last_read else @timestamp())
-  if @matcher.convert(@timestamp(), @consumer.block) is some(made) { @buffered -= made.taken }
+  taken = if @harmless_every is some(gap) { @read_whole(gap) } else { @read_converted() }
+  @buffered -= taken
+  @front += taken
 
   // The allowance is for the rig's own rounding.
   limit = F64(@matcher.settings.max_slew) * elapsed.float_seconds()
   expect (@trim_ppm() - before).abs() <= limit + 1e-9
   @next_read = max(@now, @consumer.tick(@matcher.settings.rate, edit @rng))
+}
+
+fn Rig.read_converted(edit self) -> Int {
+  @matcher.convert(@timestamp(), @consumer.block)?.taken else 0
+}
+
+fn Rig.read_whole(edit self, gap: Int) -> Int {
+  front = @front
+  made = @matcher.schedule(@timestamp(), @consumer.block, (place, _) => {
+    gap > 0 and (front + place) % gap == 0
+  }) else return 0
+
+  expect (made.drops + made.repeats).all(place => (front + place) % gap == 0)
+  made.taken
 }
 
 fn Rig.timestamp(self) -> Duration {
