@@ -68,6 +68,21 @@ pub type Matcher {
 }
   claim @ledger.capacity == @settings.capacity
   claim steering.is_in_range(@ratio, @settings) and steering.is_in_range(@goal, @settings)
+  claim every pub method { identical(@settings, old @settings) }
+
+  // So the ratio holds while the consumer is paused, and its goal holds while the producer is.
+  claim every pub method except [convert, schedule] {
+    @ratio == old @ratio and @last_read == old @last_read
+  }
+
+  claim every pub method except [write] { @goal == old @goal }
+
+  // Only the two kinds of read use up fractions, and only `schedule` repeats anything.
+  claim every pub method except [convert] { @phase == old @phase }
+  claim every pub method except [schedule] {
+    (@debt.units - old @debt.units) % units_per_item == 0
+      and @ledger.repeated == old @ledger.repeated
+  }
 
 pub fn Matcher.new(settings: Settings) -> Matcher {
   // The filter is fast enough beside the response time that its lag can't cause an overshoot.
@@ -95,7 +110,11 @@ pub fn Matcher.write(edit self, at: Duration, count: Size) -> Size fails OutOfOr
     result == min(count, @settings.capacity - old @ledger.buffered)
       and @ledger.buffered == old @ledger.buffered + result
       and @ledger.written == old @ledger.written + result
+      and @ledger.dropped == old @ledger.dropped
   }
+
+  claim if count == 0 { @goal == old @goal }
+  claim never allocates
 
   _ = time_since(@last_write, at)
   @last_write = at
@@ -116,6 +135,14 @@ pub fn Matcher.convert(edit self, at: Duration, count: Size, lookahead: Size = 0
     fails OutOfOrder {
   claim fails == (old @last_read is some(previous) and at < previous)
   claim if fails { identical(self, old self) }
+  claim if succeeds { moved_gently(old self, self, at) }
+  claim never allocates
+
+  // It delivers unless the buffer is filling, or lacks an item that the interpolator would need.
+  claim if succeeds {
+    (result is not none)
+      == ((old self).is_ready() and can_convert(old self, @ratio, count, lookahead))
+  }
 
   // Each conversion starts exactly where the last one ended.
   claim if succeeds and result is some(made) {
@@ -152,6 +179,21 @@ pub fn Matcher.schedule(
 ) -> Schedule? fails OutOfOrder {
   claim fails == (old @last_read is some(previous) and at < previous)
   claim if fails { identical(self, old self) }
+  claim if succeeds { moved_gently(old self, self, at) }
+  claim if succeeds {
+    (result is not none) == ((old self).is_ready() and count <= old @ledger.buffered)
+  }
+
+  claim if succeeds and result is some(made) {
+    (every place in made.drops { is_harmless(place, :drop) })
+      and every place in made.repeats { is_harmless(place, :repeat) }
+  }
+
+  // No drop is made from a buffer that's short of items, and no repeat leaves one with too many.
+  claim if succeeds and result is some(made) {
+    (made.drops.is_empty() or old @ledger.buffered - made.drops.size >= @settings.target)
+      and (made.repeats.is_empty() or @ledger.buffered <= @settings.target)
+  }
 
   // What the ratio asks for is either taken or still owed, exactly.
   claim if succeeds and result is some(made) {
@@ -166,7 +208,9 @@ pub fn Matcher.schedule(
       and @ledger.repeated == old @ledger.repeated + made.repeats.size
   }
 
-  claim if succeeds and result is none { @ledger == old @ledger }
+  claim if succeeds and result is none {
+    @ledger == old @ledger and (@debt.units - old @debt.units) % units_per_item == 0
+  }
 
   if not @begin_read(at, count) { return none }
   if count > @ledger.buffered {
@@ -236,4 +280,23 @@ fn time_since(last_report: Duration?, at: Duration) -> Duration {
   previous = last_report else return 0s
   if at < previous { fail OutOfOrder { at, previous } }
   at - previous
+}
+
+// The claims above use these definitions, which are never compiled.
+
+spec fn Matcher.is_ready(self) -> Bool { not @is_filling or @ledger.buffered >= @settings.target }
+
+spec fn can_convert(matcher: Matcher, ratio: Ratio, count: Int, lookahead: Int) -> Bool {
+  taken = (matcher.phase.units + count * ratio.units) / units_per_item
+  last_item = (matcher.phase.units + (count - 1) * ratio.units) / units_per_item + lookahead
+  taken <= matcher.ledger.buffered and (count == 0 or last_item < matcher.ledger.buffered)
+}
+
+// A read moves the ratio only toward its goal, within its limit, and not at all while filling.
+spec fn moved_gently(before: Matcher, after: Matcher, at: Duration) -> Bool {
+  micros = (at - (before.last_read else at)).micros()
+  after.last_read == at
+    and (after.ratio.units - before.ratio.units).abs() <= before.settings.max_slew.units * micros
+    and min(before.ratio, before.goal) <= after.ratio <= max(before.ratio, before.goal)
+    and (not before.is_filling or after.ratio == before.ratio)
 }

@@ -1,0 +1,74 @@
+// Laws about many calls in a row. This file is only here for its proofs, and users can't import it.
+import ./exact { Phase, Ratio, advance }
+import ./ratematch { Matcher, Schedule }
+
+pub data Marks { drop: Set<Int>, repeat: Set<Int> }
+
+pub type Call =
+  | write(Duration, Size)
+  | convert(Duration, Size, Size)
+  | schedule(Duration, Size, Marks)
+  | discard_to(Size)
+
+// Over any stretch of time, and whatever is called, the ratio moves no faster than its limit.
+pub fn ratio_is_gentle(edit matcher: Matcher, start: Duration, calls: [Call]) {
+  require matcher.last_read == start
+
+  claim matcher.last_read is some(end)
+    and (matcher.ratio.units - old matcher.ratio.units).abs()
+      <= old matcher.settings.max_slew.units * (end.micros() - start.micros())
+
+  for call in calls {
+    invariant matcher.settings.max_slew == old matcher.settings.max_slew
+    invariant matcher.last_read is some(end)
+      and (matcher.ratio.units - old matcher.ratio.units).abs()
+        <= old matcher.settings.max_slew.units * (end.micros() - start.micros())
+
+    make(edit matcher, call)
+  }
+}
+
+// However long the producer is silent, the ratio does no more than finish the move that it had
+// begun.
+pub fn ratio_ignores_silence(edit matcher: Matcher, calls: [Call]) {
+  require calls.all(call => not (call is :write(_, count) and count > 0))
+
+  spec low = min(old matcher.ratio, old matcher.goal)
+  spec high = max(old matcher.ratio, old matcher.goal)
+  claim low <= matcher.ratio <= high
+
+  for call in calls {
+    invariant matcher.goal == old matcher.goal and low <= matcher.ratio <= high
+
+    make(edit matcher, call)
+  }
+}
+
+// Cutting a read in two changes neither the items that it takes nor the fraction that it leaves.
+pub fn blocks_add_up(phase: Phase, ratio: Ratio, first: Size, second: Size) -> Bool {
+  require first + second <= 1 << 56
+
+  claim result
+
+  (early, between) = advance(phase, ratio, first)
+  (late, end) = advance(between, ratio, second)
+  (early + late, end) == advance(phase, ratio, first + second)
+}
+
+// A claim about a closure is proved for those that are passed, and this one can mark any places.
+pub fn schedule(edit matcher: Matcher, at: Duration, count: Size, marks: Marks) -> Schedule? {
+  matcher.schedule(at, count, (place, slip) => match slip {
+    :drop => marks.drop.has(place)
+    :repeat => marks.repeat.has(place)
+  })
+}
+
+// A report that's out of order is refused, and the laws cover that too.
+fn make(edit matcher: Matcher, call: Call) {
+  match call {
+    :write(at, count) => _ = matcher.write(at, count) catch _ { return }
+    :convert(at, count, lookahead) => _ = matcher.convert(at, count, lookahead) catch _ { return }
+    :schedule(at, count, marks) => _ = schedule(edit matcher, at, count, marks) catch _ { return }
+    :discard_to(keep) => _ = matcher.discard_to(keep)
+  }
+}
