@@ -84,14 +84,25 @@ fn lag_per_second(spans: [Span], settings: Settings) -> F64? {
   require spans.size <= spans_kept
 
   usual = try median_slope(spans, settings)
+
+  // A pause early in a period leaves few reports to choose its checkpoint from, and they may all be
+  // late. So a span only counts once the next one has shown that no pause followed it.
   var fit = Fit {}
-  for span in spans {
-    is_usual = (span.lag - usual * span.nominal).abs() <= settings.jitter.float_seconds()
-    if is_usual and could_be_drift(span, settings) { fit.extend(span) } else { fit.break_run() }
+  for i in 1..spans.size {
+    if is_steady(spans[i - 1], usual, settings) and is_steady(spans[i], usual, settings) {
+      fit.extend(spans[i - 1])
+    } else {
+      fit.break_run()
+    }
   }
 
   if fit.spread < least_spread * period(settings) * period(settings) { return none }
   fit.covariance / fit.spread
+}
+
+fn is_steady(span: Span, usual_slope: F64, settings: Settings) -> Bool {
+  is_usual = (span.lag - usual_slope * span.nominal).abs() <= settings.jitter.float_seconds()
+  is_usual and could_be_drift(span, settings)
 }
 
 fn median_slope(spans: [Span], settings: Settings) -> F64? {

@@ -1,3 +1,4 @@
+import random
 import ./rig { Rig, Stream, audio }
 
 fn settled_rig() -> Rig {
@@ -54,4 +55,37 @@ test "a paused producer that reports empty blocks is still paused" {
 
   expect rig.matcher.goal == goal and rig.matcher.underruns == 1
   expect rig.run(20s).drift_error < 0.05
+}
+
+// One 4 ms pause that was taken for drift would be worth about 100 ppm.
+test "frequent pauses among late reports aren't drift" (seed: u16) {
+  producer = Stream { block: 480, ppm: 100.0, lateness: 1ms }
+  var rig = Rig(audio, producer, Stream { block: 256, lateness: 1ms }, seed)
+  var rng = random.new(seed)
+  _ = rig.run(70s)
+  for _ in 0..20 {
+    pause = rng.choice([4ms, 6ms, 10ms, 100ms, 2s]) else panic("there are choices")
+    if rng.chance(0.5) { rig.pause_producer(pause) } else { rig.pause_consumer(pause) }
+    error = rig.run(pause + rng.below(10_000) * 1ms).drift_error
+    expect error < 20.0
+  }
+}
+
+// Returns the worst error in the drift, when the producer pauses in its first six seconds.
+fn error_after_early_pause(seed: u16) -> F64 {
+  producer = Stream { block: 480, ppm: 100.0, lateness: 1ms }
+  var rig = Rig(audio, producer, Stream { block: 256, lateness: 1ms }, seed)
+  _ = rig.run(1ms + Int(seed) % 6000 * 1ms)
+  rig.pause_producer(4ms)
+  error = rig.run(20s).drift_error
+  expect rig.matcher.drift_ppm() is not none
+  error
+}
+
+test "a short pause while the first estimate is being made isn't drift" (seed: u16) {
+  expect error_after_early_pause(seed) < 100.0
+}
+
+test "a late report just before a pause isn't taken as punctual" {
+  expect error_after_early_pause(4012) < 20.0
 }
