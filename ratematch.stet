@@ -245,6 +245,7 @@ fn Matcher.begin_read(edit self, at: Duration, count: Size) -> Bool {
   elapsed = time_since(@last_read, at)
   @last_read = at
   @consumer.record(@settings, at, count)
+  @level.record(at, @fill())
   if @is_filling {
     if @ledger.buffered < @settings.target { return false }
     @is_filling = false

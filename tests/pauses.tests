@@ -24,6 +24,13 @@ test "a pause moves neither the drift nor the ratio, and the fill comes back aft
   expect rig.run(10s).mean_fill.is_near(2400.0, 2.0)
 }
 
+test "the smoothed fill shows that a pause has drained the buffer" {
+  var rig = settled_rig()
+  rig.pause_producer(20s)
+  _ = rig.run(20s)
+  expect rig.buffered < 256 and rig.matcher.smoothed_fill().is_near(F64(rig.buffered), 1.0)
+}
+
 test "the ratio doesn't jump when the consumer comes back to a full buffer" {
   var rig = settled_rig()
   rig.pause_consumer(60s)
