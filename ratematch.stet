@@ -17,27 +17,22 @@ import ./settings
 import ./slips
 import ./steering
 
-pub type Jitter = settings.Jitter
-
-pub type ResponseTime = settings.ResponseTime
-
-pub type Slew = settings.Slew
-
-pub type Ppm = exact.Ppm
-
-pub type Trim = settings.Trim
-
-pub type Rate = settings.Rate
-
-pub type Exact = exact.Exact
-
+pub type Settings = settings.Settings
 pub type Conversion = conversion.Conversion
-pub type Ledger = ledger.Ledger
-pub type Phase = exact.Phase
-pub type Ratio = exact.Ratio
 pub type Schedule = slips.Schedule
 pub type Slip = slips.Slip
-pub type Settings = settings.Settings
+pub type Ledger = ledger.Ledger
+
+// The numbers in those types.
+pub type Exact = exact.Exact
+pub type Phase = exact.Phase
+pub type Ppm = exact.Ppm
+pub type Ratio = exact.Ratio
+pub type Jitter = settings.Jitter
+pub type Rate = settings.Rate
+pub type ResponseTime = settings.ResponseTime
+pub type Slew = settings.Slew
+pub type Trim = settings.Trim
 
 // A report was dated before the same stream's previous one. It changed nothing.
 pub data OutOfOrder { at: Duration, previous: Duration }
@@ -69,6 +64,7 @@ pub type Matcher {
   claim @ledger.capacity == @settings.capacity
   claim steering.is_in_range(@ratio, @settings) and steering.is_in_range(@goal, @settings)
   claim every pub method { identical(@settings, old @settings) }
+  claim every pub method except [write] { @ledger.written == old @ledger.written }
 
   // So the ratio holds while the consumer is paused, and its goal holds while the producer is.
   claim every pub method except [convert, schedule] {
@@ -91,7 +87,7 @@ pub fn Matcher.new(settings: Settings) -> Matcher {
 }
 
 // How much faster the producer's clock is than the consumer's. It's none until both streams have
-// run for about half the response time.
+// run for about 0.7 of the response time.
 pub fn Matcher.drift_ppm(self) -> F64? { (try @drift()) * 1e6 }
 
 // The recent average fill, without the sawtooth, and as if the slips that are owed had been made.
