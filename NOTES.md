@@ -19,3 +19,19 @@
 6. I'm never told to read an item that isn't there, or to store one that doesn't fit.
 7. While both streams run, my buffer settles near its target, and block transfers don't make the
    ratio wobble.
+
+## Other rules
+- A read is all or nothing. Items that are left when a stream ends, short of a read or of the
+  target, stay in the user's buffer.
+- A read that returns none still counts as a tick of the consumer's clock, and refused items as
+  ticks of the producer's. So neither should be retried. A report of 0 items isn't a tick.
+- After a gap between reads, the ratio moves by no more than its limit allows in the time that the
+  target lasts.
+- The drift comes from about the last 6.4 response times of each stream. If pauses leave too little
+  of that to measure, the last estimate stands.
+- Up to a 64th of the target is left owed, in either direction, before any slip is made.
+- No drop takes the buffer below its target, and no repeat leaves it above. Slips go to the earliest
+  harmless places.
+- An underrun or a discard cancels the whole slips that are owed, and keeps the fraction.
+- Items that `discard_to` removes count as dropped. Discarding to below the target makes reads wait.
+- A matcher may be used for both kinds of read, and each kind keeps its own fraction.
