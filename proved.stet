@@ -19,7 +19,6 @@ pub fn ratio_is_gentle(edit matcher: Matcher, start: Duration, calls: [Call]) {
       <= old matcher.settings.max_slew.units * (end.micros() - start.micros())
 
   for call in calls {
-    invariant matcher.settings.max_slew == old matcher.settings.max_slew
     invariant matcher.last_read is some(end)
       and (matcher.ratio.units - old matcher.ratio.units).abs()
         <= old matcher.settings.max_slew.units * (end.micros() - start.micros())

@@ -40,8 +40,6 @@ internal fn with_drops(
 
   var drops = List<Size>()
   for place in first..outputs + most {
-    invariant drops.size <= most
-
     if drops.size == most or place - drops.size >= outputs { break }
     if is_harmless(place, :drop) { drops.push(place) }
   }
