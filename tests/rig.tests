@@ -15,6 +15,8 @@ pub data Stream {
   due: F64 = 0.0,
 }
 
+pub type Side = producer | consumer
+
 // What happened during one call of `run`.
 pub data Trace {
   low_ppm: F64 = F64.infinity(),
@@ -76,6 +78,25 @@ pub fn Rig.pause_producer(edit self, time: Duration) {
 pub fn Rig.pause_consumer(edit self, time: Duration) {
   @consumer.due += time.float_seconds()
   @next_read += time.float_seconds()
+}
+
+// Runs for at least `time`, and one side pauses each time that `gap` has passed. Returns the
+// furthest that an estimate of the drift was from the truth, in ppm.
+pub fn Rig.run_with_pauses(
+  edit self,
+  time: Duration,
+  side: Side,
+  pause: Duration,
+  gap: fn() -> Duration,
+) -> F64 {
+  end = @now + time.float_seconds()
+  var error = 0.0
+  while @now < end {
+    error = max(error, @run(gap()).drift_error)
+    if side is :producer { @pause_producer(pause) } else { @pause_consumer(pause) }
+  }
+
+  error
 }
 
 fn Rig.write(edit self) {
