@@ -80,6 +80,9 @@ pub fn Rig.pause_consumer(edit self, time: Duration) {
   @next_read += time.float_seconds()
 }
 
+// Holds up the producer's reports. Unlike a pause, it's made up as soon as it ends.
+pub fn Rig.stall_producer(edit self, time: Duration) { @next_write += time.float_seconds() }
+
 // Runs for at least `time`, and one side pauses each time that `gap` has passed. Returns the
 // furthest that an estimate of the drift was from the truth, in ppm.
 pub fn Rig.run_with_pauses(

@@ -1,0 +1,100 @@
+// README.md's rule about pauses, on settings, clocks and pauses that are drawn at random.
+
+import random
+import ratematch { Jitter, Settings, Trim }
+import ./rig { Rig, Side, Stream }
+
+fn pick<T: Copy>(edit rng: random.Rng, choices: [T]) -> T {
+  rng.choice(choices) else panic("there are choices")
+}
+
+// An item lasts a millisecond, and blocks last from 20 ms to 4 s.
+fn any_rig(edit rng: random.Rng) -> Rig {
+  target = pick(edit rng, [50, 300, 1000, 2000, 8000])
+  blocks = [20, 25, 100, 450, 900, 1000, 2000, 4000].filter(block => 2 * block <= target)
+  var settings = Settings {
+    rate: 1000.0,
+    target,
+    capacity: 2 * target,
+    max_trim: pick<Trim>(edit rng, [1000, 1000, 50_000]),
+    jitter: pick<Jitter>(edit rng, [200us, 2ms, 2ms, 15ms]),
+  }
+
+  if rng.chance(0.5) {
+    settings.response_time = pick(edit rng, [2s, 10s, 17s, 60s, 300s, 900s])
+  }
+
+  producer = Stream { block: pick(edit rng, blocks), ppm: F64(rng.between(-900, 900)) }
+  consumer = Stream { block: pick(edit rng, blocks), ppm: F64(rng.between(-900, 900)) }
+  var rig = Rig(settings, producer, consumer)
+  if rng.chance(0.5) { rig.harmless_every = 1 }
+  rig
+}
+
+test "whatever the settings, pauses aren't drift, and the drift is found between them" (seed: u32) {
+  var rng = random.new(seed)
+  var rig = any_rig(edit rng)
+  settings = rig.matcher.settings
+  side = pick(edit rng, Side.all)
+  pause = settings.jitter * pick(edit rng, [2, 2, 3, 5, 50])
+
+  // A run between pauses has at least three seconds, and three reports.
+  block = max(rig.producer.block, rig.consumer.block) * 1ms
+  least_gap = pause + max(pick(edit rng, [3s, 4s, 5s, 10s, 20s, 70s]), 3 * block)
+  most_gap = least_gap * pick(edit rng, [1, 2, 5])
+
+  // Pauses begin at once, or when there's already an estimate.
+  response = settings.response_time else max(10s, 100 * settings.target * 1ms)
+  if rng.chance(0.25) { expect rig.run(response).drift_error < 5.0 }
+
+  time = max(2 * response, max(1m, 30 * block))
+  error = rig.run_with_pauses(time, side, pause, () => {
+    rng.between(least_gap.ms(), most_gap.ms()) * 1ms
+  })
+
+  expect error < 5.0 and rig.matcher.drift_ppm() is not none
+}
+
+const two_seconds = Settings { rate: 1000.0, target: 2000, capacity: 4000 }
+
+// A single second has no punctual report in some of these, but a tenth of the response time has.
+test "a long response time makes up for reports that are seldom punctual" {
+  (block, lateness) = each((10, 8ms), (40, 20ms), (100, 30ms), (500, 8ms), (1000, 4ms))
+  producer = Stream { block, ppm: 100.0, lateness }
+  var rig = Rig(two_seconds, producer, Stream { block: 100 }, seed: each(0..8))
+  expect rig.run(5m).drift_error < 15.0 and rig.matcher.drift_ppm() is not none
+  expect rig.run(20m).drift_error < 4.0
+}
+
+test "stalls that are made up change nothing, however often they come" {
+  (stall, gap) = each((5ms, 1s), (500ms, 2s), (1500ms, 3s), (5s, 15s))
+  var rig = Rig(two_seconds, Stream { block: 20, ppm: each(-300.0, 300.0) }, Stream { block: 100 })
+  while rig.now < 300.0 {
+    expect rig.run(gap).drift_error < 0.5
+    rig.stall_producer(stall)
+  }
+
+  expect rig.matcher.drift_ppm() is not none
+}
+
+test "pauses among stalls aren't drift" {
+  (stall, gap) = each((500ms, 3s), (1500ms, 5s), (5s, 15s))
+  var rig = Rig(two_seconds, Stream { block: 20, ppm: 100.0 }, Stream { block: 100 })
+  while rig.now < 300.0 {
+    expect rig.run(gap).drift_error < 5.0
+    rig.stall_producer(stall)
+    expect rig.run(gap).drift_error < 5.0
+    rig.pause_producer(10ms)
+  }
+
+  expect rig.matcher.drift_ppm() is not none
+}
+
+test "pauses aren't drift when it takes a few seconds to get a punctual report" {
+  producer = Stream { block: 100, ppm: 100.0, lateness: 20ms }
+  var rig = Rig(two_seconds, producer, Stream { block: 100 }, seed: each(0..8))
+
+  // These would pass for 1000 ppm.
+  expect rig.run_with_pauses(20m, :producer, 20ms, () => 20s) < 100.0
+  expect rig.matcher.drift_ppm() is not none
+}
