@@ -1,0 +1,145 @@
+// Keeps a stream's recent checkpoints, and fits a line through them.
+//
+// The stream is cut into periods that have about the same number of items. A report can be late but
+// not early, so each period's most punctual report is kept as a checkpoint. That ignores block
+// sizes, bursts and stalls.
+//
+// A pause makes all later checkpoints late by the same amount, so it spoils just the span between
+// two of them. The line is broken there, and the pieces share only their slope.
+
+import ./settings { Settings }
+
+pub const spans_kept = 64
+
+// From one checkpoint to the next: the seconds that its items last at the claimed rate, and how
+// many more they took.
+pub data Span { nominal: F64, lag: F64 }
+
+// `items` counts from the checkpoint before it.
+pub data Checkpoint { at: Duration, items: F64, span: Span }
+
+pub type Track {
+  // The last checkpoint. Before there is one, it's the first report, which may have been late.
+  anchor: Duration? = none,
+  is_anchor_punctual: Bool = false,
+  items_since_anchor: F64 = 0.0,
+  items_in_period: F64 = 0.0,
+  most_punctual: Checkpoint? = none,
+  // The oldest is first.
+  kept: [Span; spans_kept] = [Span { nominal: 0.0, lag: 0.0 }; spans_kept],
+  span_count: Size = 0,
+} where span_count <= spans_kept
+
+pub fn Track.new() -> Track { Track {} }
+
+pub fn Track.spans(self) -> [Span] {
+  claim result.size <= spans_kept
+
+  @kept[..@span_count]
+}
+
+// If the report ends a period, which is in seconds, this returns the period's checkpoint.
+pub fn Track.record(
+  edit self,
+  settings: Settings,
+  period: F64,
+  at: Duration,
+  items: F64,
+) -> Checkpoint? {
+  anchor = @anchor else {
+    @anchor = at
+    return none
+  }
+
+  @items_since_anchor += items
+  @items_in_period += items
+  nominal = @items_since_anchor / settings.rate
+  span = Span { nominal, lag: (at - anchor).float_seconds() - nominal }
+  var best = Checkpoint { at, items: @items_since_anchor, span }
+  if @most_punctual is some(earlier) and earlier.span.lag < span.lag { best = earlier }
+  @most_punctual = best
+  if @items_in_period < period * settings.rate { return none }
+  @end_period(best)
+  best
+}
+
+fn Track.end_period(edit self, checkpoint: Checkpoint) {
+  if @is_anchor_punctual { @remember(checkpoint.span) }
+  @anchor = checkpoint.at
+  @is_anchor_punctual = true
+  @items_since_anchor -= checkpoint.items
+  @items_in_period = 0.0
+  @most_punctual = none
+}
+
+fn Track.remember(edit self, span: Span) {
+  if @span_count < spans_kept {
+    @kept[@span_count] = span
+    @span_count += 1
+  } else {
+    for i in 1..spans_kept { @kept[i - 1] = @kept[i] }
+    @kept[spans_kept - 1] = span
+  }
+}
+
+// Fits the checkpoints by least squares, with a separate intercept for each unbroken run.
+pub fn Track.fit(self, settings: Settings, usual_slope: F64) -> Fit {
+  spans = @spans()
+
+  // A pause early in a period leaves few reports to choose its checkpoint from, and they may all be
+  // late. So a span only counts once the next one has shown that no pause followed it.
+  var fit = Fit {}
+  for i in 1..spans.size {
+    if spans[i - 1].is_steady(usual_slope, settings) and spans[i].is_steady(usual_slope, settings) {
+      fit.extend(spans[i - 1])
+    } else {
+      fit.break_run()
+    }
+  }
+
+  fit
+}
+
+// Returns the lag per second, or none if that's too much to be drift.
+pub fn Span.slope(self, settings: Settings) -> F64? {
+  if @could_be_drift(settings) { @lag / @nominal } else { none }
+}
+
+fn Span.is_steady(self, usual_slope: F64, settings: Settings) -> Bool {
+  is_usual = (@lag - usual_slope * @nominal).abs() <= settings.jitter.float_seconds()
+  is_usual and @could_be_drift(settings)
+}
+
+// This holds off pauses even when they're in most spans, where a median would side with them.
+fn Span.could_be_drift(self, settings: Settings) -> Bool {
+  elapsed = @nominal + @lag
+  most_drift = F64(settings.max_trim) / 1e6 * elapsed
+  elapsed > 0.0 and @lag.abs() <= most_drift + settings.jitter.float_seconds()
+}
+
+// Welford's running sums, of nominal time against itself (spread) and against lag (covariance).
+pub data Fit {
+  spread: F64 = 0.0,
+  covariance: F64 = 0.0,
+  points_in_run: F64 = 1.0,
+  // How far the run's last checkpoint is from the mean of its checkpoints.
+  past_mean: Span = Span { nominal: 0.0, lag: 0.0 },
+}
+
+// Returns whether there's as much support for the slope as five checkpoints in a row give it, when
+// they're `period` seconds apart.
+pub fn Fit.is_supported(self, period: F64) -> Bool { @spread >= 10.0 * period * period }
+
+pub fn Fit.slope(self) -> F64 { @covariance / @spread }
+
+fn Fit.extend(edit self, span: Span) {
+  nominal = @past_mean.nominal + span.nominal
+  lag = @past_mean.lag + span.lag
+  weight = @points_in_run / (@points_in_run + 1.0)
+  @spread += weight * nominal * nominal
+  @covariance += weight * nominal * lag
+  @past_mean = Span { nominal: weight * nominal, lag: weight * lag }
+  @points_in_run += 1.0
+}
+
+fn Fit.break_run(edit self) { self = Fit { spread: @spread, covariance: @covariance } }
