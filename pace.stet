@@ -1,4 +1,9 @@
 // Measures one stream's rate against the clock that timestamps it.
+//
+// The main track has a long period, which gives it the most punctual checkpoints. But a pause in
+// most of its periods looks just like a slow clock. So there are finer tracks too, whose periods
+// double from half a second up to the main one. They measure the runs between pauses, and overrule
+// the main track when it finds more lag than they do.
 
 import sorted
 import ./settings { Settings }
@@ -6,29 +11,122 @@ import ./track { Track, spans_kept }
 
 const periods_per_response = 10.0
 
+// Blocks can nearly double a period. With this one, a pause that's in most spans is still in most
+// seconds, or between most reports.
+const finest_period = 0.5
+
+// The finest track needs as much support as one with this period. It gets that when pauses are two
+// or three seconds apart, whatever the blocks, but not from the scraps in a constant stutter.
+const least_support = 0.7
+
+// The last of these covers an hour, which is enough to judge any longer period by.
+const finer_tracks = 8
+
+// What the finer tracks make of the lag per second.
+data Estimate {
+  slope: F64,
+  // How far off noise could have put it.
+  margin: F64,
+  // Without support, it can overrule a coarser track, but isn't good enough to report.
+  is_supported: Bool,
+}
+
 pub type Pace {
   // The seconds that it takes to transfer a second's worth of items. It's none until it's known.
   pub readonly slowness: F64? = none,
   main: Track = Track(),
+  finer: [Track; finer_tracks] = [Track(); finer_tracks],
+  // One from the end of each main period, since the finest tracks soon forget. The newest is last.
+  estimates: [Estimate?; spans_kept] = [none; spans_kept],
 }
 
 pub fn Pace.new() -> Pace { Pace {} }
 
 pub fn Pace.record(edit self, settings: Settings, at: Duration, count: Size) {
   if count == 0 { return }
-  if @main.record(settings, main_period(settings), at, F64(count)) is none { return }
+  period = settings.response_seconds() / periods_per_response
+  @record_finer(settings, period, at, F64(count))
+  if @main.record(settings, period, at, F64(count)) is none { return }
+
+  for i in 1..spans_kept { @estimates[i - 1] = @estimates[i] }
+  @estimates[spans_kept - 1] = @finer_estimate(settings)
 
   // If pauses have left too little to go on, the last estimate stands.
-  if @lag_per_second(settings) is some(slope) { @slowness = 1.0 + slope }
+  if (@main_slope(settings, period) else @slope_between_pauses()) is some(slope) {
+    @slowness = 1.0 + slope
+  }
 }
 
-fn main_period(settings: Settings) -> F64 { settings.response_seconds() / periods_per_response }
-
-fn Pace.lag_per_second(self, settings: Settings) -> F64? {
-  usual = try median(@main.spans(), (_, span) => span.slope(settings))
-  fit = @main.fit(settings, usual)
-  if fit.is_supported(main_period(settings)) { fit.slope() } else { none }
+// Each track's checkpoints are the next one's reports, so most calls only touch the first.
+fn Pace.record_finer(edit self, settings: Settings, main_period: F64, at: Duration, items: F64) {
+  var period = finest_period, report = (at, items)
+  for edit track in @finer {
+    if period >= main_period { return }
+    checkpoint = track.record(settings, period, report.0, report.1) else return
+    report = (checkpoint.at, checkpoint.items)
+    period *= 2.0
+  }
 }
+
+// Works up from the finest track, and returns the best estimate that any of them has.
+fn Pace.finer_estimate(self, settings: Settings) -> Estimate? {
+  var best: Estimate? = none, best_weight = 0.0, period = finest_period / 2.0
+  for track in @finer {
+    period *= 2.0
+    if track.spans().is_empty() { break }
+    median_slope = median(track.spans(), (_, span) => span.slope(settings))
+    usual = without_pauses(median_slope, best) else continue
+    noise = track.noise(settings, usual) else continue
+    fit = track.fit(settings, period, usual)
+
+    // A longer period has more punctual checkpoints, but keeps fewer of them between two pauses.
+    weight = fit.spread * period
+    if weight <= best_weight { continue }
+    best_weight = weight
+    best = Estimate {
+      slope: fit.slope(),
+      margin: 3.0 * noise / fit.spread.sqrt(),
+      is_supported: fit.is_supported(max(period, least_support)) or (best?.is_supported else false),
+    }
+  }
+
+  best
+}
+
+fn Pace.main_slope(self, settings: Settings, period: F64) -> F64? {
+  estimates = @estimates[spans_kept - @main.spans().size..]
+  usual = try median(@main.spans(), (i, span) => without_pauses(span.slope(settings), estimates[i]))
+  fit = @main.fit(settings, period, usual)
+  if fit.is_supported(period) { fit.slope() } else { none }
+}
+
+// The finer tracks' answer, for when pauses have spoiled the main track. If it has only lacked time
+// or punctual reports, they would do worse than it, so this is none.
+fn Pace.slope_between_pauses(self) -> F64? {
+  spans = @main.spans()
+
+  // By now, a stream with no pauses would have been measured.
+  if spans.size < 6 { return none }
+  estimates = @estimates[spans_kept - spans.size..]
+  overall = spans.sum(span => span.lag) / spans.sum(span => span.nominal)
+  showing_pauses = estimates.count(estimate => {
+    estimate is some(finer) and finer.is_supported and finer.rules_out(overall)
+  })
+
+  if showing_pauses <= spans.size / 2 { return none }
+  median(estimates, (_, estimate) => {
+    if estimate is some(finer) and finer.is_supported { finer.slope } else { none }
+  })
+}
+
+// Returns a slope, or a finer track's in its place if that shows that it includes pauses.
+fn without_pauses(slope: F64?, estimate: Estimate?) -> F64? {
+  finer = estimate else return slope
+  if slope is some(coarser) and not finer.rules_out(coarser) { coarser } else { finer.slope }
+}
+
+// Pauses only add lag, so a lower slope is never ruled out.
+fn Estimate.rules_out(self, slope: F64) -> Bool { slope > @slope + @margin }
 
 // The median of the slopes that aren't none.
 fn median<T: Copy>(items: [T], slope_of: fn(Int, T) -> F64?) -> F64? {
@@ -42,8 +140,8 @@ fn median<T: Copy>(items: [T], slope_of: fn(Int, T) -> F64?) -> F64? {
 
   if count == 0 { return none }
 
-  // Pauses only add lag, so the lower of two middle values is the safer one.
-  middle = (count - 1) / 2
+  // Pauses only add lag, so this errs low. A pause in every other span then never wins by one.
+  middle = max(count / 2 - 1, 0)
   sorted.select_nth(edit slopes[..count], middle, (a, b) => a < b)
   slopes[middle]
 }

@@ -10,6 +10,7 @@
 import ./settings { Settings }
 
 pub const spans_kept = 64
+const steady_spans_per_recovery = 8.0
 
 // From one checkpoint to the next: the seconds that its items last at the claimed rate, and how
 // many more they took.
@@ -83,21 +84,51 @@ fn Track.remember(edit self, span: Span) {
 }
 
 // Fits the checkpoints by least squares, with a separate intercept for each unbroken run.
-pub fn Track.fit(self, settings: Settings, usual_slope: F64) -> Fit {
+pub fn Track.fit(self, settings: Settings, period: F64, usual_slope: F64) -> Fit {
   spans = @spans()
+  var fit = Fit {}, was_steady = false
+  for i, span in spans {
+    is_steady = span.is_steady(usual_slope, settings)
 
-  // A pause early in a period leaves few reports to choose its checkpoint from, and they may all be
-  // late. So a span only counts once the next one has shown that no pause followed it.
-  var fit = Fit {}
-  for i in 1..spans.size {
-    if spans[i - 1].is_steady(usual_slope, settings) and spans[i].is_steady(usual_slope, settings) {
+    // A pause early in a period leaves few reports to choose its checkpoint from, and they may all
+    // be late. So a span only counts once the next one has shown that no pause followed it, unless
+    // it's too long to have ended early in a period.
+    if i > 0 and was_steady and (is_steady or spans[i - 1].nominal >= 2.0 * period) {
       fit.extend(spans[i - 1])
     } else {
       fit.break_run()
     }
+
+    was_steady = is_steady
   }
 
   fit
+}
+
+// Returns how many seconds a steady span typically strays from the usual slope. It's none if the
+// period is too short to have a punctual report. That shows as lag that's often made up again,
+// which a pause never is.
+pub fn Track.noise(self, settings: Settings, usual_slope: F64) -> F64? {
+  jitter = settings.jitter.float_seconds()
+
+  // A few spans can agree by chance, so this starts with one that strays by half of the jitter.
+  var squares = jitter * jitter / 4.0, steady = 0.0
+  var recoveries = 0.0, was_early = false
+  for span in @spans() {
+    excess = span.excess(usual_slope)
+    if span.is_steady(usual_slope, settings) {
+      squares += excess * excess
+      steady += 1.0
+    }
+
+    // A stall counts once, however many spans it takes to make up.
+    is_early = excess < -jitter
+    if is_early and not was_early { recoveries += 1.0 }
+    was_early = is_early
+  }
+
+  if steady < steady_spans_per_recovery * recoveries { return none }
+  (squares / (steady + 1.0)).sqrt()
 }
 
 // Returns the lag per second, or none if that's too much to be drift.
@@ -105,9 +136,10 @@ pub fn Span.slope(self, settings: Settings) -> F64? {
   if @could_be_drift(settings) { @lag / @nominal } else { none }
 }
 
+fn Span.excess(self, usual_slope: F64) -> F64 { @lag - usual_slope * @nominal }
+
 fn Span.is_steady(self, usual_slope: F64, settings: Settings) -> Bool {
-  is_usual = (@lag - usual_slope * @nominal).abs() <= settings.jitter.float_seconds()
-  is_usual and @could_be_drift(settings)
+  @excess(usual_slope).abs() <= settings.jitter.float_seconds() and @could_be_drift(settings)
 }
 
 // This holds off pauses even when they're in most spans, where a median would side with them.

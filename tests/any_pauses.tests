@@ -98,3 +98,17 @@ test "pauses aren't drift when it takes a few seconds to get a punctual report" 
   expect rig.run_with_pauses(20m, :producer, 20ms, () => 20s) < 100.0
   expect rig.matcher.drift_ppm() is not none
 }
+
+test "a few large blocks between pauses are enough to measure" {
+  (block, gap) = each((450, 3s), (900, 3s), (990, 3s), (2000, 4s), (2000, 6s), (4000, 12s))
+  settings = Settings {
+    rate: 1000.0,
+    target: 8000,
+    capacity: 16_000,
+    response_time: each(17s, 200s),
+  }
+
+  var rig = Rig(settings, Stream { block, ppm: 400.0 }, Stream { block: 100 })
+  expect rig.run_with_pauses(200s, :producer, 4ms, () => gap + 4ms) < 5.0
+  expect rig.matcher.drift_ppm() is not none
+}
