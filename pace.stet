@@ -73,8 +73,11 @@ fn Pace.finer_estimate(self, settings: Settings) -> Estimate? {
   var best: Estimate? = none, best_weight = 0.0, period = finest_period / 2.0
   for track in @finer {
     period *= 2.0
-    if track.spans().is_empty() { break }
-    median_slope = median(track.spans(), (_, span) => span.slope(settings))
+    spans = track.spans()
+    if spans.is_empty() { break }
+
+    // With an even number of spans, a pause in every other one can't win by one.
+    median_slope = median(spans[spans.size % 2..], (_, span) => span.slope(settings))
     usual = without_pauses(median_slope, best) else continue
     noise = track.noise(settings, usual) else continue
     fit = track.fit(settings, period, usual)
@@ -108,7 +111,10 @@ fn Pace.slope_between_pauses(self) -> F64? {
   // By now, a stream with no pauses would have been measured.
   if spans.size < 6 { return none }
   estimates = @estimates[spans_kept - spans.size..]
-  overall = spans.sum(span => span.lag) / spans.sum(span => span.nominal)
+
+  // The very first checkpoint may be late by more than all of the pauses since.
+  recent = spans[spans.size / 2..]
+  overall = recent.sum(span => span.lag) / recent.sum(span => span.nominal)
   showing_pauses = estimates.count(estimate => {
     estimate is some(finer) and finer.is_supported and finer.rules_out(overall)
   })
@@ -140,8 +146,8 @@ fn median<T: Copy>(items: [T], slope_of: fn(Int, T) -> F64?) -> F64? {
 
   if count == 0 { return none }
 
-  // Pauses only add lag, so this errs low. A pause in every other span then never wins by one.
-  middle = max(count / 2 - 1, 0)
+  // Pauses only add lag, so the lower of two middle values is the safer one.
+  middle = (count - 1) / 2
   sorted.select_nth(edit slopes[..count], middle, (a, b) => a < b)
   slopes[middle]
 }

@@ -112,3 +112,10 @@ test "a few large blocks between pauses are enough to measure" {
   expect rig.run_with_pauses(200s, :producer, 4ms, () => gap + 4ms) < 5.0
   expect rig.matcher.drift_ppm() is not none
 }
+
+test "a backlog at the start doesn't hide the pauses after it" {
+  var rig = Rig(two_seconds, Stream { block: 20, ppm: 100.0 }, Stream { block: 100 })
+  rig.stall_producer(30s)
+  expect rig.run_with_pauses(200s, :producer, 10ms, () => 10s) < 5.0
+  expect rig.matcher.drift_ppm() is not none
+}
