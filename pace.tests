@@ -48,6 +48,16 @@ test "a pause isn't drift, whenever it comes and however long it is" (start: Blo
   expect is_within(measured, ppm, 0.5)
 }
 
+// Block 301 is the first of its period, and the only one before the pause.
+test "a late report at the start of a pause doesn't hide any of it" {
+  late = each(1ms, 1900us, 2ms, 2100us, 3ms)
+  measured = measure(0.0, 1200, block => {
+    if block > 301 { 4ms } else if block == 301 { late } else { 0s }
+  })
+
+  expect is_within(measured, 0.0, 0.5)
+}
+
 test "pauses in every period give no estimate, and don't disturb an earlier one" {
   expect measure(120.0, 9000, block => block / 50 * 10ms) is none
   expect is_within(measure(120.0, 12_000, block => max(block - 2000, 0) / 50 * 10ms), 120.0, 0.5)
