@@ -80,7 +80,7 @@ fn Pace.finer_estimate(self, settings: Settings) -> Estimate? {
     median_slope = median(spans[spans.size % 2..], (_, span) => span.slope(settings))
     usual = without_pauses(median_slope, best) else continue
     noise = track.noise(settings, usual) else continue
-    fit = track.fit(settings, period, usual)
+    fit = track.fit(settings, period, usual, is_wary: true)
 
     // A longer period has more punctual checkpoints, but keeps fewer of them between two pauses.
     weight = fit.spread * period
@@ -99,7 +99,10 @@ fn Pace.finer_estimate(self, settings: Settings) -> Estimate? {
 fn Pace.main_slope(self, settings: Settings, period: F64) -> F64? {
   estimates = @estimates[spans_kept - @main.spans().size..]
   usual = try median(@main.spans(), (i, span) => without_pauses(span.slope(settings), estimates[i]))
-  fit = @main.fit(settings, period, usual)
+
+  // If even these checkpoints are late at times, there are none to spare, and a jump means little.
+  is_wary = not @main.spans().any(span => span.is_early(usual, settings))
+  fit = @main.fit(settings, period, usual, is_wary)
   if fit.is_supported(period) { fit.slope() } else { none }
 }
 

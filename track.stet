@@ -84,11 +84,13 @@ fn Track.remember(edit self, span: Span) {
 }
 
 // Fits the checkpoints by least squares, with a separate intercept for each unbroken run.
-pub fn Track.fit(self, settings: Settings, period: F64, usual_slope: F64) -> Fit {
+// A wary fit also leaves out what may be the rest of a pause, and so needs more checkpoints.
+pub fn Track.fit(self, settings: Settings, period: F64, usual_slope: F64, is_wary: Bool) -> Fit {
   spans = @spans()
   var fit = Fit {}, was_steady = false
   for i, span in spans {
     is_steady = span.is_steady(usual_slope, settings)
+      and not (is_wary and i > 0 and span.is_rest_of_jump(spans[i - 1], usual_slope, settings))
 
     // A pause early in a period leaves few reports to choose its checkpoint from, and they may all
     // be late. So a span only counts once the next one has shown that no pause followed it, unless
@@ -122,7 +124,7 @@ pub fn Track.noise(self, settings: Settings, usual_slope: F64) -> F64? {
     }
 
     // A stall counts once, however many spans it takes to make up.
-    is_early = excess < -jitter
+    is_early = span.is_early(usual_slope, settings)
     if is_early and not was_early { recoveries += 1.0 }
     was_early = is_early
   }
@@ -140,6 +142,19 @@ fn Span.excess(self, usual_slope: F64) -> F64 { @lag - usual_slope * @nominal }
 
 fn Span.is_steady(self, usual_slope: F64, settings: Settings) -> Bool {
   @excess(usual_slope).abs() <= settings.jitter.float_seconds() and @could_be_drift(settings)
+}
+
+// This shows that the checkpoint before it was late.
+pub fn Span.is_early(self, usual_slope: F64, settings: Settings) -> Bool {
+  @excess(usual_slope) < -settings.jitter.float_seconds()
+}
+
+// A late checkpoint can be part of the way up a pause, and split it between two spans. So a span
+// has to keep much closer to the usual slope if it follows a jump, or makes one with the last span.
+fn Span.is_rest_of_jump(self, last: Span, usual_slope: F64, settings: Settings) -> Bool {
+  jitter = settings.jitter.float_seconds()
+  (before, excess) = (last.excess(usual_slope), @excess(usual_slope))
+  excess.abs() > jitter / 4.0 and (before.abs() > jitter or (before + excess).abs() > jitter)
 }
 
 // This holds off pauses even when they're in most spans, where a median would side with them.
