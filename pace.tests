@@ -63,6 +63,12 @@ test "pauses in every period give no estimate, and don't disturb an earlier one"
   expect is_within(measure(120.0, 12_000, block => max(block - 2000, 0) / 50 * 10ms), 120.0, 0.5)
 }
 
+// The limit is 2 ms of jitter in each second, and 30 ms for the trim.
+test "a stutter that's over the limit isn't drift when the response time is short" {
+  settings = Settings { ..audio, max_trim: 30_000, response_time: 1s }
+  expect measure(0.0, 3000, block => block / 10 * 4ms, settings) is none
+}
+
 test "a stream that comes in spurts of a few seconds is still measured" {
   expect is_within(measure(120.0, 6000, block => block / 370 * 1500ms), 120.0, 0.5)
 }
