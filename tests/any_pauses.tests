@@ -133,3 +133,26 @@ test "the shortest pauses aren't drift among reports that are later than they ar
   expect error < 100.0
   expect rig.matcher.drift_ppm() is not none
 }
+
+test "no stutter passes for more drift than the jitter and the trim can explain" (seed: u32) {
+  var rng = random.new(seed)
+  var rig = any_rig(edit rng)
+  settings = rig.matcher.settings
+  rig.producer.ppm = 0.0
+  rig.consumer.ppm = 0.0
+  side = pick(edit rng, Side.all)
+  block = if side is :producer { rig.producer.block } else { rig.consumer.block }
+
+  // README.md's limit, as a share of the time that the items take.
+  seconds = max(F64(block) / 1000.0, 1.0)
+  limit = F64(settings.max_trim) / 1e6 + settings.jitter.float_seconds() / seconds
+
+  // The stutter takes up from half of the limit to three times it.
+  gap = max(pick(edit rng, [100, 250, 500, 1000]), block) * 1ms
+  pause = gap * rng.between(50, 300) * ((limit * 1e6).round().to_int() else panic("it's small"))
+    / 100_000_000
+
+  response = settings.response_time else max(10s, 100 * settings.target * 1ms)
+  error = rig.run_with_pauses(response + 30s, side, pause, () => gap + pause)
+  expect error <= 1e6 * limit / (1.0 - limit)
+}
