@@ -81,13 +81,14 @@ fn Pace.finer_estimate(self, settings: Settings) -> Estimate? {
     usual = without_pauses(median_slope, best) else continue
     noise = track.noise(settings, usual) else continue
     fit = track.fit(settings, period, usual, is_wary: true)
+    slope = fit.slope(settings) else continue
 
     // A longer period has more punctual checkpoints, but keeps fewer of them between two pauses.
     weight = fit.spread * period
     if weight <= best_weight { continue }
     best_weight = weight
     best = Estimate {
-      slope: fit.slope(),
+      slope,
       margin: 3.0 * noise / fit.spread.sqrt(),
       is_supported: fit.is_supported(max(period, least_support)) or (best?.is_supported else false),
     }
@@ -103,7 +104,7 @@ fn Pace.main_slope(self, settings: Settings, period: F64) -> F64? {
   // If even these checkpoints are late at times, there are none to spare, and a jump means little.
   is_wary = not @main.spans().any(span => span.is_early(usual, settings))
   fit = @main.fit(settings, period, usual, is_wary)
-  if fit.is_supported(period) { fit.slope() } else { none }
+  if fit.is_supported(period) { fit.slope(settings) } else { none }
 }
 
 // The finer tracks' answer, for when pauses have spoiled the main track. If it has only lacked time

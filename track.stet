@@ -177,7 +177,12 @@ pub data Fit {
 // they're `period` seconds apart.
 pub fn Fit.is_supported(self, period: F64) -> Bool { @spread >= 10.0 * period * period }
 
-pub fn Fit.slope(self) -> F64 { @covariance / @spread }
+// Returns the lag per second, or none if that's too much to be drift. Each span was allowed the
+// jitter, which adds up to too much if there are several in a second.
+pub fn Fit.slope(self, settings: Settings) -> F64? {
+  if @spread == 0.0 { return none }
+  Span { nominal: 1.0, lag: @covariance / @spread }.slope(settings)
+}
 
 fn Fit.extend(edit self, span: Span) {
   nominal = @past_mean.nominal + span.nominal
