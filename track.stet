@@ -10,6 +10,8 @@
 import ./settings { Settings }
 
 pub const spans_kept = 64
+
+// A track's checkpoints are punctual if it has this many steady spans for each stall.
 const steady_spans_per_recovery = 8.0
 
 // From one checkpoint to the next: the seconds that its items last at the claimed rate, and how
@@ -117,9 +119,8 @@ pub fn Track.noise(self, settings: Settings, usual_slope: F64) -> F64? {
   var squares = jitter * jitter / 4.0, steady = 0.0
   var recoveries = 0.0, was_early = false
   for span in @spans() {
-    excess = span.excess(usual_slope)
     if span.is_steady(usual_slope, settings) {
-      squares += excess * excess
+      squares += span.excess(usual_slope).powi(2)
       steady += 1.0
     }
 

@@ -48,6 +48,14 @@ test "pauses that begin later don't move the drift" {
   expect rig.run_with_pauses(30m, :producer, 10ms, () => 10s) < 5.0
 }
 
+test "a clock that changes its rate is followed between the pauses" {
+  var rig = start(one_second, ppm: 100.0)
+  expect rig.run_with_pauses(15m, :producer, 10ms, () => 10s) < 5.0
+  rig.producer.ppm = each(-200.0, 300.0)
+  _ = rig.run_with_pauses(640s, :producer, 10ms, () => 10s)
+  expect rig.run_with_pauses(1m, :producer, 10ms, () => 10s) < 5.0
+}
+
 test "when the pauses stop, the fill goes back to its target and not past it" {
   var rig = start(two_seconds)
   _ = rig.run_with_pauses(20m, :producer, 10ms, () => 20s)
