@@ -1,24 +1,25 @@
 # Notes
 
 ## Open questions
-- **Can every pause be told from drift?** SPEC.md says "never", but timestamps can't tell a tiny
-  pause from a late report, nor a tiny pause in every second from a slow clock. So the user says how
-  far timestamps can be trusted (`jitter`, 2 ms by default), and the rule is about longer pauses.
-- **What happens to items that don't fit?** SPEC.md doesn't say. They're refused, and count as
-  neither written nor dropped, so the matcher never drops an item that the user didn't agree to.
-- **Should the ratio react after a pause?** A pause can leave the buffer off its target. The ratio
-  steers that back, as it would any other surplus or shortage, but the estimated drift ignores it.
+- **What about a stall that's made up very slowly?** One that's made up by less than `jitter` in each
+  second looks, for as long as that takes, just like a pause and then a fast clock. If that fills a
+  quarter of the time or more, it can be taken for them, and show as drift. A stall that's made up
+  faster doesn't.
 
 ## Rules that must always hold
 1. No item goes missing or appears from nowhere: items written plus repeats equal items read,
    dropped and still buffered.
 2. No fraction of an item is lost between calls, however the stream is cut into blocks.
 3. My ratio never changes faster than its limit, and never leaves its range.
-4. A paused stream is never mistaken for drift.
+4. A paused stream is never mistaken for drift, however long my buffer or my response time. `jitter`
+   draws the line between a pause and noise, and README.md gives the one exception, for a stutter.
+   After a pause the ratio may steer the fill back to its target, but the drift may not move.
 5. Nothing is dropped or repeated except where I said that it's harmless.
 6. I'm never told to read an item that isn't there, or to store one that doesn't fit.
 7. While both streams run, my buffer settles near its target, and block transfers don't make the
    ratio wobble.
+8. Real drift is still found between the pauses.
+9. Items that don't fit are refused, and count as neither written nor dropped.
 
 ## Other rules
 - A read is all or nothing. Items that are left when a stream ends, short of a read or of the
@@ -29,6 +30,7 @@
   target lasts.
 - The drift comes from about the last 6.4 response times of each stream. If pauses leave too little
   of that to measure, the last estimate stands.
+- A stream isn't measured if its rate is further from the claimed one than the limit for a stutter.
 - Up to a 64th of the target is left owed, in either direction, before any slip is made.
 - No drop takes the buffer below its target, and no repeat leaves it above. Slips go to the earliest
   harmless places.

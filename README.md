@@ -73,12 +73,21 @@ fn main() {
   buffer was touched. One that's before its own stream's last fails with `OutOfOrder`.
 - **Pauses** needn't be announced. After an underrun, reads return none until the buffer is back at
   its target. A backlog drains gently, or at once with `discard_to(target)`, which returns how many
-  items to remove from the front.
+  items to remove from the front. A pause of twice `jitter` or more is left out of the drift, at any
+  target and response time, and a shorter one may not be. To measure between pauses, it's enough
+  that the stream runs for three seconds and three reports at a time, with some punctual reports.
+- **A stutter** is the one exception. That's a pause in most seconds, or between most reports of a
+  stream that reports less than once a second. It may pass for drift if the stream loses no more
+  than `jitter` in each second's worth of items, plus `max_trim` of the time that they take. For a
+  stream that reports less often, read each report for each second. What it loses is the average,
+  and includes its own clock's error. By default, the limit is 3 ms in each second, or 4 ms between
+  reports that are 2 s apart.
 - **Readings** are `ratio`, `drift_ppm()`, `smoothed_fill()`, `slips_owed()`, `underruns`, and the
   totals in `ledger`. The drift is none for about the first 0.7 of the response time.
 - **Tasks** share the matcher along with the buffer, as tests/tasks.tests does.
-- **A call** takes under 100 ns on average, plus your closure while a slip is due. Only a schedule
-  that has a slip allocates. A total that passes 2^63 items panics.
+- **A call** takes under 100 ns on average with 10 ms blocks, and about 500 ns with 2 s blocks, plus
+  your closure while a slip is due. Only a schedule that has a slip allocates. A total that passes
+  2^63 items panics.
 
 ## What's proved
 - Items written plus repeats equal items read, dropped and still buffered, and each call changes
@@ -95,9 +104,9 @@ fn main() {
 ## What's only tested
 The smoothing and the estimate use floats, and are tested on simulated clocks with late reports,
 stalls and pauses:
-- The estimate finds the true drift, and leaves out a pause of twice `jitter` or more. A shorter
-  pause may pass for drift. So may a stutter in most seconds, if it's no more than `jitter` and
-  `max_trim` could explain (3 ms a second, by default).
+- The estimate finds the true drift, leaves out pauses, and keeps to the limit for a stutter. That's
+  tried with targets from 50 ms to 8 s and response times from 2 s to 15 minutes, for both streams
+  and both kinds of read, with regular and random pauses.
 - The fill settles near its target without overshooting, and blocks don't make the ratio wobble.
 - Slips are made when they're due, and noise hardly adds any.
 - `Schedule.source` delivers items in order, and repeats none more than once. That and the fraction
