@@ -1,10 +1,9 @@
 # Notes
 
 ## Open questions
-- **What about a stall that's made up very slowly?** One that's made up by less than `jitter` in each
-  second looks, for as long as that takes, just like a pause and then a fast clock. If that fills a
-  quarter of the time or more, it can be taken for them, and show as drift. A stall that's made up
-  faster doesn't.
+- **What about a stall that's made up very slowly?** If it's made up no faster than the limit for a
+  stutter (3 ms a second, by default), it looks just like a pause and then a fast clock. When that
+  goes on for about a quarter of the time or more, it can be taken for them, and show as drift.
 
 ## Rules that must always hold
 1. No item goes missing or appears from nowhere: items written plus repeats equal items read,
