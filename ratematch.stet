@@ -64,7 +64,9 @@ pub type Matcher {
   claim @ledger.capacity == @settings.capacity
   claim steering.is_in_range(@ratio, @settings) and steering.is_in_range(@goal, @settings)
   claim every pub method { identical(@settings, old @settings) }
-  claim every pub method except [write] { @ledger.written == old @ledger.written }
+  claim every pub method except [write] {
+    @ledger.written == old @ledger.written and @ledger.refused == old @ledger.refused
+  }
 
   // So the ratio holds while the consumer is paused, and its goal holds while the producer is.
   claim every pub method except [convert, schedule] {
@@ -81,6 +83,11 @@ pub type Matcher {
   }
 
 pub fn Matcher.new(settings: Settings) -> Matcher {
+  claim identical(result.settings, settings) and result.is_filling and result.underruns == 0
+  claim result.ratio == 1 and result.goal == 1 and result.phase == 0 and result.debt.units == 0
+  claim result.ledger.written == 0 and result.ledger.refused == 0 and result.ledger.buffered == 0
+  claim result.ledger.read == 0 and result.ledger.dropped == 0 and result.ledger.repeated == 0
+
   // The filter is fast enough beside the response time that its lag can't cause an overshoot.
   level = Level(time_constant: settings.response_seconds() / 16.0)
   Matcher { settings, ledger: Ledger(settings.capacity), level }
@@ -106,6 +113,7 @@ pub fn Matcher.write(edit self, at: Duration, count: Size) -> Size fails OutOfOr
     result == min(count, @settings.capacity - old @ledger.buffered)
       and @ledger.buffered == old @ledger.buffered + result
       and @ledger.written == old @ledger.written + result
+      and @ledger.refused == old @ledger.refused + count - result
       and @ledger.dropped == old @ledger.dropped
   }
 

@@ -22,14 +22,18 @@ test "the consumer gets each item in order, apart from marked ones, and the tota
 ) {
   var rng = random.new(seed), matcher = Matcher(twitchy), now = 0s
   var buffer = List<Int>(), written = 0, delivered = List<Int>(), discarded = Set<Int>()
+  var offered = 0
   for _ in 0..1000 {
     now += rng.below(4000) * 1us
     count = rng.below(7)
     match rng.below(41) {
       0 => for _ in 0..matcher.discard_to(4 * count) { discarded.add(buffer.remove(0)) }
-      1..=20 => for _ in 0..matcher.write(now, count) {
-        buffer.push(written)
-        written += 1
+      1..=20 => {
+        offered += count
+        for _ in 0..matcher.write(now, count) {
+          buffer.push(written)
+          written += 1
+        }
       }
       else => {
         made = matcher.schedule(now, count, (place, slip) => is_marked(buffer[place], slip))
@@ -40,6 +44,7 @@ test "the consumer gets each item in order, apart from marked ones, and the tota
     }
 
     expect matcher.ledger.buffered == buffer.size and buffer.size <= 24
+    expect matcher.ledger.refused == offered - written
   }
 
   var dropped = 0, repeated = 0
