@@ -19,6 +19,8 @@
    ratio wobble.
 8. Real drift is still found between the pauses.
 9. Items that don't fit are refused, and count as neither written nor dropped.
+10. The drift depends on my timestamps and counts alone, whatever reads, overflows and discards do
+    to the buffer.
 
 ## Other rules
 - A read is all or nothing. Items that are left when a stream ends, short of a read or of the

@@ -43,6 +43,13 @@ pub type Pace {
 pub fn Pace.new() -> Pace { Pace {} }
 
 pub fn Pace.record(edit self, settings: Settings, at: Duration, count: Size) {
+  claim never panics
+  claim terminates
+  claim if count == 0 { identical(self, old self) }
+
+  // An estimate is only ever replaced by another.
+  claim if old @slowness is not none { @slowness is not none }
+
   if count == 0 { return }
   period = settings.response_seconds() / periods_per_response
   @record_finer(settings, period, at, F64(count))
@@ -55,6 +62,13 @@ pub fn Pace.record(edit self, settings: Settings, at: Duration, count: Size) {
   if (@main_slope(settings, period) else @slope_between_pauses()) is some(slope) {
     @slowness = 1.0 + slope
   }
+}
+
+// `record` on a copy, since a claim can't make a call that edits.
+pub fn Pace.after(self, settings: Settings, at: Duration, count: Size) -> Pace {
+  var pace = self
+  pace.record(settings, at, count)
+  pace
 }
 
 // Each track's checkpoints are the next one's reports, so most calls only touch the first.

@@ -1,6 +1,7 @@
 // Laws about many calls in a row. This file is only here for its proofs, and users can't import it.
 import ./exact { Phase, Ratio, advance }
-import ./ratematch { Matcher, Schedule }
+import ./pace { Pace }
+import ./ratematch { Matcher, Schedule, Settings }
 
 pub data Marks { drop: Set<Int>, repeat: Set<Int> }
 
@@ -41,6 +42,40 @@ pub fn ratio_ignores_silence(edit matcher: Matcher, calls: [Call]) {
 
     make(edit matcher, call)
   }
+}
+
+// The drift depends on the timestamps and counts alone. After any calls, it's what two Paces find
+// when they're given each stream's reports, and know nothing of the buffer or of what a call did.
+pub fn drift_ignores_the_buffer(settings: Settings, calls: [Call]) -> ProofOnly<Bool> {
+  claim result
+
+  var matcher = Matcher(settings), producer = Stream {}, consumer = Stream {}
+  for call in calls {
+    invariant identical(matcher.settings, settings)
+    invariant matcher.last_write == producer.last and matcher.last_read == consumer.last
+    invariant matcher.has_measured(producer.pace, consumer.pace)
+
+    make(edit matcher, call)
+    match call {
+      :write(at, count) => producer.report(settings, at, count)
+      :convert(at, count, _) | :schedule(at, count, _) => consumer.report(settings, at, count)
+      :discard_to(_) => {}
+    }
+  }
+
+  proof_only(identical(matcher.drift_ppm(), ppm_between(producer.pace, consumer.pace)))
+}
+
+type Stream { last: Duration? = none, pace: Pace = Pace() }
+
+fn Stream.report(edit self, settings: Settings, at: Duration, count: Size) {
+  if @last is some(previous) and at < previous { return }
+  @last = at
+  @pace.record(settings, at, count)
+}
+
+spec fn ppm_between(producer: Pace, consumer: Pace) -> F64? {
+  ((try consumer.slowness) / (try producer.slowness) - 1.0) * 1e6
 }
 
 // Cutting a read in two changes neither the items that it takes nor the fraction that it leaves.

@@ -75,6 +75,13 @@ pub type Matcher {
 
   claim every pub method except [write] { @goal == old @goal }
 
+  // A stream's measurement changes only when that stream reports.
+  claim every pub method except [write] {
+    identical(@producer, old @producer) and @last_write == old @last_write
+  }
+
+  claim every pub method except [convert, schedule] { identical(@consumer, old @consumer) }
+
   // Only the two kinds of read use up fractions, and only `schedule` repeats anything.
   claim every pub method except [convert] { @phase == old @phase }
   claim every pub method except [schedule] {
@@ -117,6 +124,11 @@ pub fn Matcher.write(edit self, at: Duration, count: Size) -> Size fails OutOfOr
       and @ledger.dropped == old @ledger.dropped
   }
 
+  // Refused items are ticks of the producer's clock too.
+  claim if succeeds {
+    @last_write == at and identical(@producer, (old @producer).after(@settings, at, count))
+  }
+
   claim if count == 0 { @goal == old @goal }
   claim never allocates
 
@@ -140,6 +152,10 @@ pub fn Matcher.convert(edit self, at: Duration, count: Size, lookahead: Size = 0
   claim fails == (old @last_read is some(previous) and at < previous)
   claim if fails { identical(self, old self) }
   claim if succeeds { moved_gently(old self, self, at) }
+  claim if succeeds {
+    identical(@consumer, (old @consumer).after(@settings, at, count))
+  }
+
   claim never allocates
 
   // It delivers unless the buffer is filling, or lacks an item that the interpolator would need.
@@ -184,6 +200,10 @@ pub fn Matcher.schedule(
   claim fails == (old @last_read is some(previous) and at < previous)
   claim if fails { identical(self, old self) }
   claim if succeeds { moved_gently(old self, self, at) }
+  claim if succeeds {
+    identical(@consumer, (old @consumer).after(@settings, at, count))
+  }
+
   claim if succeeds {
     (result is not none) == ((old self).is_ready() and count <= old @ledger.buffered)
   }
@@ -288,6 +308,10 @@ fn time_since(last_report: Duration?, at: Duration) -> Duration {
 }
 
 // The claims above use these definitions, which are never compiled.
+
+internal spec fn Matcher.has_measured(self, producer: Pace, consumer: Pace) -> Bool {
+  identical(@producer, producer) and identical(@consumer, consumer)
+}
 
 spec fn Matcher.is_ready(self) -> Bool { not @is_filling or @ledger.buffered >= @settings.target }
 

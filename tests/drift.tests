@@ -1,4 +1,5 @@
-import ratematch { Settings }
+import random
+import ratematch { Matcher, Settings }
 import ./rig { Rig, Stream, audio }
 
 test "the ratio settles on the true drift, with the fill at its target" {
@@ -38,4 +39,46 @@ test "a large buffer with slow blocks settles without any tuning" {
   settled = rig.run(1h)
   expect 195.0 < settled.low_ppm and settled.high_ppm < 205.0
   expect settled.mean_fill.is_near(4000.0, 2.0) and rig.matcher.underruns == 0
+}
+
+test "reads that wait for the buffer to fill are ticks of the consumer's clock" {
+  // This takes 20 s to fill.
+  settings = Settings { rate: 1000.0, target: 20_000, capacity: 40_000, response_time: 10s }
+  var rig = Rig(settings, Stream { block: 10, ppm: 100.0 }, Stream { block: 10, ppm: -200.0 })
+  rig.harmless_every = each(none, 1)
+  expect rig.run(10s).drift_error < 0.5 and rig.matcher.drift_ppm() is not none
+  expect rig.matcher.ledger.read == 0
+}
+
+test "a discard keeps the drift" {
+  var rig = Rig(audio, Stream { block: 480, ppm: 100.0 }, Stream { block: 256 })
+  _ = rig.run(20s)
+  drift = rig.matcher.drift_ppm()
+  rig.buffered -= rig.matcher.discard_to(each(0, 1000))
+  expect drift is not none and rig.matcher.drift_ppm() == drift
+}
+
+test "underruns, overflows and discards make no difference to the drift" (seed: u8) {
+  roomy = Settings { rate: 1000.0, target: 100, capacity: 1000, response_time: 2s }
+  var calm = Matcher(roomy), troubled = Matcher(Settings { ..roomy, target: 12, capacity: 15 })
+  var rng = random.new(seed)
+  for block in 0..1000 {
+    written_at = block * 9999us + rng.below(500) * 1us
+    _ = calm.write(written_at, 10)
+    _ = troubled.write(written_at, 10)
+    if rng.chance(0.1) { _ = troubled.discard_to(rng.below(16)) }
+
+    read_at = block * 10ms + 5ms + rng.below(500) * 1us
+    _ = calm.convert(read_at, 10)
+    if rng.chance(0.5) {
+      _ = troubled.convert(read_at, 10, lookahead: rng.below(8))
+    } else {
+      _ = troubled.schedule(read_at, 10, (_, _) => true)
+    }
+
+    expect troubled.drift_ppm() == calm.drift_ppm()
+  }
+
+  expect calm.drift_ppm() is not none and calm.underruns == 0 and calm.ledger.refused == 0
+  expect troubled.underruns > 0 and troubled.ledger.refused > 0 and troubled.ledger.dropped > 0
 }
