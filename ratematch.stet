@@ -130,6 +130,7 @@ pub fn Matcher.write(edit self, at: Duration, count: Size) -> Size fails OutOfOr
   }
 
   claim if count == 0 { @goal == old @goal }
+  claim @debt == old @debt and @is_filling == old @is_filling and @underruns == old @underruns
   claim never allocates
 
   _ = time_since(@last_write, at)
@@ -174,7 +175,11 @@ pub fn Matcher.convert(edit self, at: Duration, count: Size, lookahead: Size = 0
       and @ledger.read == old @ledger.read + made.taken
   }
 
-  claim if succeeds and result is none { @ledger == old @ledger and @phase == old @phase }
+  claim if succeeds and result is not none {
+    @debt == old @debt and not @is_filling and @underruns == old @underruns
+  }
+
+  claim if succeeds and result is none { came_up_empty(old self, self) }
 
   if not @begin_read(at, count) { return none }
   (planned, phase) = conversion.plan(@phase, @ratio, count, lookahead, @ledger.buffered) else {
@@ -232,9 +237,8 @@ pub fn Matcher.schedule(
       and @ledger.repeated == old @ledger.repeated + made.repeats.size
   }
 
-  claim if succeeds and result is none {
-    @ledger == old @ledger and (@debt.units - old @debt.units) % units_per_item == 0
-  }
+  claim if succeeds and result is not none { not @is_filling and @underruns == old @underruns }
+  claim if succeeds and result is none { came_up_empty(old self, self) }
 
   if not @begin_read(at, count) { return none }
   if count > @ledger.buffered {
@@ -253,7 +257,12 @@ pub fn Matcher.schedule(
 pub fn Matcher.discard_to(edit self, keep: Size) -> Size {
   claim @ledger.buffered == min(keep, old @ledger.buffered)
   claim result == old @ledger.buffered - @ledger.buffered
-  claim @ledger.dropped == old @ledger.dropped + result
+  claim @ledger.dropped == old @ledger.dropped + result and @underruns == old @underruns
+  claim if result > 0 {
+    is_written_off(old @debt, @debt) and @is_filling == (old @is_filling or keep < @settings.target)
+  } else {
+    identical(self, old self)
+  }
 
   if @ledger.buffered <= keep { return 0 }
   surplus = @ledger.buffered - keep
@@ -319,6 +328,23 @@ spec fn can_convert(matcher: Matcher, ratio: Ratio, count: Int, lookahead: Int) 
   taken = (matcher.phase.units + count * ratio.units) / units_per_item
   last_item = (matcher.phase.units + (count - 1) * ratio.units) / units_per_item + lookahead
   taken <= matcher.ledger.buffered and (count == 0 or last_item < matcher.ledger.buffered)
+}
+
+// A read that returns none takes nothing, and the next has to wait for the target. If it wasn't
+// already waiting, it's an underrun.
+spec fn came_up_empty(before: Matcher, after: Matcher) -> Bool {
+  if after.ledger != before.ledger or after.phase != before.phase { return false }
+  if not after.is_filling { return false }
+  if before.is_ready() {
+    after.underruns == before.underruns + 1 and is_written_off(before.debt, after.debt)
+  } else {
+    after.underruns == before.underruns and after.debt == before.debt
+  }
+}
+
+// No whole slip is owed any more, and the fraction of one is the same, in the same direction.
+spec fn is_written_off(before: Debt, after: Debt) -> Bool {
+  after.units == before.units.sign() * (before.units.abs() % units_per_item)
 }
 
 // A read moves the ratio only toward its goal, within its limit, and not at all while filling.

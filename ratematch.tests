@@ -64,3 +64,35 @@ test "discarding below the target makes reads wait" {
   expect matcher.convert(5ms, 5) is none
   expect matcher.ledger.dropped == 25 and matcher.underruns == 0
 }
+
+// Its buffer is full, and it owes two and a half drops, or repeats if `direction` is -1.
+fn matcher_in_debt(direction: Int) -> Matcher {
+  settings = Settings { rate: 1000.0, target: 20, capacity: 40, max_trim: 250_000 }
+  var matcher = Matcher(settings)
+  _ = matcher.write(0ms, 20)
+  matcher.ratio = if direction > 0 { 1.25 } else { 0.75 }
+  _ = matcher.schedule(0ms, 10, (_, _) => false)
+  _ = matcher.write(0ms, 30)
+  expect matcher.slips_owed() == 2.5 * F64(direction) and matcher.ledger.buffered == 40
+  matcher
+}
+
+test "a discard cancels the whole slips that are owed, and keeps the fraction" {
+  direction = each(-1, 1)
+  var matcher = matcher_in_debt(direction)
+  expect matcher.discard_to(40) == 0 and matcher.slips_owed() == 2.5 * F64(direction)
+  _ = matcher.discard_to(each(0, 20, 39))
+  expect matcher.slips_owed() == 0.5 * F64(direction)
+}
+
+test "an underrun of either kind cancels the whole slips that are owed, and keeps the fraction" {
+  direction = each(-1, 1)
+  var matcher = matcher_in_debt(direction)
+  if each(true, false) {
+    expect matcher.convert(0ms, 100) is none
+  } else {
+    expect matcher.schedule(0ms, 41, (_, _) => true) is none
+  }
+
+  expect matcher.slips_owed() == 0.5 * F64(direction) and matcher.underruns == 1
+}
