@@ -2,6 +2,7 @@
 import ./exact { Phase, Ratio, advance }
 import ./pace { Pace }
 import ./ratematch { Matcher, Schedule, Settings }
+import ./slips
 
 pub data Marks { drop: Set<Int>, repeat: Set<Int> }
 
@@ -87,6 +88,41 @@ pub fn blocks_add_up(phase: Phase, ratio: Ratio, first: Size, second: Size) -> B
   (early, between) = advance(phase, ratio, first)
   (late, end) = advance(between, ratio, second)
   (early + late, end) == advance(phase, ratio, first + second)
+}
+
+// What the consumer gets from a schedule, as places in the buffer. It's a full read, in order, of
+// items that are there. Each item that leaves the buffer is in it just once, unless it was marked.
+pub fn delivered(edit matcher: Matcher, at: Duration, count: Size, marks: Marks) -> List<Int>? {
+  claim if succeeds and result is some(places) {
+    places.size == count
+      and (every i in 1..count { places[i - 1] <= places[i] })
+      and every place in places { 0 <= place < old matcher.ledger.buffered }
+  }
+
+  // An item that stays in the buffer has a copy there, so to deliver it now is a repeat.
+  claim if succeeds and result is some(places) {
+    every place in 0..old matcher.ledger.buffered {
+      stays = place >= old matcher.ledger.buffered - matcher.ledger.buffered
+      marks.allow(place, copies: places.count_of(place) + Int(stays))
+    }
+  }
+
+  made = try schedule(edit matcher, at, count, marks)
+  places = List.filled_by(count, output => made.source(output))
+  proof slips.walk_fills_the_read(made)
+  proof slips.walk_is_in_order(made, made.taken + 1)
+  prove places == made.walk(made.taken + 1)[..count]
+  prove every place in 0..old matcher.ledger.buffered {
+    marks.allow(place, copies: places.count_of(place) + Int(place >= made.taken))
+  } by {
+    slips.copies_in_walk(made, made.taken, place)
+  }
+
+  places
+}
+
+spec fn Marks.allow(self, place: Int, copies: Int) -> Bool {
+  copies == 1 or (copies == 0 and @drop.has(place)) or (copies == 2 and @repeat.has(place))
 }
 
 // A claim about a closure is proved for those that are passed, and this one can mark any places.

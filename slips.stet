@@ -1,5 +1,7 @@
 // Chooses where to drop or repeat items that can't be interpolated.
 
+part proofs/slips
+
 pub type Slip = drop | repeat
 
 // One read of whole items. It has drops or repeats, but never both. A place is an item's position,
@@ -16,13 +18,22 @@ pub type Schedule {
 }
   claim @taken + @repeats.size == @outputs + @drops.size
   claim @drops.is_empty() or @repeats.is_empty()
+  claim is_increasing(@drops) and is_increasing(@repeats)
+
+  // Each slip comes before the read is full.
+  claim every nth, place in @drops { place - nth < @outputs }
+  claim every nth, place in @repeats { place + nth < @outputs }
 
 // Returns the place of the item to deliver as an output.
 pub fn Schedule.source(self, output: Size) -> Int {
   require output < @outputs
 
+  claim @walk(@taken + 1).get(output) == result
+  claim 0 <= result < max(@outputs, @taken)
+
   skipped = @drops.size.partition_point(nth => @drops[nth] - nth <= output)
   doubled = @repeats.size.partition_point(nth => @repeats[nth] + nth < output)
+  proof finds_place(self, output, skipped, doubled)
   output + skipped - doubled
 }
 
@@ -64,4 +75,24 @@ internal fn with_repeats(
   }
 
   Schedule { outputs, taken: outputs - repeats.size, repeats }
+}
+
+// The claims above use these definitions, which are never compiled.
+
+// What a walk through the first `places` items delivers, if it skips the drops and doubles the
+// repeats.
+pub spec fn Schedule.walk(self, places: Int) -> [Int] {
+  if places <= 0 { return [] }
+  place = places - 1
+  if has_place(@drops, place) { return @walk(place) }
+  if has_place(@repeats, place) { return @walk(place) + [place, place] }
+  @walk(place) + [place]
+}
+
+pub spec fn has_place(places: [Size], place: Int) -> Bool { places.any(each => each == place) }
+
+spec fn is_increasing(places: [Size]) -> Bool {
+  every later in 0..places.size {
+    every earlier in 0..later { places[earlier] < places[later] }
+  }
 }
