@@ -16,7 +16,10 @@ pub type Conversion {
 pub fn Conversion.position(self, output: Size) -> (Int, F64) {
   require output < @outputs
 
-  claim result.0 == (@phase.units + output * @ratio.units) / units_per_item
+  spec units = @phase.units + output * @ratio.units
+  claim result.0 == units / units_per_item
+  claim 0.0 <= result.1 < 1.0
+  claim (result.1 - F64(units % units_per_item) / 1e15).abs() <= 1e-15
 
   (item, fraction) = advance(@phase, @ratio, output)
   (item, F64(fraction))

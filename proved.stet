@@ -90,6 +90,24 @@ pub fn blocks_add_up(phase: Phase, ratio: Ratio, first: Size, second: Size) -> B
   (early + late, end) == advance(phase, ratio, first + second)
 }
 
+// The item at any output's position is in the buffer, and so are those that it looks ahead to.
+pub fn interpolated_item(
+  edit matcher: Matcher,
+  at: Duration,
+  count: Size,
+  lookahead: Size,
+  output: Size,
+) -> Int? {
+  require output < count
+
+  claim if succeeds and result is some(item) {
+    item >= 0 and item + lookahead < old matcher.ledger.buffered
+  }
+
+  made = try matcher.convert(at, count, lookahead)
+  made.position(output).0
+}
+
 // What the consumer gets from a schedule, as places in the buffer. It's a full read, in order, of
 // items that are there. Each item that leaves the buffer is in it just once, unless it was marked.
 pub fn delivered(edit matcher: Matcher, at: Duration, count: Size, marks: Marks) -> List<Int>? {
