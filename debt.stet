@@ -11,7 +11,7 @@ pub type Debt {
   // Drops that are owed, or repeats if it's negative. An item is 10^15 units.
   pub readonly units: Units = 0,
   // The last read began to repeat the item that's now at the front, so it mustn't slip again.
-  is_front_repeated: Bool = false,
+  pub readonly is_front_repeated: Bool = false,
 }
 
 pub fn Debt.new() -> Debt { Debt {} }
@@ -57,6 +57,9 @@ pub fn Debt.pay(
 
 // Cancels the whole items, once the fill has been put right by other means. The fraction stays.
 pub fn Debt.write_off(edit self) { @units %= units_per_item }
+
+// The item at the front has left the buffer by other means, and the next one is free to slip.
+pub fn Debt.forget_front(edit self) { @is_front_repeated = false }
 
 // Noise in the ratio moves the debt both ways. Leaving a little of it unpaid keeps that noise from
 // becoming drops and repeats that undo each other.

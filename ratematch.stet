@@ -89,6 +89,12 @@ pub type Matcher {
       and @ledger.repeated == old @ledger.repeated
   }
 
+  // An item that's in the middle of a repeat is remembered for just as long as it's at the front.
+  claim every pub method except [schedule] {
+    @debt.is_front_repeated
+      == (old @debt.is_front_repeated and @ledger.buffered >= old @ledger.buffered)
+  }
+
 pub fn Matcher.new(settings: Settings) -> Matcher {
   claim identical(result.settings, settings) and result.is_filling and result.underruns == 0
   claim result.ratio == 1 and result.goal == 1 and result.phase == 0 and result.debt.units == 0
@@ -176,7 +182,7 @@ pub fn Matcher.convert(edit self, at: Duration, count: Size, lookahead: Size = 0
   }
 
   claim if succeeds and result is not none {
-    @debt == old @debt and not @is_filling and @underruns == old @underruns
+    @debt.units == old @debt.units and not @is_filling and @underruns == old @underruns
   }
 
   claim if succeeds and result is none { came_up_empty(old self, self) }
@@ -189,6 +195,7 @@ pub fn Matcher.convert(edit self, at: Duration, count: Size, lookahead: Size = 0
 
   @phase = phase
   @ledger.remove(planned.taken)
+  if planned.taken > 0 { @debt.forget_front() }
   @level.record(at, @fill())
   planned
 }
@@ -268,6 +275,7 @@ pub fn Matcher.discard_to(edit self, keep: Size) -> Size {
   surplus = @ledger.buffered - keep
   @ledger.remove(surplus, dropped: surplus)
   @debt.write_off()
+  @debt.forget_front()
   @level.restart(@fill(), mean: @fill())
   if keep < @settings.target { @is_filling = true }
   surplus

@@ -96,3 +96,31 @@ test "an underrun of either kind cancels the whole slips that are owed, and keep
 
   expect matcher.slips_owed() == 0.5 * F64(direction) and matcher.underruns == 1
 }
+
+// Its last read began to repeat the item at the front, and at least one more repeat is due.
+fn matcher_in_mid_repeat() -> Matcher {
+  var matcher = matcher_in_debt(-1)
+  _ = matcher.schedule(0ms, 25, (_, _) => false)
+  made = matcher.schedule(0ms, 1, (_, _) => true) else panic("there are items")
+  expect made.repeats == [0] and made.taken == 0
+  matcher
+}
+
+test "an item that's in the middle of a repeat doesn't slip again, even after an underrun" {
+  var matcher = matcher_in_mid_repeat()
+  expect matcher.schedule(0ms, 100, (_, _) => true) is none
+  _ = matcher.write(0ms, 5)
+  expect matcher.schedule(0ms, 8, (_, _) => true)?.repeats.first() == 1
+}
+
+test "the next item can slip, once a discard or a conversion has taken one in mid-repeat" {
+  var matcher = matcher_in_mid_repeat()
+  if each(true, false) {
+    expect matcher.discard_to(14) == 1
+  } else {
+    expect matcher.convert(0ms, 2)?.taken == 1
+  }
+
+  _ = matcher.write(0ms, 6)
+  expect matcher.schedule(0ms, 8, (_, _) => true)?.repeats.first() == 0
+}
