@@ -36,5 +36,6 @@
 - No drop takes the buffer below its target, and no repeat leaves it above. Slips go to the earliest
   harmless places.
 - An underrun or a discard cancels the whole slips that are owed, and keeps the fraction.
-- Items that `discard_to` removes count as dropped. Discarding to below the target makes reads wait.
+- Items that `discard_to` removes count as dropped. Discarding to below the target makes reads wait,
+  and is a discard even if there's nothing to remove. Any other call that removes nothing isn't one.
 - A matcher may be used for both kinds of read, and each kind keeps its own fraction.

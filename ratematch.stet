@@ -265,17 +265,17 @@ pub fn Matcher.discard_to(edit self, keep: Size) -> Size {
   claim @ledger.buffered == min(keep, old @ledger.buffered)
   claim result == old @ledger.buffered - @ledger.buffered
   claim @ledger.dropped == old @ledger.dropped + result and @underruns == old @underruns
-  claim if result > 0 {
+  claim if result > 0 or keep < @settings.target {
     is_written_off(old @debt, @debt) and @is_filling == (old @is_filling or keep < @settings.target)
   } else {
     identical(self, old self)
   }
 
-  if @ledger.buffered <= keep { return 0 }
-  surplus = @ledger.buffered - keep
+  surplus = max(@ledger.buffered - keep, 0)
+  if surplus == 0 and keep >= @settings.target { return 0 }
   @ledger.remove(surplus, dropped: surplus)
   @debt.write_off()
-  @debt.forget_front()
+  if surplus > 0 { @debt.forget_front() }
   @level.restart(@fill(), mean: @fill())
   if keep < @settings.target { @is_filling = true }
   surplus

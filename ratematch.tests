@@ -124,3 +124,12 @@ test "the next item can slip, once a discard or a conversion has taken one in mi
   _ = matcher.write(0ms, 6)
   expect matcher.schedule(0ms, 8, (_, _) => true)?.repeats.first() == 0
 }
+
+test "starting afresh makes reads wait, even if the last read happened to empty the buffer" {
+  var matcher = small_matcher()
+  _ = matcher.write(0ms, 20)
+  expect matcher.convert(0ms, each(19, 20)) is not none
+  _ = matcher.discard_to(0)
+  _ = matcher.write(20ms, 5)
+  expect matcher.convert(20ms, 5) is none and matcher.underruns == 0
+}
