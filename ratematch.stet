@@ -231,6 +231,19 @@ pub fn Matcher.schedule(
       and (made.repeats.is_empty() or @ledger.buffered <= @settings.target)
   }
 
+  // Slips are made just when they're due, and at the earliest harmless places.
+  claim if succeeds and result is some(made) {
+    slips_on_time(old self, @ratio, made, :drop, is_harmless)
+      and slips_on_time(old self, @ratio, made, :repeat, is_harmless)
+  }
+
+  // An item that's in the middle of a repeat stays in the buffer, and doesn't slip again.
+  claim if succeeds and result is some(made) and count > 0 {
+    @debt.is_front_repeated == slips.has_place(made.repeats, made.taken)
+  } else {
+    @debt.is_front_repeated == old @debt.is_front_repeated
+  }
+
   // What the ratio asks for is either taken or still owed, exactly.
   claim if succeeds and result is some(made) {
     made.outputs == count
@@ -336,6 +349,35 @@ spec fn can_convert(matcher: Matcher, ratio: Ratio, count: Int, lookahead: Int) 
   taken = (matcher.phase.units + count * ratio.units) / units_per_item
   last_item = (matcher.phase.units + (count - 1) * ratio.units) / units_per_item + lookahead
   taken <= matcher.ledger.buffered and (count == 0 or last_item < matcher.ledger.buffered)
+}
+
+// How many slips of a kind a read should make, if it has enough harmless places.
+spec fn slips_due(before: Matcher, ratio: Ratio, count: Int, slip: Slip) -> Int {
+  owed = before.debt.units + count * (ratio.units - units_per_item)
+  (target, buffered) = (before.settings.target, before.ledger.buffered)
+  due = match slip {
+    :drop => min(owed / units_per_item - target / 64, buffered - max(target, count))
+    :repeat => min(-owed / units_per_item - target / 64, min(target - (buffered - count), count))
+  }
+
+  max(due, 0)
+}
+
+spec fn slips_on_time(
+  before: Matcher,
+  ratio: Ratio,
+  made: Schedule,
+  slip: Slip,
+  is_harmless: pure fn(Size, Slip) -> Bool,
+) -> Bool {
+  chosen = if slip is :drop { made.drops } else { made.repeats }
+  due = slips_due(before, ratio, made.outputs, slip)
+  first = if before.debt.is_front_repeated { 1 } else { 0 }
+  chosen.size <= due
+    and (every place in chosen { place >= first })
+    and every place in first..made.taken {
+      slips.is_chosen_in_turn(place, chosen, due) or not is_harmless(place, slip)
+    }
 }
 
 // A read that returns none takes nothing, and the next has to wait for the target. If it wasn't

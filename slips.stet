@@ -48,6 +48,9 @@ internal fn with_drops(
 
   claim result.outputs == outputs and result.drops.size <= most and result.repeats.is_empty()
   claim every place in result.drops { first <= place < result.taken and is_harmless(place, :drop) }
+  claim every place in first..result.taken {
+    is_chosen_in_turn(place, result.drops, most) or not is_harmless(place, :drop)
+  }
 
   var drops = List<Size>()
   for place in first..outputs + most {
@@ -67,6 +70,9 @@ internal fn with_repeats(
 ) -> Schedule {
   claim result.outputs == outputs and result.repeats.size <= most and result.drops.is_empty()
   claim every place in result.repeats { first <= place < outputs and is_harmless(place, :repeat) }
+  claim every place in first..result.taken {
+    is_chosen_in_turn(place, result.repeats, most) or not is_harmless(place, :repeat)
+  }
 
   var repeats = List<Size>()
   for place in first..outputs {
@@ -90,6 +96,11 @@ pub spec fn Schedule.walk(self, places: Int) -> [Int] {
 }
 
 pub spec fn has_place(places: [Size], place: Int) -> Bool { places.any(each => each == place) }
+
+// A harmless place is passed over only if `most` earlier ones have been chosen.
+pub spec fn is_chosen_in_turn(place: Int, chosen: [Size], most: Int) -> Bool {
+  has_place(chosen, place) or (chosen.size == most and every each in chosen { each < place })
+}
 
 spec fn is_increasing(places: [Size]) -> Bool {
   every later in 0..places.size {
