@@ -1,7 +1,7 @@
 // Laws about many calls in a row. This file is only here for its proofs, and users can't import it.
 import ./exact { Phase, Ratio, advance }
 import ./pace { Pace }
-import ./ratematch { Matcher, Schedule, Settings }
+import ./ratematch { Matcher, Schedule, Settings, Slip }
 import ./slips
 
 pub data Marks { drop: Set<Int>, repeat: Set<Int> }
@@ -145,10 +145,17 @@ spec fn Marks.allow(self, place: Int, copies: Int) -> Bool {
 
 // A claim about a closure is proved for those that are passed, and this one can mark any places.
 pub fn schedule(edit matcher: Matcher, at: Duration, count: Size, marks: Marks) -> Schedule? {
-  matcher.schedule(at, count, (place, slip) => match slip {
+  // It's only asked about items that are in the buffer, so a user's closure can look them up.
+  claim before is_marked(_, place, _) { place < old matcher.ledger.buffered }
+
+  matcher.schedule(at, count, (place, slip) => is_marked(marks, place, slip))
+}
+
+fn is_marked(marks: Marks, place: Size, slip: Slip) -> Bool {
+  match slip {
     :drop => marks.drop.has(place)
     :repeat => marks.repeat.has(place)
-  })
+  }
 }
 
 // A report that's out of order is refused, and the laws cover that too.
