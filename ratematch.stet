@@ -158,7 +158,10 @@ pub fn Matcher.convert(edit self, at: Duration, count: Size, lookahead: Size = 0
     fails OutOfOrder {
   claim fails == (old @last_read is some(previous) and at < previous)
   claim if fails { identical(self, old self) }
-  claim if succeeds { moved_gently(old self, self, at) }
+  claim if succeeds {
+    moved_gently(old self, self, at) and moved_promptly(old self, self, at)
+  }
+
   claim if succeeds {
     identical(@consumer, (old @consumer).after(@settings, at, count))
   }
@@ -211,7 +214,10 @@ pub fn Matcher.schedule(
 ) -> Schedule? fails OutOfOrder {
   claim fails == (old @last_read is some(previous) and at < previous)
   claim if fails { identical(self, old self) }
-  claim if succeeds { moved_gently(old self, self, at) }
+  claim if succeeds {
+    moved_gently(old self, self, at) and moved_promptly(old self, self, at)
+  }
+
   claim if succeeds {
     identical(@consumer, (old @consumer).after(@settings, at, count))
   }
@@ -404,4 +410,14 @@ spec fn moved_gently(before: Matcher, after: Matcher, at: Duration) -> Bool {
     and (after.ratio.units - before.ratio.units).abs() <= before.settings.max_slew.units * micros
     and min(before.ratio, before.goal) <= after.ratio <= max(before.ratio, before.goal)
     and (not before.is_filling or after.ratio == before.ratio)
+}
+
+// Otherwise it moves as far as that limit allows, in as much of the time as it may use.
+spec fn moved_promptly(before: Matcher, after: Matcher, at: Duration) -> Bool {
+  if before.is_filling { return true }
+  time = steering.slewing_time(before.settings, at - (before.last_read else at))
+  (after.ratio.units - before.ratio.units).abs() == min(
+    (before.goal.units - before.ratio.units).abs(),
+    before.settings.max_slew.units * time.micros(),
+  )
 }

@@ -31,6 +31,11 @@ pub fn slewing_time(settings: Settings, elapsed: Duration) -> Duration {
 
   claim 0s <= result <= elapsed
 
+  // It's all of that time, or as long as the target lasts, rounded up to a microsecond.
+  spec target_micros = (F64(settings.target) / settings.rate * 1e6).ceil()
+  claim F64(result.micros()) <= target_micros
+  claim result == elapsed or F64(result.micros()) == target_micros
+
   (settings.target_seconds() * 1e6).ceil().to_int_clamped(0, elapsed.micros()) * 1us
 }
 
