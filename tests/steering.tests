@@ -1,4 +1,4 @@
-import ratematch { Settings }
+import ratematch { Matcher, Settings }
 import ./rig { Rig, Stream, audio }
 
 test "the fill settles on its target, and blocks don't make the ratio wobble" {
@@ -26,4 +26,49 @@ test "the ratio stops at its limit" {
   trace = rig.run(60s)
   expect rig.matcher.ratio == if direction > 0.0 { 1.00005 } else { 0.99995 }
   expect -50.001 < trace.low_ppm and trace.high_ppm < 50.001
+}
+
+test "a buffer that's at its target is left alone until the drift is known" {
+  var rig = Rig(audio, Stream { block: 1 }, Stream { block: 1 })
+  trace = rig.run(2s)
+  expect rig.matcher.drift_ppm() is none and -2.0 < trace.low_ppm and trace.high_ppm < 2.0
+}
+
+test "most of a small error is corrected in the response time, and not much sooner" {
+  response = each(2s, 20s, 10m)
+  settings = Settings {
+    rate: 1000.0,
+    target: 200,
+    capacity: 400,
+    max_trim: 50_000,
+    max_slew: 100_000,
+    response_time: response,
+  }
+
+  var rig = Rig(settings, Stream { block: 10 }, Stream { block: 10, due: 0.005 })
+  _ = rig.run(6 * response)
+  rig.buffered += rig.matcher.write(rig.matcher.last_write else panic("it's running"), 50)
+  _ = rig.run(response / 4)
+  expect rig.run(100ms).mean_fill > 235.0
+  _ = rig.run(response * 3 / 4)
+  expect 210.0 < rig.run(100ms).mean_fill < 220.0
+}
+
+test "a discard shows in the smoothed fill at once, so the ratio stops draining" {
+  var matcher = Matcher(audio)
+  _ = matcher.write(0s, 4800)
+  expect matcher.convert(0s, 480) is not none
+  _ = matcher.write(1m, 1)
+  expect matcher.goal == 1.001
+  _ = matcher.discard_to(2400)
+  expect matcher.smoothed_fill() == 2400.0
+  _ = matcher.write(1m, 1)
+  expect matcher.goal == 1
+}
+
+test "the block that finishes filling the buffer isn't taken for a surplus" {
+  var matcher = Matcher(audio)
+  _ = matcher.write(0s, 3000)
+  expect matcher.convert(0s, 480) is not none
+  expect matcher.smoothed_fill() == 2400.0
 }
