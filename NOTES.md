@@ -29,8 +29,8 @@
   ticks of the producer's. So neither should be retried. A report of 0 items isn't a tick.
 - After a gap between reads, the ratio moves by no more than its limit allows in the time that the
   target lasts.
-- The drift comes from about the last 6.4 response times of each stream. If pauses leave too little
-  of that to measure, the last estimate stands.
+- The drift comes from about the last 6.4 response times of each stream. If pauses and stalls leave
+  too little of that to measure, the last estimate stands.
 - A stream isn't measured if its rate is further from the claimed one than the limit for a stutter.
 - Up to a 64th of the target is left owed, in either direction, before any slip is made.
 - No drop takes the buffer below its target, and no repeat leaves it above. Slips go to the earliest

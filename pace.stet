@@ -96,6 +96,13 @@ fn Pace.finer_estimate(self, settings: Settings) -> Estimate? {
     noise = track.noise(settings, usual) else continue
     fit = track.fit(settings, period, usual, is_wary: true)
     slope = fit.slope(settings) else continue
+    margin = 3.0 * noise.seconds / fit.spread.sqrt()
+
+    // The scraps between stalls can show that there are pauses, but any other estimate is better.
+    if noise.is_often_late {
+      if best is none { best = Estimate { slope, margin, is_supported: false } }
+      continue
+    }
 
     // A longer period has more punctual checkpoints, but keeps fewer of them between two pauses.
     weight = fit.spread * period
@@ -103,7 +110,7 @@ fn Pace.finer_estimate(self, settings: Settings) -> Estimate? {
     best_weight = weight
     best = Estimate {
       slope,
-      margin: 3.0 * noise / fit.spread.sqrt(),
+      margin,
       is_supported: fit.is_supported(max(period, least_support)) or (best?.is_supported else false),
     }
   }

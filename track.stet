@@ -21,6 +21,13 @@ pub data Span { nominal: F64, lag: F64 }
 // `items` counts from the checkpoint before it.
 pub data Checkpoint { at: Duration, items: F64, span: Span }
 
+pub data Noise {
+  // How far a steady span typically strays from the usual slope.
+  seconds: F64,
+  // Stalls leave only scraps of steady running.
+  is_often_late: Bool,
+}
+
 pub type Track {
   // The last checkpoint. Before there is one, it's the first report, which may have been late.
   anchor: Duration? = none,
@@ -109,10 +116,9 @@ pub fn Track.fit(self, settings: Settings, period: F64, usual_slope: F64, is_war
   fit
 }
 
-// Returns how many seconds a steady span typically strays from the usual slope. It's none if the
-// period is too short to have a punctual report. That shows as lag that's often made up again,
-// which a pause never is.
-pub fn Track.noise(self, settings: Settings, usual_slope: F64) -> F64? {
+// This is none if the period is too short to have a punctual report. That shows as lag that's often
+// made up again, which a pause never is. Frequent stalls do too, but the spans between them agree.
+pub fn Track.noise(self, settings: Settings, usual_slope: F64) -> Noise? {
   jitter = settings.jitter.float_seconds()
 
   // A few spans can agree by chance, so this starts with one that strays by half of the jitter.
@@ -130,8 +136,10 @@ pub fn Track.noise(self, settings: Settings, usual_slope: F64) -> F64? {
     was_early = is_early
   }
 
-  if steady < steady_spans_per_recovery * recoveries { return none }
-  (squares / (steady + 1.0)).sqrt()
+  seconds = (squares / (steady + 1.0)).sqrt()
+  is_often_late = steady < steady_spans_per_recovery * recoveries
+  if is_often_late and seconds > jitter / 4.0 { return none }
+  Noise { seconds, is_often_late }
 }
 
 // Returns the lag per second, or none if that's too much to be drift.

@@ -90,6 +90,19 @@ test "pauses among stalls aren't drift" {
   expect rig.matcher.drift_ppm() is not none
 }
 
+// These would pass for 800 ppm or more. There's too little steady running to measure between them.
+test "pauses aren't drift when stalls come as often as they do" {
+  (block, pause, gap) = each((10, 4ms, 5s), (100, 4ms, 5s), (450, 4ms, 5s), (1000, 10ms, 10s))
+  var rig = Rig(two_seconds, Stream { block, ppm: 100.0 }, Stream { block: 500 })
+  if each(false, true) { _ = rig.run(200s) }
+  for _ in 0..100 {
+    rig.stall_producer(1500ms)
+    expect rig.run(gap / 2).drift_error < 5.0
+    rig.pause_producer(pause)
+    expect rig.run(gap / 2 + pause).drift_error < 5.0
+  }
+}
+
 test "pauses aren't drift when it takes a few seconds to get a punctual report" {
   producer = Stream { block: 100, ppm: 100.0, lateness: 20ms }
   var rig = Rig(two_seconds, producer, Stream { block: 100 }, seed: each(0..8))
