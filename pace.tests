@@ -83,3 +83,17 @@ test "an old rate is forgotten" {
   measured = measure(0.0, 9000, block => max(block - 2000, 0) * 1us)
   expect is_within(measured, -100.0, 0.1)
 }
+
+// By default, the limit is 3000 ppm.
+test "a stream is measured only if its rate is within the limit for a stutter" {
+  direction = each(-1.0, 1.0)
+  expect is_within(measure(direction * 2900.0, 2000, _ => 0s), direction * 2900.0, 0.5)
+  expect measure(direction * each(3100.0, 50_000.0), 2000, _ => 0s) is none
+}
+
+test "the first estimate comes at about 0.7 of the response time" {
+  seconds = each(2, 10, 100, 900)
+  settings = Settings { ..audio, response_time: seconds * 1s }
+  expect measure(120.0, 55 * seconds, _ => 0s, settings) is none
+  expect measure(120.0, 75 * seconds, _ => 0s, settings) is not none
+}

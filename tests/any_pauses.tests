@@ -90,17 +90,52 @@ test "pauses among stalls aren't drift" {
   expect rig.matcher.drift_ppm() is not none
 }
 
+// The producer stalls and pauses in turn, once each in every `gap`. Returns the worst drift error.
+fn error_among_stalls(
+  edit rig: Rig,
+  time: Duration,
+  pause: Duration,
+  stall: Duration,
+  gap: Duration,
+) -> F64 {
+  end = rig.now + time.float_seconds()
+  var error = 0.0
+  while rig.now < end {
+    rig.stall_producer(stall)
+    error = max(error, rig.run(gap / 2).drift_error)
+    rig.pause_producer(pause)
+    error = max(error, rig.run(gap / 2 + pause).drift_error)
+  }
+
+  error
+}
+
 // These would pass for 800 ppm or more. There's too little steady running to measure between them.
 test "pauses aren't drift when stalls come as often as they do" {
   (block, pause, gap) = each((10, 4ms, 5s), (100, 4ms, 5s), (450, 4ms, 5s), (1000, 10ms, 10s))
   var rig = Rig(two_seconds, Stream { block, ppm: 100.0 }, Stream { block: 500 })
   if each(false, true) { _ = rig.run(200s) }
-  for _ in 0..100 {
-    rig.stall_producer(1500ms)
-    expect rig.run(gap / 2).drift_error < 5.0
-    rig.pause_producer(pause)
-    expect rig.run(gap / 2 + pause).drift_error < 5.0
-  }
+  expect error_among_stalls(edit rig, 100 * (gap + pause), pause, stall: 1500ms, gap) < 5.0
+}
+
+// Each of these would pass for 400 ppm or more without one of the estimate's precautions. They're
+// samples, and not a promise about every such mix. See the open questions in NOTES.md.
+test "no estimate is better than a wrong one, among pauses, stalls and late reports" {
+  (response_time, block, lateness, pause, gap, stall) = each(
+    (10s, 100, 4ms, 4ms, 1s, 0ms),
+    (10s, 450, 8ms, 4ms, 1s, 0ms),
+    (40s, 10, 4ms, 4ms, 1s, 0ms),
+    (40s, 10, 0ms, 4ms, 2s, 1500ms),
+    (40s, 100, 1ms, 4ms, 2s, 1500ms),
+    (40s, 100, 4ms, 4ms, 2s, 1500ms),
+    (40s, 100, 4ms, 4ms, 10s, 1500ms),
+    (40s, 450, 4ms, 10ms, 20s, 50ms),
+  )
+
+  settings = Settings { ..two_seconds, response_time }
+  producer = Stream { block, ppm: 100.0, lateness }
+  var rig = Rig(settings, producer, Stream { block: 500 }, seed: each(0..4))
+  expect error_among_stalls(edit rig, 200s, pause, stall, gap) < 100.0
 }
 
 test "pauses aren't drift when it takes a few seconds to get a punctual report" {
