@@ -82,3 +82,38 @@ test "underruns, overflows and discards make no difference to the drift" (seed: 
   expect calm.drift_ppm() is not none and calm.underruns == 0 and calm.ledger.refused == 0
   expect troubled.underruns > 0 and troubled.ledger.refused > 0 and troubled.ledger.dropped > 0
 }
+
+test "blocks of uneven sizes give the true drift, and pauses among them don't move it" (seed: u8) {
+  var rng = random.new(seed), matcher = Matcher(audio), paused = 0s
+  var written = 0, read = 0
+  while read < 60 * 48_000 {
+    // Each stream reports a block when it's complete. The producer's items are 200 ppm longer.
+    write_size = rng.between(1, 1000)
+    written += write_size
+    if rng.below(500) == 0 { paused += 4ms }
+    _ = matcher.write(written * 1_000_200us / 48_000 + paused, write_size)
+    while read < written {
+      read_size = rng.between(1, 1000)
+      read += read_size
+      _ = matcher.convert(read * 1s / 48_000, read_size)
+    }
+
+    if matcher.drift_ppm() is some(ppm) { expect ppm.is_near(-200.0, 1.0) }
+  }
+
+  expect matcher.drift_ppm() is not none
+}
+
+test "the timestamps' origin makes no difference" {
+  origin = each(-1_000_000h, -5s, 500_000h)
+  var plain = Matcher(audio), shifted = Matcher(audio)
+  for block in 0..1500 {
+    _ = plain.write(block * 9999us, 480)
+    _ = shifted.write(origin + block * 9999us, 480)
+    expect shifted.convert(origin + block * 10ms, 480)?.taken
+      == plain.convert(block * 10ms, 480)?.taken
+    expect shifted.ratio == plain.ratio and shifted.drift_ppm() == plain.drift_ppm()
+  }
+
+  expect plain.drift_ppm() is not none
+}

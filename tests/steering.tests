@@ -1,3 +1,4 @@
+import random
 import ratematch { Matcher, Settings }
 import ./rig { Rig, Stream, audio }
 
@@ -71,4 +72,36 @@ test "the block that finishes filling the buffer isn't taken for a surplus" {
   _ = matcher.write(0s, 3000)
   expect matcher.convert(0s, 480) is not none
   expect matcher.smoothed_fill() == 2400.0
+}
+
+test "whatever the settings, the fill settles on its target and the ratio on the drift" (
+  seed: u32,
+) {
+  var rng = random.new(seed)
+  target = rng.between(200, 8000)
+  producer = Stream {
+    block: rng.between(target / 10, target / 2),
+    ppm: F64(rng.between(-300, 300)),
+  }
+
+  consumer = Stream {
+    block: rng.between(target / 10, target / 2),
+    ppm: F64(rng.between(-300, 300)),
+  }
+
+  var rig = Rig(Settings { rate: 1000.0, target, capacity: 2 * target }, producer, consumer)
+  if rng.chance(0.5) { rig.harmless_every = 1 }
+
+  response = target * 100ms
+  _ = rig.run(12 * response)
+
+  // This is long, so that a part of a sawtooth at each end doesn't show in the mean.
+  settled = rig.run(10 * response)
+
+  // Slips leave up to a 64th of the target owed.
+  owed = if rig.harmless_every is none { 0 } else { target / 64 }
+  expect settled.mean_fill.is_near(F64(target), F64(owed) + 2.0)
+  expect rig.true_drift_ppm() - 5.0 < settled.low_ppm
+    and settled.high_ppm < rig.true_drift_ppm() + 5.0
+  expect rig.matcher.underruns == 0 and rig.matcher.ledger.refused == 0
 }
