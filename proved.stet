@@ -52,7 +52,6 @@ pub fn drift_ignores_the_buffer(settings: Settings, calls: [Call]) -> ProofOnly<
 
   var matcher = Matcher(settings), producer = Stream {}, consumer = Stream {}
   for call in calls {
-    invariant identical(matcher.settings, settings)
     invariant matcher.last_write == producer.last and matcher.last_read == consumer.last
     invariant matcher.has_measured(producer.pace, consumer.pace)
 
