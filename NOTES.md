@@ -1,6 +1,16 @@
 # Notes
 
 ## Open questions
+- **Should rule 4 win over rule 8 when few reports are punctual?** Rule 4 can be broken today, when
+  short, regular pauses have too few punctual reports between them to be seen. To give no estimate
+  then would also give none to such streams that never pause. Each of these can show as 800 to
+  1000 ppm:
+  - 450 ms blocks that are up to 8 ms late, with a 10 ms pause every 10 s and a 200 s response time.
+  - 100 ms blocks that are up to 1 ms late, with a 1.5 s stall and a 4 ms pause every 5 s, and a
+    40 s response time.
+- **Should a response time of only a few blocks be refused?** It's accepted, though it breaks
+  rule 7. The ratio wobbles by a few ppm at 100 blocks, and by over 100 ppm at about 20. The default
+  is at least 200 blocks, if the target allows for two.
 - **What about a stall that's made up very slowly?** If it's made up no faster than the limit for a
   stutter (3 ms a second, by default), it looks just like a pause and then a fast clock. When that
   goes on for about a quarter of the time or more, it can be taken for them, and show as drift.
@@ -19,8 +29,8 @@
    ratio wobble.
 8. Real drift is still found between the pauses.
 9. Items that don't fit are refused, and count as neither written nor dropped.
-10. The drift depends on my timestamps and counts alone, whatever reads, overflows and discards do
-    to the buffer.
+10. The drift depends on my settings, timestamps and counts alone, whatever reads, overflows and
+    discards do to the buffer.
 
 ## Other rules
 - A read is all or nothing. Items that are left when a stream ends, short of a read or of the

@@ -66,7 +66,7 @@ fn main() {
 | `max_trim` | 1000 ppm | How far the ratio may be from 1. It has to be more than the drift. |
 | `max_slew` | 100 ppm/s | How fast the ratio may change. |
 | `jitter` | 2 ms | How late even the most punctual reports can be, including the clock's resolution. A longer delay that's never made up is a pause. If you poll for whole blocks, add the polling period. |
-| `response_time` | 10 s, or 100 times as long as the target lasts if that's more | About how long it takes to correct most of an error in the fill. |
+| `response_time` | 10 s, or 100 times as long as the target lasts if that's more | About how long it takes to correct most of an error in the fill. If it's under about 100 blocks, they make the ratio wobble. |
 
 ## Using it
 - **Timestamps** are Durations from any origin, on one clock for both streams, and say when the
@@ -76,12 +76,14 @@ fn main() {
   items to remove from the front. A pause of twice `jitter` or more is left out of the drift, at any
   target and response time, and a shorter one may not be. To measure between pauses, it's enough
   that the stream runs for three seconds and three reports at a time, with some punctual reports.
-- **A stutter** is the one exception. That's a pause in most seconds, or between most reports of a
-  stream that reports less than once a second. It may pass for drift if the stream loses no more
-  than `jitter` in each second's worth of items, plus `max_trim` of the time that they take. For a
-  stream that reports less often, read each report for each second. What it loses is the average,
-  and includes its own clock's error. By default, the limit is 3 ms in each second, or 4 ms between
-  reports that are 2 s apart.
+- **A stutter** is the one exception by design. That's a pause in most seconds, or between most
+  reports of a stream that reports less than once a second. It may pass for drift if the stream
+  loses no more than `jitter` in each second's worth of items, plus `max_trim` of the time that they
+  take. For a stream that reports less often, read each report for each second. What it loses is the
+  average, and includes its own clock's error. By default, the limit is 3 ms in each second, or 4 ms
+  between reports that are 2 s apart.
+- **A known fault:** short, regular pauses can still pass for drift, up to that limit, if stalls or
+  late reports leave only a few punctual reports between them. NOTES.md has examples.
 - **Readings** are `ratio`, `drift_ppm()`, `smoothed_fill()`, `slips_owed()`, `underruns`, and the
   totals in `ledger`. The drift is none for about the first 0.7 of the response time.
 - **Tasks** share the matcher along with the buffer, as tests/tasks.tests does.
@@ -90,24 +92,46 @@ fn main() {
   2^63 items panics.
 
 ## What's proved
-- Items written plus repeats equal items read, dropped and still buffered, and each call changes
-  those totals by just what it tells you to do.
+- Items written plus repeats equal items read, dropped and still buffered. The totals start at 0,
+  and each call changes them by just what it tells you to do. The refused total is exactly the items
+  that didn't fit.
+- You're never told to store more than fits, or to take or read an item that isn't buffered. That
+  includes a conversion's lookahead, and the places that your closure is asked about.
+- A read returns none only if it lacks the items, or is waiting for the target. It waits at the
+  start, after an underrun and after a discard to below the target. `underruns` counts exactly.
 - Fractions of an item carry over exactly, from one conversion or schedule to the next.
+  `Conversion.position` gives the exact item, and a fraction that's under 1 and right to 10^-15.
+- `Schedule.source` gives the items in order. Each is delivered once, unless it's one that you
+  marked and it's dropped, or delivered twice. A repeat that's split between two reads doesn't slip
+  again.
+- Slips are made just when they're due, at the earliest harmless places. An underrun or a discard
+  cancels the whole slips that are owed, and keeps the fraction.
 - The ratio stays in its range, and over any stretch between two reads it changes no faster than
-  its limit.
+  its limit. Within that, each read moves it as far as it may toward `goal`. A gap between reads
+  counts for no longer than the target lasts, rounded up to a microsecond.
 - The ratio holds while the consumer is silent or the buffer is filling. While the producer is
   silent, it does no more than finish the move that it had begun.
-- A schedule lists drops and repeats only at places that you marked.
-- You're never told to store more than fits, or to take more than is buffered. Once the buffer has
-  filled, a read is refused only if it lacks the items.
+- The drift depends on the settings and each stream's timestamps and counts alone. Reads that return
+  none and items that are refused still count, and a discard makes no difference. A stream that has
+  been measured never loses its estimate.
+- A report that's out of order fails, and changes nothing.
+
+The proofs stop at your buffer: they assume that you store and remove what you're told to. Those
+about schedules are for a closure that marks any fixed set of places. None says that the drift, the
+smoothed fill or the goal is a good one. The laws that span several calls are in proved.stet.
+
+## What's checked at run time
+A call panics if its settings or numbers are outside their types' ranges, if `position` or `source`
+is given an output that the read doesn't have, or if a total passes 2^63 items.
 
 ## What's only tested
-The smoothing and the estimate use floats, and are tested on simulated clocks with late reports,
-stalls and pauses:
+The smoothing, the estimate and the choice of goal use floats, and are tested on simulated clocks
+with late reports, stalls and pauses:
 - The estimate finds the true drift, leaves out pauses, and keeps to the limit for a stutter. That's
   tried with targets from 50 ms to 8 s and response times from 2 s to 15 minutes, for both streams
-  and both kinds of read, with regular and random pauses.
-- The fill settles near its target without overshooting, and blocks don't make the ratio wobble.
-- Slips are made when they're due, and noise hardly adds any.
-- `Schedule.source` delivers items in order, and repeats none more than once. That and the fraction
-  from `Conversion.position` are compared with a real buffer.
+  and both kinds of read, with regular and random pauses. Pauses among stalls and late reports are
+  only sampled.
+- The fill settles near its target without overshooting, most of an error is corrected in the
+  response time, and blocks don't make the ratio wobble.
+- Noise hardly adds any slips.
+- `slips_owed()` is the exact debt, as a float.
