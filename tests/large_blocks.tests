@@ -1,10 +1,23 @@
 // Blocks that are long beside the response time, or beside the time between two pauses.
 
+import random
 import ratematch { Settings }
 import ./rig { Rig, Stream }
 
 // An item lasts a millisecond.
 const roomy = Settings { rate: 1000.0, target: 8000, capacity: 16_000 }
+
+// Both streams have the same blocks, of 0.4 s to 4 s. The response time is from 1 s to a minute.
+fn any_rig(edit rng: random.Rng) -> Rig {
+  settings = Settings {
+    ..roomy,
+    max_trim: if rng.chance(0.5) { 1000 } else { 50_000 },
+    response_time: rng.between(1, if rng.chance(0.5) { 20 } else { 60 }) * 1s,
+  }
+
+  block = if rng.chance(0.7) { rng.between(400, 1000) } else { rng.between(1000, 4000) }
+  Rig(settings, Stream { block, ppm: F64(rng.between(-500, 500)) }, Stream { block })
+}
 
 test "one late report among the first few isn't drift" {
   settings = Settings { ..roomy, response_time: 2s }
@@ -12,4 +25,16 @@ test "one late report among the first few isn't drift" {
   _ = rig.run(500ms)
   rig.stall_producer(2900us)
   expect rig.run(1m).drift_error < 5.0 and rig.matcher.drift_ppm() is not none
+}
+
+test "whatever the blocks, no estimate rests on one report that's later than the jitter" (
+  seed: u32,
+) {
+  var rng = random.new(seed)
+  for _ in 0..10 {
+    var rig = any_rig(edit rng)
+    _ = rig.run(rng.between(1, 6 * rig.producer.block) * 1ms)
+    rig.stall_producer(rng.between(2100, if rng.chance(0.5) { 5000 } else { 100_000 }) * 1us)
+    expect rig.run(2m).drift_error < 5.0 and rig.matcher.drift_ppm() is not none
+  }
 }
