@@ -85,7 +85,8 @@ fn main() {
 - **A known fault:** short, regular pauses can still pass for drift, up to that limit, if stalls or
   late reports leave only a few punctual reports between them. NOTES.md has examples.
 - **Readings** are `ratio`, `drift_ppm()`, `smoothed_fill()`, `slips_owed()`, `underruns`, and the
-  totals in `ledger`. The drift is none for about the first 0.7 of the response time.
+  totals in `ledger`. The drift is none for about the first 0.7 of the response time, and until
+  each stream has made at least seven reports.
 - **Tasks** share the matcher along with the buffer, as tests/tasks.tests does.
 - **A call** takes under 100 ns on average with 10 ms blocks, and about 500 ns with 2 s blocks, plus
   your closure while a slip is due. Only a schedule that has a slip allocates. A total that passes

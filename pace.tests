@@ -97,3 +97,9 @@ test "the first estimate comes at about 0.7 of the response time" {
   expect measure(120.0, 55 * seconds, _ => 0s, settings) is none
   expect measure(120.0, 75 * seconds, _ => 0s, settings) is not none
 }
+
+test "with blocks that outlast the response time, the first estimate comes at the seventh" {
+  settings = Settings { ..audio, response_time: 5ms }
+  expect measure(0.0, 6, _ => 0s, settings) is none
+  expect measure(0.0, 7, _ => 0s, settings) == 0.0
+}

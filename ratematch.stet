@@ -107,7 +107,7 @@ pub fn Matcher.new(settings: Settings) -> Matcher {
 }
 
 // How much faster the producer's clock is than the consumer's. It's none until both streams have
-// run for about 0.7 of the response time.
+// run for about 0.7 of the response time, and made at least seven reports.
 pub fn Matcher.drift_ppm(self) -> F64? { (try @drift()) * 1e6 }
 
 // The recent average fill, without the sawtooth, and as if the slips that are owed had been made.

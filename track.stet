@@ -177,14 +177,17 @@ fn Span.could_be_drift(self, settings: Settings) -> Bool {
 pub data Fit {
   spread: F64 = 0.0,
   covariance: F64 = 0.0,
+  spans: F64 = 0.0,
   points_in_run: F64 = 1.0,
   // How far the run's last checkpoint is from the mean of its checkpoints.
   past_mean: Span = Span { nominal: 0.0, lag: 0.0 },
 }
 
 // Returns whether there's as much support for the slope as five checkpoints in a row give it, when
-// they're `period` seconds apart.
-pub fn Fit.is_supported(self, period: F64) -> Bool { @spread >= 10.0 * period * period }
+// they're `period` seconds apart. One long span can cover that time, but nothing would check it.
+pub fn Fit.is_supported(self, period: F64) -> Bool {
+  @spans >= 4.0 and @spread >= 10.0 * period * period
+}
 
 // Returns the lag per second, or none if that's too much to be drift. Each span was allowed the
 // jitter, which adds up to too much if there are several in a second.
@@ -200,7 +203,10 @@ fn Fit.extend(edit self, span: Span) {
   @spread += weight * nominal * nominal
   @covariance += weight * nominal * lag
   @past_mean = Span { nominal: weight * nominal, lag: weight * lag }
+  @spans += 1.0
   @points_in_run += 1.0
 }
 
-fn Fit.break_run(edit self) { self = Fit { spread: @spread, covariance: @covariance } }
+fn Fit.break_run(edit self) {
+  self = Fit { spread: @spread, covariance: @covariance, spans: @spans }
+}
