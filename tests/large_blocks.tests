@@ -38,3 +38,21 @@ test "whatever the blocks, no estimate rests on one report that's later than the
     expect rig.run(2m).drift_error < 5.0 and rig.matcher.drift_ppm() is not none
   }
 }
+
+// The producer pauses after `start`, and then once in every `gap`. Returns the worst drift error.
+fn error_among_pauses(edit rig: Rig, start: Duration, pause: Duration, gap: Duration) -> F64 {
+  _ = rig.run(start)
+  rig.pause_producer(pause)
+  rig.run_with_pauses(2m, :producer, pause, () => gap)
+}
+
+// None of these is a stutter, since no more than half of the seconds or of the reports have a
+// pause.
+test "pauses in up to half of the seconds aren't drift when blocks are large" {
+  (response_time, block, gap) =
+    each((5s, 1500, 3004ms), (10s, 450, 2104ms), (10s, 975, 2904ms), (20s, 450, 2004ms))
+
+  settings = Settings { ..roomy, response_time }
+  var rig = Rig(settings, Stream { block, ppm: 400.0 }, Stream { block: 100 })
+  expect error_among_pauses(edit rig, start: 1ms + gap * each(0..10) / 10, pause: 4ms, gap) < 5.0
+}
