@@ -56,3 +56,14 @@ test "pauses in up to half of the seconds aren't drift when blocks are large" {
   var rig = Rig(settings, Stream { block, ppm: 400.0 }, Stream { block: 100 })
   expect error_among_pauses(edit rig, start: 1ms + gap * each(0..10) / 10, pause: 4ms, gap) < 5.0
 }
+
+// There may be too little between these to measure, but then there has to be no estimate.
+test "whatever the blocks, pauses that fall just short of a stutter aren't drift" (seed: u32) {
+  var rng = random.new(seed)
+  for _ in 0..10 {
+    var rig = any_rig(edit rng)
+    pause = rng.between(4, if rng.chance(0.7) { 6 } else { 100 }) * 1ms
+    gap = pause + max(rig.producer.block, 1000) * rng.between(2010, 3000) * 1us
+    expect error_among_pauses(edit rig, start: rng.between(1, gap.ms()) * 1ms, pause, gap) < 5.0
+  }
+}
