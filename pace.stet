@@ -7,7 +7,7 @@
 
 import sorted
 import ./settings { Settings }
-import ./track { Track, spans_kept }
+import ./track { Span, Track, spans_kept }
 
 const periods_per_response = 10.0
 
@@ -89,9 +89,7 @@ fn Pace.finer_estimate(self, settings: Settings) -> Estimate? {
     period *= 2.0
     spans = track.spans()
     if spans.is_empty() { break }
-
-    // With an even number of spans, a pause in every other one can't win by one.
-    median_slope = median(spans[spans.size % 2..], (_, span) => span.slope(settings))
+    median_slope = median(in_pairs(spans), (_, span) => span.slope(settings))
     usual = without_pauses(median_slope, best) else continue
     noise = track.noise(settings, usual) else continue
     fit = track.fit(settings, period, usual, is_wary: true)
@@ -119,8 +117,10 @@ fn Pace.finer_estimate(self, settings: Settings) -> Estimate? {
 }
 
 fn Pace.main_slope(self, settings: Settings, period: F64) -> F64? {
-  estimates = @estimates[spans_kept - @main.spans().size..]
-  usual = try median(@main.spans(), (i, span) => without_pauses(span.slope(settings), estimates[i]))
+  // Until its period is twice the finest, no track is much finer, so it has to be as careful.
+  spans = if period < 2.0 * finest_period { in_pairs(@main.spans()) } else { @main.spans() }
+  estimates = @estimates[spans_kept - spans.size..]
+  usual = try median(spans, (i, span) => without_pauses(span.slope(settings), estimates[i]))
 
   // If even these checkpoints are late at times, there are none to spare, and a jump means little.
   is_wary = not @main.spans().any(span => span.is_early(usual, settings))
@@ -158,6 +158,9 @@ fn without_pauses(slope: F64?, estimate: Estimate?) -> F64? {
 
 // Pauses only add lag, so a lower slope is never ruled out.
 fn Estimate.rules_out(self, slope: F64) -> Bool { slope > @slope + @margin }
+
+// Leaves out the oldest span if it's the odd one, so a pause in every other span can't win by one.
+fn in_pairs(spans: [Span]) -> [Span] { spans[spans.size % 2..] }
 
 // The median of the slopes that aren't none.
 fn median<T: Copy>(items: [T], slope_of: fn(Int, T) -> F64?) -> F64? {

@@ -46,11 +46,15 @@ fn error_among_pauses(edit rig: Rig, start: Duration, pause: Duration, gap: Dura
   rig.run_with_pauses(2m, :producer, pause, () => gap)
 }
 
-// None of these is a stutter, since no more than half of the seconds or of the reports have a
-// pause.
+// None of these is a stutter, which takes a pause in most seconds or between most reports.
 test "pauses in up to half of the seconds aren't drift when blocks are large" {
-  (response_time, block, gap) =
-    each((5s, 1500, 3004ms), (10s, 450, 2104ms), (10s, 975, 2904ms), (20s, 450, 2004ms))
+  (response_time, block, gap) = each(
+    (5s, 1500, 3004ms),
+    (7s, 489, 2120ms),
+    (10s, 450, 2104ms),
+    (10s, 975, 2904ms),
+    (20s, 450, 2004ms),
+  )
 
   settings = Settings { ..roomy, response_time }
   var rig = Rig(settings, Stream { block, ppm: 400.0 }, Stream { block: 100 })
