@@ -92,7 +92,14 @@ fn Pace.finer_estimate(self, settings: Settings) -> Estimate? {
     median_slope = median(in_pairs(spans), (_, span) => span.slope(settings))
     usual = without_pauses(median_slope, best) else continue
     noise = track.noise(settings, usual) else continue
-    fit = track.fit(settings, period, usual, is_wary: true)
+    var fit = track.fit(settings, period, usual, is_wary: true)
+    is_supported = fit.is_supported(max(period, least_support))
+
+    // Runs that are too short to measure can still show that there are pauses between them.
+    if best is none and not is_supported and noise.is_clear {
+      fit = track.rough_fit(settings, usual)
+    }
+
     slope = fit.slope(settings) else continue
     margin = 3.0 * noise.seconds / fit.spread.sqrt()
 
@@ -106,11 +113,7 @@ fn Pace.finer_estimate(self, settings: Settings) -> Estimate? {
     weight = fit.spread * period
     if weight <= best_weight { continue }
     best_weight = weight
-    best = Estimate {
-      slope,
-      margin,
-      is_supported: fit.is_supported(max(period, least_support)) or (best?.is_supported else false),
-    }
+    best = Estimate { slope, margin, is_supported: is_supported or (best?.is_supported else false) }
   }
 
   best

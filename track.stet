@@ -14,6 +14,9 @@ pub const spans_kept = 64
 // A track's checkpoints are punctual if it has this many steady spans for each stall.
 const steady_spans_per_recovery = 8.0
 
+// Late checkpoints would hardly go this many spans without a recovery.
+const spans_to_show_lateness = 12
+
 // From one checkpoint to the next: the seconds that its items last at the claimed rate, and how
 // many more they took.
 pub data Span { nominal: F64, lag: F64 }
@@ -26,6 +29,8 @@ pub data Noise {
   seconds: F64,
   // Stalls leave only scraps of steady running.
   is_often_late: Bool,
+  // The steady spans can't be chance: they agree closely, or no checkpoint of many was late.
+  is_clear: Bool,
 }
 
 pub type Track {
@@ -116,6 +121,16 @@ pub fn Track.fit(self, settings: Settings, period: F64, usual_slope: F64, is_war
   fit
 }
 
+// Fits every steady span, even one that ends on a late checkpoint. That errs toward more lag.
+pub fn Track.rough_fit(self, settings: Settings, usual_slope: F64) -> Fit {
+  var fit = Fit {}
+  for span in @spans() {
+    if span.is_steady(usual_slope, settings) { fit.extend(span) } else { fit.break_run() }
+  }
+
+  fit
+}
+
 // This is none if the period is too short to have a punctual report. That shows as lag that's often
 // made up again, which a pause never is. Frequent stalls do too, but the spans between them agree.
 pub fn Track.noise(self, settings: Settings, usual_slope: F64) -> Noise? {
@@ -138,8 +153,10 @@ pub fn Track.noise(self, settings: Settings, usual_slope: F64) -> Noise? {
 
   seconds = (squares / (steady + 1.0)).sqrt()
   is_often_late = steady < steady_spans_per_recovery * recoveries
-  if is_often_late and seconds > jitter / 4.0 { return none }
-  Noise { seconds, is_often_late }
+  is_clear =
+    seconds <= jitter / 4.0 or (recoveries == 0.0 and @span_count >= spans_to_show_lateness)
+  if is_often_late and not is_clear { return none }
+  Noise { seconds, is_often_late, is_clear }
 }
 
 // Returns the lag per second, or none if that's too much to be drift.
