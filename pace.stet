@@ -56,12 +56,15 @@ pub fn Pace.record(edit self, settings: Settings, at: Duration, count: Size) {
   if @main.record(settings, period, at, F64(count)) is none { return }
 
   for i in 1..spans_kept { @estimates[i - 1] = @estimates[i] }
-  @estimates[spans_kept - 1] = @finer_estimate(settings)
+  newest = @finer_estimate(settings)
+  @estimates[spans_kept - 1] = newest
 
   // If pauses have left too little to go on, the last estimate stands.
-  if (@main_slope(settings, period) else @slope_between_pauses()) is some(slope) {
-    @slowness = 1.0 + slope
-  }
+  slope = (@main_slope(settings, period) else @slope_between_pauses()) else return
+
+  // The first one may stand for good, and most of its spans were judged by tracks that knew little.
+  if @slowness is none and newest is some(finer) and finer.rules_out(slope) { return }
+  @slowness = 1.0 + slope
 }
 
 // `record` on a copy, since a claim can't make a call that edits.
