@@ -57,3 +57,14 @@ test "with no harmless place for hours, the debt stays bounded and the stream re
   _ = rig.run(5m)
   expect rig.run(1m).mean_fill.is_near(20.0, 1.1) and rig.matcher.underruns == underruns
 }
+
+test "the fill returns to its target when reads give up on slips, and become conversions" {
+  var rig = Rig(audio, Stream { block: 480, ppm: each(-200.0, 200.0) }, Stream { block: 256 })
+  rig.harmless_every = 0
+  _ = rig.run(120s)
+  expect rig.matcher.slips_owed().abs() > 1000.0
+
+  rig.harmless_every = none
+  _ = rig.run(120s)
+  expect rig.run(10s).mean_fill.is_near(2400.0, 2.0) and rig.matcher.underruns == 0
+}
