@@ -105,3 +105,39 @@ test "whatever the settings, the fill settles on its target and the ratio on the
     and settled.high_ppm < rig.true_drift_ppm() + 5.0
   expect rig.matcher.underruns == 0 and rig.matcher.ledger.refused == 0
 }
+
+type Event =
+  | convert
+  | schedule
+  | schedule_with_nothing_harmless
+  | pause_producer
+  | pause_consumer
+  | discard
+
+type History = List<Event> where it.size <= 6
+
+test "whatever has happened before, the fill settles on its target" (history: History, seed: u16) {
+  var rng = random.new(seed)
+  settings = Settings { rate: 1000.0, target: 200, capacity: 400, max_trim: 5000, max_slew: 1000 }
+  producer = Stream { block: 50, ppm: F64(rng.between(-2000, 2000)) }
+  var rig = Rig(settings, producer, Stream { block: 32 })
+  for event in history {
+    match event {
+      :convert => rig.harmless_every = none
+      :schedule => rig.harmless_every = 10
+      :schedule_with_nothing_harmless => rig.harmless_every = 0
+      :pause_producer => rig.pause_producer(rng.below(1000) * 1ms)
+      :pause_consumer => rig.pause_consumer(rng.below(1000) * 1ms)
+      :discard => rig.buffered -= rig.matcher.discard_to(rng.below(400))
+    }
+
+    _ = rig.run(rng.between(1, 60_000) * 1ms)
+  }
+
+  rig.harmless_every = if rng.chance(0.5) { none } else { 1 }
+  _ = rig.run(4m)
+
+  // Slips leave up to a 64th of the target owed.
+  owed = if rig.harmless_every is none { 0.0 } else { 3.0 }
+  expect rig.run(20s).mean_fill.is_near(200.0, owed + 2.0)
+}
