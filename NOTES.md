@@ -48,4 +48,6 @@
 - An underrun or a discard cancels the whole slips that are owed, and keeps the fraction.
 - Items that `discard_to` removes count as dropped. Discarding to below the target makes reads wait,
   and is a discard even if there's nothing to remove. Any other call that removes nothing isn't one.
-- A matcher may be used for both kinds of read, and each kind keeps its own fraction.
+- A matcher may be used for both kinds of read, and each kind keeps its own fraction. Once
+  conversions have delivered the target with no schedule between them, the whole slips that are owed
+  are canceled, and the ratio steers the fill back instead.

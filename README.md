@@ -106,7 +106,8 @@ fn main() {
   marked and it's dropped, or delivered twice. A repeat that's split between two reads doesn't slip
   again.
 - Slips are made just when they're due, at the earliest harmless places. An underrun or a discard
-  cancels the whole slips that are owed, and keeps the fraction.
+  cancels the whole slips that are owed, and keeps the fraction. So do conversions, once they've
+  delivered the target with no schedule between them. Nothing else cancels any.
 - The ratio stays in its range, and over any stretch between two reads it changes no faster than
   its limit. Within that, each read moves it as far as it may toward `goal`. A gap between reads
   counts for no longer than the target lasts, rounded up to a microsecond.

@@ -12,6 +12,8 @@ pub type Debt {
   pub readonly units: Units = 0,
   // The last read began to repeat the item that's now at the front, so it mustn't slip again.
   pub readonly is_front_repeated: Bool = false,
+  // The items that conversions have delivered since the last schedule, up to the target.
+  pub readonly converted: Size = 0,
 }
 
 pub fn Debt.new() -> Debt { Debt {} }
@@ -50,12 +52,20 @@ pub fn Debt.pay(
   @units = Units.of(owed - paid) else panic("a total stays under 2^63 items")
   if count > 0 {
     @is_front_repeated = schedule.repeats.last() == schedule.taken
+    @converted = 0
   }
 
   schedule
 }
 
-// Cancels the whole items, once the fill has been put right by other means. The fraction stays.
+// Only a schedule can pay. So once conversions have delivered the target with none between them,
+// the debt lapses, and the ratio is left to put the fill right.
+pub fn Debt.count_conversion(edit self, settings: Settings, count: Size) {
+  @converted = min(@converted + count, settings.target)
+  if @converted == settings.target { @write_off() }
+}
+
+// Cancels the whole items, when the fill is put right by other means. The fraction stays.
 pub fn Debt.write_off(edit self) { @units %= units_per_item }
 
 // The item at the front has left the buffer by other means, and the next one is free to slip.

@@ -89,6 +89,8 @@ pub type Matcher {
       and @ledger.repeated == old @ledger.repeated
   }
 
+  claim every pub method except [convert, schedule] { @debt.converted == old @debt.converted }
+
   // An item that's in the middle of a repeat is remembered for just as long as it's at the front.
   claim every pub method except [schedule] {
     @debt.is_front_repeated
@@ -184,10 +186,8 @@ pub fn Matcher.convert(edit self, at: Duration, count: Size, lookahead: Size = 0
       and @ledger.read == old @ledger.read + made.taken
   }
 
-  claim if succeeds and result is not none {
-    @debt.units == old @debt.units and not @is_filling and @underruns == old @underruns
-  }
-
+  claim if succeeds and result is not none { lapses_on_time(old self, self, count) }
+  claim if succeeds and result is not none { not @is_filling and @underruns == old @underruns }
   claim if succeeds and result is none { came_up_empty(old self, self) }
 
   if not @begin_read(at, count) { return none }
@@ -198,6 +198,7 @@ pub fn Matcher.convert(edit self, at: Duration, count: Size, lookahead: Size = 0
 
   @phase = phase
   @ledger.remove(planned.taken)
+  @debt.count_conversion(@settings, count)
   if planned.taken > 0 { @debt.forget_front() }
   @level.record(at, @fill())
   planned
@@ -249,6 +250,10 @@ pub fn Matcher.schedule(
   } else {
     @debt.is_front_repeated == old @debt.is_front_repeated
   }
+
+  // Conversions that come now and then between schedules never add up to a lapse.
+  claim @debt.converted
+    == if succeeds and result is not none and count > 0 { 0 } else { old @debt.converted }
 
   // What the ratio asks for is either taken or still owed, exactly.
   claim if succeeds and result is some(made) {
@@ -390,11 +395,21 @@ spec fn slips_on_time(
 // already waiting, it's an underrun.
 spec fn came_up_empty(before: Matcher, after: Matcher) -> Bool {
   if after.ledger != before.ledger or after.phase != before.phase { return false }
-  if not after.is_filling { return false }
+  if not after.is_filling or after.debt.converted != before.debt.converted { return false }
   if before.is_ready() {
     after.underruns == before.underruns + 1 and is_written_off(before.debt, after.debt)
   } else {
     after.underruns == before.underruns and after.debt == before.debt
+  }
+}
+
+// The debt stands until conversions have delivered the target since the last schedule.
+spec fn lapses_on_time(before: Matcher, after: Matcher, count: Int) -> Bool {
+  converted = before.debt.converted + count
+  if converted < before.settings.target {
+    after.debt.converted == converted and after.debt.units == before.debt.units
+  } else {
+    after.debt.converted == before.settings.target and is_written_off(before.debt, after.debt)
   }
 }
 

@@ -97,6 +97,16 @@ test "an underrun of either kind cancels the whole slips that are owed, and keep
   expect matcher.slips_owed() == 0.5 * F64(direction) and matcher.underruns == 1
 }
 
+test "the whole slips that are owed lapse once conversions alone have delivered the target" {
+  direction = each(-1, 1)
+  var matcher = matcher_in_debt(direction)
+  matcher.ratio = 1
+  expect matcher.convert(0ms, 10) is not none
+  expect matcher.schedule(0ms, 1, (_, _) => false) is not none
+  expect matcher.convert(0ms, 19) is not none and matcher.slips_owed() == 2.5 * F64(direction)
+  expect matcher.convert(0ms, 1) is not none and matcher.slips_owed() == 0.5 * F64(direction)
+}
+
 // Its last read began to repeat the item at the front, and at least one more repeat is due.
 fn matcher_in_mid_repeat() -> Matcher {
   var matcher = matcher_in_debt(-1)

@@ -62,7 +62,7 @@ test "the fill returns to its target when reads give up on slips, and become con
   var rig = Rig(audio, Stream { block: 480, ppm: each(-200.0, 200.0) }, Stream { block: 256 })
   rig.harmless_every = 0
   _ = rig.run(120s)
-  expect rig.matcher.slips_owed().abs() > 1000.0
+  expect rig.matcher.slips_owed().abs() > 900.0
 
   rig.harmless_every = none
   _ = rig.run(120s)
