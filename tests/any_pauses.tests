@@ -118,6 +118,14 @@ test "pauses aren't drift when stalls come as often as they do" {
   expect error_among_stalls(edit rig, 100 * (gap + pause), pause, stall: 1500ms, gap) < 5.0
 }
 
+// These would pass for 800 ppm.
+test "pauses among frequent stalls aren't drift when reports are a little late too" {
+  settings = Settings { ..two_seconds, response_time: 40s }
+  producer = Stream { block: 100, ppm: 100.0, lateness: 1ms }
+  var rig = Rig(settings, producer, Stream { block: 500 }, seed: each(0..20))
+  expect error_among_stalls(edit rig, 10m, pause: 4ms, stall: 1500ms, gap: 5s) < 300.0
+}
+
 // Each of these would pass for 400 ppm or more without one of the estimate's precautions. They're
 // samples, and not a promise about every such mix. See the open questions in NOTES.md.
 test "no estimate is better than a wrong one, among pauses, stalls and late reports" {
