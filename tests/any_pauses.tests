@@ -126,6 +126,23 @@ test "pauses among frequent stalls aren't drift when reports are a little late t
   expect error_among_stalls(edit rig, 10m, pause: 4ms, stall: 1500ms, gap: 5s) < 300.0
 }
 
+// The pauses would pass for 660 ppm or more. Noise in such short runs can come to over 100.
+test "pauses among stalls aren't drift if the other reports are within half of the jitter" (
+  seed: u32,
+) {
+  var rng = random.new(seed)
+  settings = Settings { ..two_seconds, response_time: rng.between(20, 60) * 1s }
+  producer = Stream {
+    block: rng.between(50, 150),
+    ppm: F64(rng.between(-500, 500)),
+    lateness: rng.between(0, 1000) * 1us,
+  }
+
+  var rig = Rig(settings, producer, Stream { block: 500 }, seed)
+  (stall, gap) = (rng.between(1000, 1500) * 1ms, rng.between(4500, 6000) * 1ms)
+  expect error_among_stalls(edit rig, 5m, pause: 4ms, stall, gap) < 300.0
+}
+
 // Each of these would pass for 400 ppm or more without one of the estimate's precautions. They're
 // samples, and not a promise about every such mix. See the open questions in NOTES.md.
 test "no estimate is better than a wrong one, among pauses, stalls and late reports" {
