@@ -106,9 +106,14 @@ fn Pace.finer_estimate(self, settings: Settings) -> Estimate? {
     slope = fit.slope(settings) else continue
     margin = 3.0 * noise.seconds / fit.spread.sqrt()
 
-    // The scraps between stalls can show that there are pauses, but any other estimate is better.
+    // The scraps between stalls can show that there are pauses, but they carry no weight.
     if noise.is_often_late {
       if best is none { best = Estimate { slope, margin, is_supported: false } }
+      continue
+    }
+
+    // They only give way to an estimate that can be reported, or that rules out as much.
+    if best is some(scraps) and best_weight == 0.0 and not is_supported and margin > scraps.margin {
       continue
     }
 

@@ -126,7 +126,8 @@ test "pauses among frequent stalls aren't drift when reports are a little late t
   expect error_among_stalls(edit rig, 10m, pause: 4ms, stall: 1500ms, gap: 5s) < 300.0
 }
 
-// The pauses would pass for 660 ppm or more. Noise in such short runs can come to over 100.
+// The pauses would pass for 660 ppm or more. The runs between them are so short that late reports
+// can put an estimate about 300 ppm off, even with pauses that are far too long to pass for drift.
 test "pauses among stalls aren't drift if the other reports are within half of the jitter" (
   seed: u32,
 ) {
@@ -140,7 +141,7 @@ test "pauses among stalls aren't drift if the other reports are within half of t
 
   var rig = Rig(settings, producer, Stream { block: 500 }, seed)
   (stall, gap) = (rng.between(1000, 1500) * 1ms, rng.between(4500, 6000) * 1ms)
-  expect error_among_stalls(edit rig, 5m, pause: 4ms, stall, gap) < 300.0
+  expect error_among_stalls(edit rig, 5m, pause: 4ms, stall, gap) < 500.0
 }
 
 // Each of these would pass for 400 ppm or more without one of the estimate's precautions. They're
