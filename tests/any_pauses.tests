@@ -126,6 +126,14 @@ test "pauses among frequent stalls aren't drift when reports are a little late t
   expect error_among_stalls(edit rig, 10m, pause: 4ms, stall: 1500ms, gap: 5s) < 300.0
 }
 
+// The stall holds up its last report by just over a millisecond.
+test "a stall that ends on a slightly late report doesn't hide the pauses" {
+  settings = Settings { ..two_seconds, response_time: 57s }
+  producer = Stream { block: 106, ppm: 112.0, lateness: 403us }
+  var rig = Rig(settings, producer, Stream { block: 500 }, seed: 1_483_611_301)
+  expect error_among_stalls(edit rig, 5m, pause: 4ms, stall: 1485ms, gap: 4789ms) < 300.0
+}
+
 // The pauses would pass for 660 ppm or more. The runs between them are so short that late reports
 // can put an estimate about 300 ppm off, even with pauses that are far too long to pass for drift.
 test "pauses among stalls aren't drift if the other reports are within half of the jitter" (
