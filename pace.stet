@@ -112,9 +112,9 @@ fn Pace.finer_estimate(self, settings: Settings) -> Estimate? {
       continue
     }
 
-    // They only give way to an estimate that can be reported, or that rules out as much.
-    if best is some(scraps) and best_weight == 0.0 and not is_supported and margin > scraps.margin {
-      continue
+    // They only give way to an estimate that agrees with them, and can be reported or is as sure.
+    if best is some(scraps) and best_weight == 0.0 {
+      if scraps.rules_out(slope) or (not is_supported and margin > scraps.margin) { continue }
     }
 
     // A longer period has more punctual checkpoints, but keeps fewer of them between two pauses.

@@ -121,11 +121,11 @@ pub fn Track.fit(self, settings: Settings, period: F64, usual_slope: F64, is_war
   fit
 }
 
-// Fits every steady span, even one that ends on a late checkpoint. That errs toward more lag.
+// Fits every calm span, even one that ends on a late checkpoint. That errs toward more lag.
 pub fn Track.rough_fit(self, settings: Settings, usual_slope: F64) -> Fit {
   var fit = Fit {}
-  for span in @spans() {
-    if span.is_steady(usual_slope, settings) { fit.extend(span) } else { fit.break_run() }
+  for i, span in @spans() {
+    if @is_calm(i, usual_slope, settings) { fit.extend(span) } else { fit.break_run() }
   }
 
   fit
@@ -139,8 +139,8 @@ pub fn Track.noise(self, settings: Settings, usual_slope: F64) -> Noise? {
   // A few spans can agree by chance, so this starts with one that strays by half of the jitter.
   var squares = jitter * jitter / 4.0, steady = 0.0
   var recoveries = 0.0, was_early = false
-  for span in @spans() {
-    if span.is_steady(usual_slope, settings) {
+  for i, span in @spans() {
+    if @is_calm(i, usual_slope, settings) {
       squares += span.excess(usual_slope).powi(2)
       steady += 1.0
     }
@@ -157,6 +157,16 @@ pub fn Track.noise(self, settings: Settings, usual_slope: F64) -> Noise? {
     seconds <= jitter / 4.0 or (recoveries == 0.0 and @span_count >= spans_to_show_lateness)
   if is_often_late and not is_clear { return none }
   Noise { seconds, is_often_late, is_clear }
+}
+
+// A steady span, unless it makes up the last of a stall. That may be less than the jitter.
+fn Track.is_calm(self, i: Size, usual_slope: F64, settings: Settings) -> Bool {
+  proved require i < @span_count
+
+  ends_stall = i > 0
+    and @kept[i - 1].is_early(usual_slope, settings)
+    and @kept[i].excess(usual_slope) < -settings.jitter.float_seconds() / 4.0
+  @kept[i].is_steady(usual_slope, settings) and not ends_stall
 }
 
 // Returns the lag per second, or none if that's too much to be drift.
