@@ -66,6 +66,14 @@ test "a long response time makes up for reports that are seldom punctual" {
   expect rig.run(20m).drift_error < 4.0
 }
 
+// Only one report in six is within the jitter, so even the main track's checkpoints are often late.
+test "a stream that never pauses is measured, even if it has no checkpoint to spare" {
+  settings = Settings { ..two_seconds, response_time: 100s }
+  producer = Stream { block: 1000, ppm: 100.0, lateness: 12ms }
+  var rig = Rig(settings, producer, Stream { block: 500 }, seed: each(0..20))
+  expect rig.run(200s).drift_error < 100.0 and rig.matcher.drift_ppm() is not none
+}
+
 test "stalls that are made up change nothing, however often they come" {
   (stall, gap) = each((5ms, 1s), (500ms, 2s), (1500ms, 3s), (5s, 15s))
   var rig = Rig(two_seconds, Stream { block: 20, ppm: each(-300.0, 300.0) }, Stream { block: 100 })
@@ -85,6 +93,19 @@ test "pauses among stalls aren't drift" {
     rig.stall_producer(stall)
     expect rig.run(gap).drift_error < 5.0
     rig.pause_producer(10ms)
+  }
+
+  expect rig.matcher.drift_ppm() is not none
+}
+
+// Only the finest track has enough to report here, and a coarser one has the better slope.
+test "the drift is found between frequent pauses, with a stall among them now and then" {
+  var rig = Rig(two_seconds, Stream { block: 40, ppm: 100.0 }, Stream { block: 500 })
+  for n in 0..100 {
+    if n % 3 == 0 { rig.stall_producer(1500ms) }
+    expect rig.run(1250ms).drift_error < 5.0
+    rig.pause_producer(10ms)
+    expect rig.run(1260ms).drift_error < 5.0
   }
 
   expect rig.matcher.drift_ppm() is not none

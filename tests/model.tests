@@ -131,3 +131,30 @@ test "no setting or report causes a panic, or a reading that isn't a number" (
     if matcher.drift_ppm() is some(ppm) { expect ppm.is_finite() }
   }
 }
+
+// Generated calls are seldom regular enough for there to be a drift, and these are.
+test "whatever the settings, punctual streams are found not to drift" (
+  tuning: Tuning,
+  start: Duration,
+  count: Size,
+  seconds: u16,
+) {
+  (block, period) = (count % (1 << 49) + 1, Int(seconds) + 1)
+  var matcher = Matcher(Settings {
+    rate: F64(block) / F64(period),
+    target: block,
+    capacity: 2 * block,
+    max_trim: tuning.trim,
+    max_slew: tuning.slew,
+    jitter: tuning.jitter,
+    response_time: min(tuning.response else 1h, period * 10s),
+  })
+
+  for n in 0..30 {
+    at = start / 2 + n * period * 1s
+    _ = matcher.write(at, block)
+    _ = matcher.convert(at, block)
+  }
+
+  expect matcher.drift_ppm() is some(ppm) and ppm.abs() < 0.001
+}
