@@ -71,3 +71,24 @@ test "whatever the blocks, pauses that fall just short of a stutter aren't drift
     expect error_among_pauses(edit rig, start: rng.between(1, gap.ms()) * 1ms, pause, gap) < 5.0
   }
 }
+
+// These would pass for 1300 ppm or more. Noise in runs of two or three reports can be half of that.
+test "frequent pauses aren't drift when large blocks are up to half of the jitter late" {
+  (response_time, block, gap) = each((20s, 972, 3s), (40s, 966, 2700ms), (60s, 950, 2500ms))
+  settings = Settings { ..roomy, max_trim: 50_000, response_time }
+  producer = Stream { block, ppm: 400.0, lateness: 1ms }
+  var rig = Rig(settings, producer, Stream { block: 100 }, seed: each(0..20))
+  expect error_among_pauses(edit rig, start: 1ms, pause: 4ms, gap) < 700.0
+}
+
+test "spans that agree by chance seldom hold up the estimate for blocks that are very late" {
+  var measured = 0
+  for seed in 0..100 {
+    producer = Stream { block: 450, ppm: 100.0, lateness: 20ms }
+    var rig = Rig(Settings { ..roomy, response_time: 100s }, producer, Stream { block: 500 }, seed)
+    _ = rig.run(100s)
+    measured += Int(rig.matcher.drift_ppm() is not none)
+  }
+
+  expect measured >= 75
+}

@@ -56,6 +56,14 @@ test "a clock that changes its rate is followed between the pauses" {
   expect rig.run_with_pauses(1m, :producer, 10ms, () => 10s) < 5.0
 }
 
+test "a clock that speeds up is followed before its old rate has been forgotten" {
+  var rig = start(Settings { ..audio, response_time: 40s }, ppm: 100.0)
+  _ = rig.run(5m)
+  rig.producer.ppm = 300.0
+  _ = rig.run(160s)
+  expect rig.matcher.drift_ppm() is some(ppm) and 200.0 < ppm < 300.0
+}
+
 test "when the pauses stop, the fill goes back to its target and not past it" {
   var rig = start(two_seconds)
   _ = rig.run_with_pauses(20m, :producer, 10ms, () => 20s)
