@@ -17,9 +17,11 @@ fn main() {
   start = Clock.monotonic()
 
   // Whenever the producer has a block. Items that don't fit are lost.
-  block = List.filled(960, 0.5)
-  stored = matcher.write(Clock.monotonic() - start, block.size)
-  buffer.extend(block[..stored])
+  block = List.filled(480, 0.5)
+  for _ in 0..2 {
+    stored = matcher.write(Clock.monotonic() - start, block.size)
+    buffer.extend(block[..stored])
+  }
 
   // Whenever the consumer needs one. While the buffer fills, it gets none, and plays silence.
   var out = [0.0; 256]
@@ -62,7 +64,7 @@ fn main() {
 |-|-|-|
 | `rate` | | Items per second, as both streams claim. |
 | `target` | | The average fill to aim for. Allow for a block of each stream, and for late reports. |
-| `capacity` | | What the buffer holds. It can't be under the target, and twice that is usual. |
+| `capacity` | | What the buffer holds. Twice the target is usual, and it can't be under the target. Leave room above that for a block of each stream, or the ratio will keep the buffer overflowing. |
 | `max_trim` | 1000 ppm | How far the ratio may be from 1. It has to be more than the drift. |
 | `max_slew` | 100 ppm/s | How fast the ratio may change. |
 | `jitter` | 2 ms | How late even the most punctual reports can be, including the clock's resolution. A longer delay that's never made up is a pause. If you poll for whole blocks, add the polling period. |

@@ -19,7 +19,8 @@ pub data Settings {
   rate: Rate,
   // The average fill to aim for. Allow for a block of each stream, and for late reports.
   target: Size,
-  // The most items that the buffer holds. Twice the target is usual.
+  // The most items that the buffer holds. Twice the target is usual. Leave room above the target
+  // for a block of each stream, or steering toward it will keep the buffer overflowing.
   capacity: Size,
   // How far the ratio may be from 1. It has to be more than the drift, and a stream whose rate is
   // much further than this from the claimed one isn't measured.
