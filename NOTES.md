@@ -2,18 +2,30 @@
 
 ## Open questions
 - **Should rule 4 win over rule 8 when few reports are punctual?** Rule 4 can be broken today, when
-  short, regular pauses have too few punctual reports between them to be seen. To give no estimate
-  then would also give none to such streams that never pause. Each of these can show as 800 to
-  1000 ppm:
-  - 450 ms blocks that are up to 8 ms late, with a 10 ms pause every 10 s and a 200 s response time.
-  - 100 ms blocks that are up to 1 ms late, with a 1.5 s stall and a 4 ms pause every 5 s, and a
-    40 s response time.
+  short, frequent pauses are hard to tell from late reports or stalls. It's likeliest when reports
+  are later than the pauses are long, and it can happen at the default settings. A false estimate
+  stands until there's a better one, which may be never. In 20 runs of 20 minutes each:
+  - 450 ms blocks up to 8 ms late, a 10 ms pause every 10 s and a 2 s target: 9 showed up to
+    1000 ppm, and 8 still did at the end.
+  - 10 ms blocks up to 20 ms late, a 4 ms pause every 3 s and a 100 ms target: 12 showed up to
+    1500 ppm for a time.
+  - 450 ms blocks up to 2 ms late, a 4 ms pause every 2.1 s and a 2 s target: 2 showed 1700 ppm.
+
+  Each known way to do better makes late reports matter more. Always making the main fit wary, in
+  `main_slope`, removes about a fifth of such cases, and leaves about 1 in 100 late streams that
+  never pause with no estimate.
 - **Should a response time of only a few blocks be refused?** It's accepted, though it breaks
   rule 7. The ratio wobbles by a few ppm at 100 blocks, and by over 100 ppm at about 20. The default
   is at least 200 blocks, if the target allows for two.
+- **Should a capacity that's barely over the target be refused?** It's accepted, though the fill
+  can't then average the target, so the ratio keeps the buffer overflowing. Like the response time,
+  what's enough depends on the blocks, which the settings don't give.
 - **What about a stall that's made up very slowly?** If it's made up no faster than the limit for a
-  stutter (3 ms a second, by default), it looks just like a pause and then a fast clock. When that
-  goes on for about a quarter of the time or more, it can be taken for them, and show as drift.
+  stutter (3 ms a second, by default), its reports are the very same as those of a pause and then a
+  fast clock. When that goes on for about a quarter of the time or more, it's taken for them, as
+  rules 4 and 8 ask, and shows as drift.
+- **Should a read of 0 items move the ratio?** It does, as any read does. So a paused consumer that
+  keeps asking for nothing comes back to a ratio that's at its limit, while a silent one doesn't.
 
 ## Rules that must always hold
 1. No item goes missing or appears from nowhere: items written plus repeats equal items read,
@@ -42,6 +54,7 @@
 - The drift comes from about the last 6.4 response times of each stream. If pauses and stalls leave
   too little of that to measure, the last estimate stands.
 - A stream isn't measured if its rate is further from the claimed one than the limit for a stutter.
+  With a response time over 10 s, that narrows toward `max_trim`, even if both are off alike.
 - Up to a 64th of the target is left owed, in either direction, before any slip is made.
 - No drop takes the buffer below its target, and no repeat leaves it above. Slips go to the earliest
   harmless places.

@@ -65,7 +65,7 @@ fn main() {
 | `rate` | | Items per second, as both streams claim. |
 | `target` | | The average fill to aim for. Allow for a block of each stream, and for late reports. |
 | `capacity` | | What the buffer holds. Twice the target is usual, and it can't be under the target. Leave room above that for a block of each stream, or the ratio will keep the buffer overflowing. |
-| `max_trim` | 1000 ppm | How far the ratio may be from 1. It has to be more than the drift. |
+| `max_trim` | 1000 ppm | How far the ratio may be from 1. It has to be more than the drift, and than each stream's error against the timestamps' clock. |
 | `max_slew` | 100 ppm/s | How fast the ratio may change. |
 | `jitter` | 2 ms | How late even the most punctual reports can be, including the clock's resolution. A longer delay that's never made up is a pause. If you poll for whole blocks, add the polling period. |
 | `response_time` | 10 s, or 100 times as long as the target lasts if that's more | About how long it takes to correct most of an error in the fill. If it's under about 100 blocks, they make the ratio wobble. |
@@ -84,8 +84,9 @@ fn main() {
   take. For a stream that reports less often, read each report for each second. What it loses is the
   average, and includes its own clock's error. By default, the limit is 3 ms in each second, or 4 ms
   between reports that are 2 s apart.
-- **A known fault:** short, regular pauses can still pass for drift, up to that limit, if stalls or
-  late reports leave only a few punctual reports between them. NOTES.md has examples.
+- **A known fault:** short, frequent pauses can still pass for drift, up to that limit, if stalls or
+  late reports leave only a few punctual reports between them. That's likeliest with large blocks,
+  or with reports that are later than the pauses are long. NOTES.md has examples.
 - **Readings** are `ratio`, `drift_ppm()`, `smoothed_fill()`, `slips_owed()`, `underruns`, and the
   totals in `ledger`. The drift is none for about the first 0.7 of the response time, and until
   each stream has made at least seven reports.
@@ -113,8 +114,9 @@ fn main() {
 - The ratio stays in its range, and over any stretch between two reads it changes no faster than
   its limit. Within that, each read moves it as far as it may toward `goal`. A gap between reads
   counts for no longer than the target lasts, rounded up to a microsecond.
-- The ratio holds while the consumer is silent or the buffer is filling. While the producer is
-  silent, it does no more than finish the move that it had begun.
+- The ratio holds while the buffer is filling or the consumer makes no calls, though a read of 0
+  items can move it. While the producer is silent, it does no more than finish the move that it had
+  begun.
 - The drift depends on the settings and each stream's timestamps and counts alone. Reads that return
   none and items that are refused still count, and a discard makes no difference. A stream that has
   been measured never loses its estimate.
@@ -133,9 +135,11 @@ The smoothing, the estimate and the choice of goal use floats, and are tested on
 with late reports, stalls and pauses:
 - The estimate finds the true drift, leaves out pauses, and keeps to the limit for a stutter. That's
   tried with targets from 50 ms to 8 s and response times from 2 s to 15 minutes, for both streams
-  and both kinds of read, with regular and random pauses. Pauses among stalls and late reports are
-  only sampled.
+  and both kinds of read, with regular and random pauses. Pauses that fall just short of a stutter
+  are tried with large blocks. Pauses among stalls and late reports are only sampled, and a very
+  long search of those tests can come upon the known fault.
 - The fill settles near its target without overshooting, most of an error is corrected in the
-  response time, and blocks don't make the ratio wobble.
+  response time, and blocks don't make the ratio wobble. It settles again after any mix of pauses,
+  discards and kinds of read.
 - Noise hardly adds any slips.
 - `slips_owed()` is the exact debt, as a float.
