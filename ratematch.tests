@@ -143,3 +143,19 @@ test "starting afresh makes reads wait, even if the last read happened to empty 
   _ = matcher.write(20ms, 5)
   expect matcher.convert(20ms, 5) is none and matcher.underruns == 0
 }
+
+test "a report of 0 items has to be in order, but its own time isn't remembered" {
+  var matcher = Matcher(Settings { rate: 48_000.0, target: 960, capacity: 1920 })
+  expect matcher.convert(0ms, 0, lookahead: 1) is none
+  _ = matcher.write(1ms, 960)
+  expect matcher.convert(2ms, 0, lookahead: 1) is some(made)
+    and made.outputs == 0
+    and made.taken == 0
+  expect matcher.is_filling
+  expect matcher.convert(5ms, 480, lookahead: 1)?.taken == 480
+  expect matcher.convert(4ms, 0, lookahead: 1) fails OutOfOrder { at: 4ms, previous: 5ms }
+  expect matcher.convert(9ms, 0, lookahead: 1) is not none
+  expect matcher.convert(8ms, 240, lookahead: 1) is not none
+  expect matcher.write(20ms, 0) == 0
+  expect matcher.write(11ms, 480) == 480
+}
