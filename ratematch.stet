@@ -123,7 +123,7 @@ pub fn Matcher.slips_owed(self) -> F64 { @debt.items() }
 // don't fit, and are lost.
 pub fn Matcher.write(edit self, at: Duration, count: Size) -> Size fails OutOfOrder {
   claim fails == (old @last_write is some(previous) and at < previous)
-  claim if fails { identical(self, old self) }
+  claim if fails or count == 0 { identical(self, old self) }
   claim if succeeds {
     result == min(count, @settings.capacity - old @ledger.buffered)
       and @ledger.buffered == old @ledger.buffered + result
@@ -159,7 +159,7 @@ pub fn Matcher.write(edit self, at: Duration, count: Size) -> Size fails OutOfOr
 pub fn Matcher.convert(edit self, at: Duration, count: Size, lookahead: Size = 0) -> Conversion?
     fails OutOfOrder {
   claim fails == (old @last_read is some(previous) and at < previous)
-  claim if fails { identical(self, old self) }
+  claim if fails or count == 0 { identical(self, old self) }
   claim if succeeds {
     moved_gently(old self, self, at) and moved_promptly(old self, self, at)
   }
@@ -214,7 +214,7 @@ pub fn Matcher.schedule(
   is_harmless: pure fn(Size, Slip) -> Bool,
 ) -> Schedule? fails OutOfOrder {
   claim fails == (old @last_read is some(previous) and at < previous)
-  claim if fails { identical(self, old self) }
+  claim if fails or count == 0 { identical(self, old self) }
   claim if succeeds {
     moved_gently(old self, self, at) and moved_promptly(old self, self, at)
   }

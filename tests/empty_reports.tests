@@ -1,6 +1,7 @@
 // Reports of 0 items, such as those from the callback of a stream that's paused.
 
-import ratematch { Matcher, Settings }
+import random
+import ratematch { Matcher, OutOfOrder, Settings }
 
 // What a user can read from a matcher.
 fn expect_same_readings(a: Matcher, b: Matcher) {
@@ -32,5 +33,61 @@ test "a paused consumer that asks for 0 items comes back to the ratio that it le
     }
 
     if at == 120_005ms { expect 1.000_002 < polling.ratio < 1.000_004 }
+  }
+}
+
+type Kind = write | convert | schedule
+
+// Makes a report of 0 items, and checks its answer.
+fn report_nothing(edit matcher: Matcher, kind: Kind, at: Duration) {
+  is_waiting = matcher.is_filling and matcher.ledger.buffered < matcher.settings.target
+  match kind {
+    :write => expect matcher.write(at, 0) == 0
+    :convert => {
+      made = matcher.convert(at, 0, lookahead: 1000)
+      expect made.map(it => (it.outputs, it.taken)) == if is_waiting { none } else { (0, 0) }
+    }
+    :schedule => {
+      made = matcher.schedule(at, 0, (_, _) => true)
+      expect made.map(it => (it.outputs, it.taken)) == if is_waiting { none } else { (0, 0) }
+      expect made is none or (made?.drops == [] and made?.repeats == [])
+    }
+  }
+}
+
+// The ratio swings widely and fast, so that a short run has many slips, underruns and overflows.
+const twitchy = Settings {
+  rate: 1000.0,
+  target: 12,
+  capacity: 24,
+  max_trim: 500_000,
+  max_slew: 100_000_000,
+  response_time: 10ms,
+}
+
+test "reports of 0 items make no difference, wherever they come among other calls" (seed: u16) {
+  var rng = random.new(seed), plain = Matcher(twitchy), polled = Matcher(twitchy), now = 0s
+  for _ in 0..500 {
+    kind = Kind.all[rng.below(3)]
+    at = now + rng.between(-5000, 20_000) * 1us
+    last = if kind is :write { plain.last_write } else { plain.last_read }
+    if last is some(previous) and at < previous {
+      expect report_nothing(edit polled, kind, at) fails OutOfOrder { .. }
+    } else {
+      report_nothing(edit polled, kind, at)
+    }
+
+    expect_same_readings(polled, plain)
+    now += rng.below(4000) * 1us
+    count = rng.between(1, 6)
+    match rng.below(41) {
+      0 => expect polled.discard_to(4 * count) == plain.discard_to(4 * count)
+      1..=20 => expect polled.write(now, count) == plain.write(now, count)
+      21..=25 => expect polled.convert(now, count) == plain.convert(now, count)
+      else => {
+        expect polled.schedule(now, count, (place, _) => place == 2)
+          == plain.schedule(now, count, (place, _) => place == 2)
+      }
+    }
   }
 }
