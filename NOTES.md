@@ -24,14 +24,13 @@
   stutter (3 ms a second, by default), its reports are the very same as those of a pause and then a
   fast clock. When that goes on for about a quarter of the time or more, it's taken for them, as
   rules 4 and 8 ask, and shows as drift.
-- **Should a read of 0 items move the ratio?** It does, as any read does. So a paused consumer that
-  keeps asking for nothing comes back to a ratio that's at its limit, while a silent one doesn't.
 
 ## Rules that must always hold
 1. No item goes missing or appears from nowhere: items written plus repeats equal items read,
    dropped and still buffered.
 2. No fraction of an item is lost between calls, however the stream is cut into blocks.
-3. My ratio never changes faster than its limit, and never leaves its range.
+3. My ratio never changes faster than its limit, between reads that ask for items, and never leaves
+   its range.
 4. A paused stream is never mistaken for drift, however long my buffer or my response time. `jitter`
    draws the line between a pause and noise, and README.md gives the one exception, for a stutter.
    After a pause the ratio may steer the fill back to its target, but the drift may not move.
@@ -43,12 +42,13 @@
 9. Items that don't fit are refused, and count as neither written nor dropped.
 10. The drift depends on my settings, timestamps and counts alone, whatever reads, overflows and
     discards do to the buffer.
+11. A report of 0 items changes nothing.
 
 ## Other rules
 - A read is all or nothing. Items that are left when a stream ends, short of a read or of the
   target, stay in the user's buffer.
 - A read that returns none still counts as a tick of the consumer's clock, and refused items as
-  ticks of the producer's. So neither should be retried. A report of 0 items isn't a tick.
+  ticks of the producer's. So neither should be retried.
 - After a gap between reads, the ratio moves by no more than its limit allows in the time that the
   target lasts.
 - The drift comes from about the last 6.4 response times of each stream. If pauses and stalls leave

@@ -73,6 +73,9 @@ fn main() {
 ## Using it
 - **Timestamps** are Durations from any origin, on one clock for both streams, and say when the
   buffer was touched. One that's before its own stream's last fails with `OutOfOrder`.
+- **A report of 0 items** has to be in order too, but it changes nothing, and its timestamp isn't
+  remembered. Such a read returns none if reads are waiting for a target that the buffer hasn't
+  reached, and otherwise a result with no outputs that takes nothing.
 - **Pauses** needn't be announced. After an underrun, reads return none until the buffer is back at
   its target. A backlog drains gently, or at once with `discard_to(target)`, which returns how many
   items to remove from the front. A pause of twice `jitter` or more is left out of the drift, at any
@@ -111,16 +114,16 @@ fn main() {
 - Slips are made just when they're due, at the earliest harmless places. An underrun or a discard
   cancels the whole slips that are owed, and keeps the fraction. So do conversions, once they've
   delivered the target with no schedule between them. Nothing else cancels any.
-- The ratio stays in its range, and over any stretch between two reads it changes no faster than
-  its limit. Within that, each read moves it as far as it may toward `goal`. A gap between reads
-  counts for no longer than the target lasts, rounded up to a microsecond.
-- The ratio holds while the buffer is filling or the consumer makes no calls, though a read of 0
-  items can move it. While the producer is silent, it does no more than finish the move that it had
-  begun.
+- The ratio stays in its range, and over any stretch between two reads that ask for items it changes
+  no faster than its limit. Within that, each such read moves it as far as it may toward `goal`. A
+  gap between them counts for no longer than the target lasts, rounded up to a microsecond.
+- The ratio holds while the buffer is filling or the consumer asks for no items. While the producer
+  is silent, it does no more than finish the move that it had begun.
 - The drift depends on the settings and each stream's timestamps and counts alone. Reads that return
   none and items that are refused still count, and a discard makes no difference. A stream that has
   been measured never loses its estimate.
-- A report that's out of order fails, and changes nothing.
+- A report that's out of order fails, and changes nothing. A report of 0 items changes nothing
+  either, and such a read takes nothing.
 
 The proofs stop at your buffer: they assume that you store and remove what you're told to. Those
 about schedules are for a closure that marks any fixed set of places. None says that the drift, the

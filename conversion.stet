@@ -25,6 +25,10 @@ pub fn Conversion.position(self, output: Size) -> (Int, F64) {
   (item, F64(fraction))
 }
 
+internal fn empty(phase: Phase, ratio: Ratio) -> Conversion {
+  Conversion { outputs: 0, phase, ratio, taken: 0 }
+}
+
 // Returns a conversion and the phase that it leaves, or none if too few items are buffered.
 internal fn plan(
   phase: Phase,

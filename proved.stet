@@ -69,7 +69,7 @@ pub fn drift_ignores_the_buffer(settings: Settings, calls: [Call]) -> ProofOnly<
 type Stream { last: Duration? = none, pace: Pace = Pace() }
 
 fn Stream.report(edit self, settings: Settings, at: Duration, count: Size) {
-  if @last is some(previous) and at < previous { return }
+  if count == 0 or (@last is some(previous) and at < previous) { return }
   @last = at
   @pace.record(settings, at, count)
 }

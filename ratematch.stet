@@ -2,6 +2,7 @@
 //
 // The buffer and its items stay with the caller, who reports each transfer and is told what to do.
 // A timestamp is the time since any origin, as long as both streams use the same clock and origin.
+// A report of 0 items has to be in order like any other, but it changes nothing.
 
 pub module
 
@@ -133,22 +134,22 @@ pub fn Matcher.write(edit self, at: Duration, count: Size) -> Size fails OutOfOr
   }
 
   // Refused items are ticks of the producer's clock too.
-  claim if succeeds {
+  claim if succeeds and count > 0 {
     @last_write == at and identical(@producer, (old @producer).after(@settings, at, count))
   }
 
-  claim if count == 0 { @goal == old @goal }
   claim @debt == old @debt and @is_filling == old @is_filling and @underruns == old @underruns
   claim never allocates
 
   _ = time_since(@last_write, at)
+  if count == 0 { return 0 }
   @last_write = at
   @producer.record(@settings, at, count)
   stored = @ledger.store(count)
   @level.record(at, @fill())
 
   // Only new items change the goal, so the ratio doesn't chase a buffer that a pause is draining.
-  if count > 0 { @goal = steering.goal(@settings, @drift(), @surplus()) }
+  @goal = steering.goal(@settings, @drift(), @surplus())
   stored
 }
 
@@ -160,7 +161,7 @@ pub fn Matcher.convert(edit self, at: Duration, count: Size, lookahead: Size = 0
     fails OutOfOrder {
   claim fails == (old @last_read is some(previous) and at < previous)
   claim if fails or count == 0 { identical(self, old self) }
-  claim if succeeds {
+  claim if succeeds and count > 0 {
     moved_gently(old self, self, at) and moved_promptly(old self, self, at)
   }
 
@@ -186,11 +187,15 @@ pub fn Matcher.convert(edit self, at: Duration, count: Size, lookahead: Size = 0
       and @ledger.read == old @ledger.read + made.taken
   }
 
-  claim if succeeds and result is not none { lapses_on_time(old self, self, count) }
-  claim if succeeds and result is not none { not @is_filling and @underruns == old @underruns }
+  claim if succeeds and result is not none and count > 0 { lapses_on_time(old self, self, count) }
+  claim if succeeds and result is not none and count > 0 {
+    not @is_filling and @underruns == old @underruns
+  }
+
   claim if succeeds and result is none { came_up_empty(old self, self) }
 
   if not @begin_read(at, count) { return none }
+  if count == 0 { return conversion.empty(@phase, @ratio) }
   (planned, phase) = conversion.plan(@phase, @ratio, count, lookahead, @ledger.buffered) else {
     @underrun()
     return none
@@ -215,7 +220,7 @@ pub fn Matcher.schedule(
 ) -> Schedule? fails OutOfOrder {
   claim fails == (old @last_read is some(previous) and at < previous)
   claim if fails or count == 0 { identical(self, old self) }
-  claim if succeeds {
+  claim if succeeds and count > 0 {
     moved_gently(old self, self, at) and moved_promptly(old self, self, at)
   }
 
@@ -268,10 +273,14 @@ pub fn Matcher.schedule(
       and @ledger.repeated == old @ledger.repeated + made.repeats.size
   }
 
-  claim if succeeds and result is not none { not @is_filling and @underruns == old @underruns }
+  claim if succeeds and result is not none and count > 0 {
+    not @is_filling and @underruns == old @underruns
+  }
+
   claim if succeeds and result is none { came_up_empty(old self, self) }
 
   if not @begin_read(at, count) { return none }
+  if count == 0 { return slips.empty() }
   if count > @ledger.buffered {
     @underrun()
     return none
@@ -308,11 +317,13 @@ pub fn Matcher.discard_to(edit self, keep: Size) -> Size {
 // Records the consumer's report and moves the ratio. Returns whether the consumer may read.
 fn Matcher.begin_read(edit self, at: Duration, count: Size) -> Bool {
   elapsed = time_since(@last_read, at)
+  may_read = not @is_filling or @ledger.buffered >= @settings.target
+  if count == 0 { return may_read }
   @last_read = at
   @consumer.record(@settings, at, count)
   @level.record(at, @fill())
+  if not may_read { return false }
   if @is_filling {
-    if @ledger.buffered < @settings.target { return false }
     @is_filling = false
 
     // The filter remembers an empty buffer, which needs no correcting now that it has refilled.

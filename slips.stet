@@ -37,6 +37,8 @@ pub fn Schedule.source(self, output: Size) -> Int {
   output + skipped - doubled
 }
 
+internal fn empty() -> Schedule { Schedule { outputs: 0, taken: 0 } }
+
 // Drops the earliest harmless items from `first` on, until there are `most` or the read is full.
 internal fn with_drops(
   outputs: Size,

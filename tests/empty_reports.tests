@@ -42,7 +42,10 @@ type Kind = write | convert | schedule
 fn report_nothing(edit matcher: Matcher, kind: Kind, at: Duration) {
   is_waiting = matcher.is_filling and matcher.ledger.buffered < matcher.settings.target
   match kind {
-    :write => expect matcher.write(at, 0) == 0
+    :write => {
+      stored = matcher.write(at, 0)
+      expect stored == 0
+    }
     :convert => {
       made = matcher.convert(at, 0, lookahead: 1000)
       expect made.map(it => (it.outputs, it.taken)) == if is_waiting { none } else { (0, 0) }
