@@ -5,12 +5,21 @@ import ratematch { Matcher, Settings }
 
 pub const audio = Settings { rate: 48_000.0, target: 2400, capacity: 4800 }
 
+// How late a stream's reports are, from not at all to its `lateness`.
+pub type Pattern =
+  | scattered
+  // This share of them is as late as can be, and the rest are punctual.
+  | all_or_nothing(F64)
+  // A sawtooth with this many cycles in a second, as from polling. It falls if that's negative.
+  | creeping(F64)
+
 pub data Stream {
   block: Size,
   // How fast its clock really is.
   ppm: F64 = 0.0,
-  // Each report is late by a random time, up to this.
+  // Each report is late by up to this.
   lateness: Duration = 0s,
+  pattern: Pattern = :scattered,
   // When its next block is due, in seconds.
   due: F64 = 0.0,
 }
@@ -141,5 +150,11 @@ fn Rig.timestamp(self) -> Duration {
 // Moves on by a block, and returns when the next one will be reported.
 fn Stream.tick(edit self, rate: F64, edit rng: random.Rng) -> F64 {
   @due += F64(@block) / (rate * (1.0 + @ppm / 1e6))
-  @due + rng.float() * @lateness.float_seconds()
+  share = match @pattern {
+    :scattered => rng.float()
+    :all_or_nothing(chance) => if rng.chance(chance) { 1.0 } else { 0.0 }
+    :creeping(cycles) => @due * cycles - (@due * cycles).floor()
+  }
+
+  @due + share * @lateness.float_seconds()
 }
