@@ -4,6 +4,9 @@
 // most of its periods looks just like a slow clock. So there are finer tracks too, whose periods
 // double from half a second up to the main one. They measure the runs between pauses, and overrule
 // the main track when it finds more lag than they do.
+//
+// Late reports can hide the pauses from all of them, so the finest track has the last word. If it
+// doubts an estimate, the last one stands.
 
 import sorted
 import ./settings { Settings }
@@ -64,6 +67,8 @@ pub fn Pace.record(edit self, settings: Settings, at: Duration, count: Size) {
 
   // The first one may stand for good, and most of its spans were judged by tracks that knew little.
   if @slowness is none and newest is some(finer) and finer.rules_out(slope) { return }
+  finest = if period > finest_period { @finer[0] } else { @main }
+  if finest.doubts(settings, slope) { return }
   @slowness = 1.0 + slope
 }
 

@@ -103,3 +103,19 @@ test "with blocks that outlast the response time, the first estimate comes at th
   expect measure(0.0, 6, _ => 0s, settings) is none
   expect measure(0.0, 7, _ => 0s, settings) == 0.0
 }
+
+// The clock slows by 200 ppm a minute. An estimate is of the last 64 s, so the newest spans miss
+// it.
+test "an estimate from exact timestamps keeps up with a changing rate, to within its window" {
+  settings = Settings { ..audio, jitter: 200us }
+  pause = each(0s, 10ms)
+  measured =
+    measure(0.0, 20_000, block => block * block * 1us / 6000 + block / 400 * pause, settings)
+  expect measured is some(ppm) and -667.0 < ppm < -453.0
+}
+
+test "exact timestamps are measured when the jitter is barely more than their rounding" {
+  settings = Settings { ..audio, jitter: 2us }
+  ppm = each(-123.4, 77.0)
+  expect is_within(measure(ppm, 700, _ => 0s, settings), ppm, 0.5)
+}

@@ -17,6 +17,12 @@ const steady_spans_per_recovery = 8.0
 // Late checkpoints would hardly go this many spans without a recovery.
 const spans_to_show_lateness = 12
 
+// A span agrees with a slope if it's within this share of the jitter. Few late ones do by chance.
+const share_to_agree = 1.0 / 6.0
+
+// As many spans as it takes to support a fit.
+const least_lead = 4
+
 // From one checkpoint to the next: the seconds that its items last at the claimed rate, and how
 // many more they took.
 pub data Span { nominal: F64, lag: F64 }
@@ -167,6 +173,46 @@ fn Track.is_calm(self, i: Size, usual_slope: F64, settings: Settings) -> Bool {
     and @kept[i - 1].is_early(usual_slope, settings)
     and @kept[i].excess(usual_slope) < -settings.jitter.float_seconds() / 4.0
   @kept[i].is_steady(usual_slope, settings) and not ends_stall
+}
+
+// Once reports are late, pauses can hide among them. Then a slope is in doubt unless the spans that
+// agree with it clearly outnumber those that miss it. A jump doesn't count, since it may be a
+// pause, and a stall is one miss, however many spans it takes to make up.
+pub fn Track.doubts(self, settings: Settings, slope: F64) -> Bool {
+  if not @has_late_checkpoint(settings) { return false }
+  jitter = settings.jitter.float_seconds()
+  var lead = 0, was_early = false
+  for span in @spans() {
+    (off, is_early) = (span.excess(slope).abs(), span.is_early(slope, settings))
+    if off <= share_to_agree * jitter {
+      lead += 1
+    } else if off <= jitter or (is_early and not was_early) {
+      lead -= 1
+    }
+
+    was_early = is_early
+  }
+
+  lead < least_lead
+}
+
+// The span that makes up for a late checkpoint is quicker than those on both sides of it. Neither a
+// pause nor a change of rate does that.
+fn Track.has_late_checkpoint(self, settings: Settings) -> Bool {
+  // This allows for a clock that wanders, and for rounding to microseconds.
+  slack = max(settings.jitter.float_seconds() / 64.0, 1e-6)
+  spans = @spans()
+  for i in 2..spans.size {
+    middle = spans[i - 1]
+    if middle.is_quicker(spans[i - 2], slack) and middle.is_quicker(spans[i], slack) { return true }
+  }
+
+  false
+}
+
+// It has less lag per second, even if each lag is off by `slack` seconds.
+fn Span.is_quicker(self, other: Span, slack: F64) -> Bool {
+  (@lag + slack) / @nominal < (other.lag - slack) / other.nominal
 }
 
 // Returns the lag per second, or none if that's too much to be drift.

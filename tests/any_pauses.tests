@@ -58,20 +58,25 @@ test "whatever the settings, pauses aren't drift, and the drift is found between
 const two_seconds = Settings { rate: 1000.0, target: 2000, capacity: 4000 }
 
 // A single second has no punctual report in some of these, but a tenth of the response time has.
-test "a long response time makes up for reports that are seldom punctual" {
+// With the default jitter, only the smallest blocks are sure of an estimate.
+test "a long response time and a wide jitter make up for reports that are seldom punctual" {
   (block, lateness) = each((10, 8ms), (40, 20ms), (100, 30ms), (500, 8ms), (1000, 4ms))
+  jitter = each(2ms, 3 * lateness)
   producer = Stream { block, ppm: 100.0, lateness }
-  var rig = Rig(two_seconds, producer, Stream { block: 100 }, seed: each(0..8))
-  expect rig.run(5m).drift_error < 15.0 and rig.matcher.drift_ppm() is not none
+  var rig =
+    Rig(Settings { ..two_seconds, jitter }, producer, Stream { block: 100 }, seed: each(0..8))
+  expect rig.run(5m).drift_error < 15.0
+  if block == 10 or jitter > lateness { expect rig.matcher.drift_ppm() is not none }
   expect rig.run(20m).drift_error < 4.0
 }
 
-// Only one report in six is within the jitter, so even the main track's checkpoints are often late.
-test "a stream that never pauses is measured, even if it has no checkpoint to spare" {
-  settings = Settings { ..two_seconds, response_time: 100s }
+// Only one report in six is within 2 ms, so even the main track's checkpoints are often late.
+test "a stream with no checkpoint to spare is measured if the jitter is three times its lateness" {
+  settings = Settings { ..two_seconds, response_time: 100s, jitter: each(2ms, 36ms) }
   producer = Stream { block: 1000, ppm: 100.0, lateness: 12ms }
   var rig = Rig(settings, producer, Stream { block: 500 }, seed: each(0..20))
-  expect rig.run(200s).drift_error < 100.0 and rig.matcher.drift_ppm() is not none
+  expect rig.run(200s).drift_error < 100.0
+  expect (rig.matcher.drift_ppm() is not none) == (settings.jitter == 36ms)
 }
 
 test "stalls that are made up change nothing, however often they come" {
@@ -174,7 +179,7 @@ test "pauses among stalls aren't drift if the other reports are within half of t
 }
 
 // Each of these would pass for 400 ppm or more without one of the estimate's precautions. They're
-// samples, and not a promise about every such mix. See the open questions in NOTES.md.
+// samples, and not a promise about every such mix. They're outside README.md's limit.
 test "no estimate is better than a wrong one, among pauses, stalls and late reports" {
   (response_time, block, lateness, pause, gap, stall) = each(
     (10s, 100, 4ms, 4ms, 1s, 0ms),
@@ -199,7 +204,6 @@ test "pauses aren't drift when it takes a few seconds to get a punctual report" 
 
   // These would pass for 1000 ppm.
   expect rig.run_with_pauses(20m, :producer, 20ms, () => 20s) < 100.0
-  expect rig.matcher.drift_ppm() is not none
 }
 
 test "a few large blocks between pauses are enough to measure" {

@@ -81,14 +81,15 @@ test "frequent pauses aren't drift when large blocks are up to half of the jitte
   expect error_among_pauses(edit rig, start: 1ms, pause: 4ms, gap) < 700.0
 }
 
-test "spans that agree by chance seldom hold up the estimate for blocks that are very late" {
+test "blocks that are very late get no estimate by chance, and always get one with a wide jitter" {
+  settings = Settings { ..roomy, response_time: 100s, jitter: each(2ms, 60ms) }
   var measured = 0
   for seed in 0..100 {
     producer = Stream { block: 450, ppm: 100.0, lateness: 20ms }
-    var rig = Rig(Settings { ..roomy, response_time: 100s }, producer, Stream { block: 500 }, seed)
+    var rig = Rig(settings, producer, Stream { block: 500 }, seed)
     _ = rig.run(100s)
     measured += Int(rig.matcher.drift_ppm() is not none)
   }
 
-  expect measured >= 75
+  expect measured == if settings.jitter == 60ms { 100 } else { 0 }
 }
