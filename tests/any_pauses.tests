@@ -228,7 +228,8 @@ test "a backlog at the start doesn't hide the pauses after it" {
 }
 
 // A report that's late by less than the pause can make a checkpoint that's part of the way up it.
-// If those parts were counted, they would come to as much as 800 ppm.
+// If those parts were counted, they would come to as much as 800 ppm. Noise reaches 103 ppm, at the
+// worst of all the seeds.
 test "the shortest pauses aren't drift among reports that are later than they are long" (
   seed: u16,
 ) {
@@ -237,7 +238,7 @@ test "the shortest pauses aren't drift among reports that are later than they ar
   producer = Stream { block: 10, ppm: F64(rng.between(-200, 200)), lateness: 8ms }
   var rig = Rig(settings, producer, Stream { block: 100 }, seed)
   error = rig.run_with_pauses(200s, :producer, 4ms, () => rng.between(4900, 5100) * 1ms)
-  expect error < 100.0
+  expect error < 110.0
   expect rig.matcher.drift_ppm() is not none
 }
 

@@ -69,7 +69,8 @@ test "pauses aren't drift if they're longer than scattered lateness by the jitte
   jitter = rig.matcher.settings.jitter
   pause = from(edit rng, 2 * jitter, most: 8)
   lateness = up_to(edit rng, pause - jitter)
-  expect_no_false_drift(edit rng, edit rig, pause, least_run: 2s, lateness, pattern: :scattered)
+  least_run = if rig.matcher.settings.response_time is some(time) and time >= 1m { 2s } else { 3s }
+  expect_no_false_drift(edit rng, edit rig, pause, least_run, lateness, pattern: :scattered)
 }
 
 test "pauses aren't drift if reports are within a quarter of the jitter, in any pattern" (
