@@ -58,8 +58,10 @@ fn expect_no_false_drift(
     pause + rng.between(run.micros(), longest_run.micros()) * 1us
   })
 
-  // The shortest pauses would come to twice the jitter in each run.
-  allowed = rig.matcher.settings.jitter.float_seconds() / min(run, response / 5).float_seconds()
+  // The shortest pauses would come to twice the jitter in each run. Lateness alone can be half
+  // that.
+  jitter = rig.matcher.settings.jitter.float_seconds()
+  allowed = 1.5 * jitter / min(run, response / 5).float_seconds()
   expect max(before, during) < 1e6 * allowed
 }
 
