@@ -67,7 +67,7 @@ fn main() {
 | `capacity` | | What the buffer holds. Twice the target is usual, and it can't be under the target. Leave room above that for a block of each stream, or the ratio will keep the buffer overflowing. |
 | `max_trim` | 1000 ppm | How far the ratio may be from 1. It has to be more than the drift, and than each stream's error against the timestamps' clock. |
 | `max_slew` | 100 ppm/s | How fast the ratio may change. |
-| `jitter` | 2 ms | How late even the most punctual reports can be, including the clock's resolution. A longer delay that's never made up is a pause. If you poll for whole blocks, add the polling period. |
+| `jitter` | 2 ms | How late even the most punctual reports can be, including the clock's resolution. A longer delay that's never made up is a pause. If you poll for whole blocks, add the polling period. If the drift stays none, see [Late reports](#late-reports). |
 | `response_time` | 10 s, or 100 times as long as the target lasts if that's more | About how long it takes to correct most of an error in the fill. If it's under about 100 blocks, they make the ratio wobble. |
 
 ## Using it
@@ -78,25 +78,77 @@ fn main() {
   reached, and otherwise a result with no outputs that takes nothing.
 - **Pauses** needn't be announced. After an underrun, reads return none until the buffer is back at
   its target. A backlog drains gently, or at once with `discard_to(target)`, which returns how many
-  items to remove from the front. A pause of twice `jitter` or more is left out of the drift, at any
-  target and response time, and a shorter one may not be. To measure between pauses, it's enough
-  that the stream runs for three seconds and three reports at a time, with some punctual reports.
-- **A stutter** is the one exception by design. That's a pause in most seconds, or between most
-  reports of a stream that reports less than once a second. It may pass for drift if the stream
-  loses no more than `jitter` in each second's worth of items, plus `max_trim` of the time that they
-  take. For a stream that reports less often, read each report for each second. What it loses is the
-  average, and includes its own clock's error. By default, the limit is 3 ms in each second, or 4 ms
-  between reports that are 2 s apart.
-- **A known fault:** short, frequent pauses can still pass for drift, up to that limit, if stalls or
-  late reports leave only a few punctual reports between them. That's likeliest with large blocks,
-  or with reports that are later than the pauses are long. NOTES.md has examples.
+  items to remove from the front. With exact timestamps, a pause of twice `jitter` or more is left
+  out of the drift, at any target and response time, and a shorter one may not be. To measure
+  between pauses, it's then enough that the stream runs for three seconds and three reports at a
+  time. [Late reports](#late-reports) gives the limit for other streams.
+- **A stutter** is the one exception with exact timestamps. That's a pause in most seconds, or
+  between most reports of a stream that reports less than once a second. It may pass for drift if
+  the stream loses no more than `jitter` in each second's worth of items, plus `max_trim` of the
+  time that they take. For a stream that reports less often, read each report for each second. What
+  it loses is the average, and includes its own clock's error. By default, the limit is 3 ms in each
+  second, or 4 ms between reports that are 2 s apart.
+- **A stall** is a delay that's made up, and isn't drift. But one that's made up no faster than the
+  limit for a stutter, 3 ms in each second by default, is a pause and a fast clock. Their reports
+  are the very same, so that shows as drift if it goes on for about a quarter of the time or more.
 - **Readings** are `ratio`, `drift_ppm()`, `smoothed_fill()`, `slips_owed()`, `underruns`, and the
   totals in `ledger`. The drift is none for about the first 0.7 of the response time, and until
-  each stream has made at least seven reports.
+  each stream has made at least seven reports. With late reports it may stay none, and the fill is
+  steered without it.
 - **Tasks** share the matcher along with the buffer, as tests/tasks.tests does.
 - **A call** takes under 100 ns on average with 10 ms blocks, and about 500 ns with 2 s blocks, plus
   your closure while a slip is due. Only a schedule that has a slip allocates. A total that passes
   2^63 items panics.
+
+## Late reports
+Timestamps can't always tell pauses from lateness, so **an estimate that's in doubt is refused.**
+The last one then stands, or the drift stays none.
+
+The matcher keeps the most punctual report of each half second, or every report if they're further
+apart, and looks at the last 64 steps from one to the next. If any of those reports was late, the
+steps that are within a sixth of `jitter` of the estimate have to outnumber the rest by four. A step
+that loses more than `jitter` isn't counted, since it may be a pause, and a stall counts once.
+
+By default, 20 ms blocks that are up to 8 ms late get an estimate, and so do 450 ms blocks up to
+1 ms late. At 2 ms late, those hardly ever do. A block is due when its last item is, so uneven
+blocks that you report as they begin count as late.
+
+### The limit
+Pauses aren't mistaken for drift if the response time is at least 10 s and 100 blocks, as the
+default is, the stream's clock is within `max_trim`, and the stream fits either row. The times in
+brackets are for the default `jitter`.
+
+| Each pause lasts at least | Each report is late by at most | Between pauses it runs for at least |
+|-|-|-|
+| Twice `jitter` (4 ms) | The shortest pause less `jitter` (8 ms for a 10 ms pause), if lateness is spread evenly and at random | Three blocks and 3 s, or three blocks and 2 s if the response time is a minute or more |
+| Twice `jitter` (4 ms) | A quarter of `jitter` (0.5 ms), in any pattern | Three blocks and 3 s |
+
+Inside the limit there may be no estimate, and noise still shows in one. But the stream puts it off
+by less than 1.5 times `jitter` in its shortest run, however long its pauses are. Count a run as no
+longer than a fifth of the response time, since the first estimates rest on so little. That's
+300 ppm for runs of 10 s and a response time of 200 s, or 1500 ppm for a response time of 10 s.
+
+**Outside the limit,** you'll most often get no estimate, or a right one. But some or all of the
+pauses may pass for drift, up to the limit for a stutter (3000 ppm by default), and a false estimate
+may stand for good. For example, with 10 ms blocks up to 20 ms late and a 4 ms pause every 3.1 s,
+about 1 run of 20 minutes in 200 is more than 400 ppm off at some time. A stall counts as lateness
+here. So does polling, whose lateness isn't random, so it needs the second row.
+
+**The setting that helps is `jitter`.**
+- If your pauses are too short for the limit, lower it to half of the shortest. Fewer late streams
+  then get an estimate.
+- If your reports are too late, raise it to four times their lateness. That fits the second row if
+  your pauses are at least eight times the lateness.
+- If the drift stays none, three times the lateness is usually enough to get an estimate. Count a
+  coarse clock's resolution as lateness. Pauses under twice the new `jitter` may then pass for
+  drift.
+- No setting brings in reports that are as late as the pauses are long. A longer response time
+  takes noise out of an estimate, but doesn't do that.
+
+**Estimates can be far off when reports are very late and the response time is short,** even with no
+pauses. With reports 30 ms late on average and a 5 s response time, errors of 2,000 ppm have been
+seen. The default `jitter` refuses nearly all such estimates, but a wider one lets them through, so
+lengthen the response time when you widen it.
 
 ## What's proved
 - Items written plus repeats equal items read, dropped and still buffered. The totals start at 0,
@@ -139,8 +191,11 @@ with late reports, stalls and pauses:
 - The estimate finds the true drift, leaves out pauses, and keeps to the limit for a stutter. That's
   tried with targets from 50 ms to 8 s and response times from 2 s to 15 minutes, for both streams
   and both kinds of read, with regular and random pauses. Pauses that fall just short of a stutter
-  are tried with large blocks. Pauses among stalls and late reports are only sampled, and a very
-  long search of those tests can come upon the known fault.
+  are tried with large blocks.
+- The limit for late reports, and which estimates are refused. tests/limit.tests draws streams from
+  inside the limit, and a search of 5,000,000 of them found none that broke it. The worst was off
+  by 70% of what it allows. Pauses among stalls, and other streams outside the limit, are only
+  sampled.
 - The fill settles near its target without overshooting, most of an error is corrected in the
   response time, and blocks don't make the ratio wobble. It settles again after any mix of pauses,
   discards and kinds of read.

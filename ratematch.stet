@@ -110,7 +110,8 @@ pub fn Matcher.new(settings: Settings) -> Matcher {
 }
 
 // How much faster the producer's clock is than the consumer's. It's none until both streams have
-// run for about 0.7 of the response time, and made at least seven reports.
+// run for about 0.7 of the response time, and made at least seven reports. An estimate that late
+// reports leave in doubt is refused, so it may stay none, or stay as it was.
 pub fn Matcher.drift_ppm(self) -> F64? { (try @drift()) * 1e6 }
 
 // The recent average fill, without the sawtooth, and as if the slips that are owed had been made.

@@ -28,7 +28,8 @@ pub data Settings {
   // How fast the ratio may change.
   max_slew: Slew = 100,
   // How late even the most punctual reports can be, including the clock's resolution. A delay
-  // that's longer than this, and is never made up, is a pause.
+  // that's longer than this, and is never made up, is a pause. The drift may stay none if those
+  // reports are often late by more than a third of this.
   jitter: Jitter = 2ms,
   // About how long it takes to correct most of an error in the fill. Shorter is less smooth. The
   // default is 10 seconds, or 100 times as long as the target lasts if that's more.
