@@ -1,16 +1,16 @@
 # Notes
 
 ## Open questions
-- **May an estimate wait when exact timestamps look late?** A short run between two pauses, or a
-  pause just as the clock changes its rate, looks like a late report. That makes no difference to a
-  steady clock. But while the rate is changing, an estimate that trails it by more than a sixth of
-  `jitter` in each step is then refused, and the last one stands until the next catches up. It
-  happened at some time in 1.5% of drawn streams that both paused and changed rate, mostly with
-  blocks of over a second. I let rule 4 win over rule 8 there too.
+- **Are reads still "waiting" once the buffer is at its target, but before the next read?** I took
+  them to wait for as long as `is_filling` is true, which is until a read finds the target there. In
+  between, covering appends nothing, a gap gets no stand-ins, and a pause isn't another underrun.
+- **May a repeat leave the buffer above its target, if covering put it there?** I let it. Otherwise
+  a consumer that covers to a read past the target could never repeat an item, and a slow producer
+  would eat up its delay.
 
 ## Rules that must always hold
 1. No item goes missing or appears from nowhere: items written plus repeats equal items read,
-   dropped and still buffered.
+   dropped and still buffered. Stand-ins count as written, and skipped and overwriting items don't.
 2. No fraction of an item is lost between calls, however the stream is cut into blocks.
 3. My ratio never changes faster than its limit, between reads that ask for items, and never leaves
    its range.
@@ -26,11 +26,22 @@
    above the target for a block of each stream. Settings that fall short are still accepted.
 8. With exact timestamps, and clocks within `max_trim`, real drift is found between the pauses. With
    late reports, rule 4 comes first: an estimate that's in doubt is refused, and the last one stands
-   or the drift stays none.
+   or the drift stays none. An estimate may also wait while exact timestamps look late, as they can
+   around close pauses when a clock is changing its rate.
 9. Items that don't fit are refused, and count as neither written nor dropped.
-10. The drift depends on my settings, timestamps and counts alone, whatever reads, overflows and
-    discards do to the buffer.
-11. A report of 0 items changes nothing.
+10. The drift depends on my settings, timestamps, counts and positions alone, whatever reads,
+    covering, overflows and discards do to the buffer. A numbered block counts for as many items as
+    it advances the newest position by, and a first block or a jump for just its own.
+11. A report of 0 items changes nothing, and nor does one that's out of order.
+12. Within one numbering, no item gets two places or goes in out of order, and between breaks each
+    sits exactly where its position says.
+13. Every item of a block is skipped, overwrites, is stored or is refused. A new one is never
+    skipped.
+14. Numbering my writes consecutively, without covering, changes no answer.
+15. Covering changes neither the drift nor where the ratio is heading. Its stand-ins never pass the
+    capacity, or reach more than the longest gap past the newest item.
+16. The ratio is steered as if missing items had come on time. Neither loss, silence nor how far I
+    cover shifts my delay.
 
 ## Other rules
 - A read is all or nothing. Items that are left when a stream ends, short of a read or of the
@@ -46,11 +57,15 @@
 - A stream isn't measured if its rate is further from the claimed one than the limit for a stutter.
   With a response time over 10 s, that narrows toward `max_trim`, even if both are off alike.
 - Up to a 64th of the target is left owed, in either direction, before any slip is made.
-- No drop takes the buffer below its target, and no repeat leaves it above. Slips go to the earliest
-  harmless places.
+- No drop takes the buffer below its target. No repeat leaves it above, not counting stand-ins that
+  are past the newest item. Slips go to the earliest harmless places.
 - An underrun or a discard cancels the whole slips that are owed, and keeps the fraction.
 - Items that `discard_to` removes count as dropped. Discarding to below the target makes reads wait,
   and is a discard even if there's nothing to remove. Any other call that removes nothing isn't one.
 - A matcher may be used for both kinds of read, and each kind keeps its own fraction. Once
   conversions have delivered the target with no schedule between them, the whole slips that are owed
   are canceled, and the ratio steers the fill back instead.
+- A position may be any Int, even a negative one.
+- A block with no new items sets the time that the next write can't be before, but changes neither
+  the drift nor where the ratio is heading.
+- For a missing item, "on time" is as late as the items that came have lately been.
