@@ -11,6 +11,12 @@ pub type Ledger {
   pub readonly repeated: Int = 0,
   // Items that didn't fit. They were never written, so they aren't among the dropped.
   pub readonly refused: Int = 0,
+  // Items that were made up for missing ones. They're among the written.
+  pub readonly stand_ins: Int = 0,
+  // Numbered items that had no place any more, and those that went in a place that was already
+  // buffered. Neither are among the written.
+  pub readonly skipped: Int = 0,
+  pub readonly overwriting: Int = 0,
 }
   claim @written + @repeated == @read + @dropped + @buffered
   claim @buffered <= @capacity
@@ -24,6 +30,19 @@ internal fn Ledger.store(edit self, offered: Size) -> Size {
   @written = added(@written, stored)
   @refused = added(@refused, offered - stored)
   stored
+}
+
+internal fn Ledger.store_stand_ins(edit self, count: Size) {
+  proved require count <= @capacity - @buffered
+
+  _ = @store(count)
+  @stand_ins = added(@stand_ins, count)
+}
+
+// Counts the items of a block that came too late to go at the end of the buffer.
+internal fn Ledger.count_late(edit self, skipped: Size, overwriting: Size) {
+  @skipped = added(@skipped, skipped)
+  @overwriting = added(@overwriting, overwriting)
 }
 
 // Removes items from the buffer. The consumer is given those that aren't dropped, and the repeats.

@@ -45,7 +45,7 @@ pub type Pace {
 
 pub fn Pace.new() -> Pace { Pace {} }
 
-pub fn Pace.record(edit self, settings: Settings, at: Duration, count: Size) {
+pub fn Pace.record(edit self, settings: Settings, at: Duration, count: Int) {
   claim never panics
   claim terminates
   claim if count == 0 { identical(self, old self) }
@@ -73,7 +73,7 @@ pub fn Pace.record(edit self, settings: Settings, at: Duration, count: Size) {
 }
 
 // `record` on a copy, since a claim can't make a call that edits.
-pub fn Pace.after(self, settings: Settings, at: Duration, count: Size) -> Pace {
+pub fn Pace.after(self, settings: Settings, at: Duration, count: Int) -> Pace {
   var pace = self
   pace.record(settings, at, count)
   pace

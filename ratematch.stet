@@ -13,6 +13,7 @@ import ./debt { Debt }
 import ./exact { units_per_item }
 import ./ledger
 import ./level { Level }
+import ./numbering { Numbering }
 import ./pace { Pace }
 import ./settings
 import ./slips
@@ -22,6 +23,7 @@ pub type Settings = settings.Settings
 pub type Conversion = conversion.Conversion
 pub type Schedule = slips.Schedule
 pub type Slip = slips.Slip
+pub type Placement = numbering.Placement
 pub type Ledger = ledger.Ledger
 
 // The numbers in those types.
@@ -59,13 +61,14 @@ pub type Matcher {
   pub readonly last_read: Duration? = none,
   debt: Debt = Debt(),
   level: Level,
+  numbering: Numbering? = none,
   producer: Pace = Pace(),
   consumer: Pace = Pace(),
 }
   claim @ledger.capacity == @settings.capacity
   claim steering.is_in_range(@ratio, @settings) and steering.is_in_range(@goal, @settings)
   claim every pub method { identical(@settings, old @settings) }
-  claim every pub method except [write] {
+  claim every pub method except [write, write_numbered] {
     @ledger.written == old @ledger.written and @ledger.refused == old @ledger.refused
   }
 
@@ -74,10 +77,10 @@ pub type Matcher {
     @ratio == old @ratio and @last_read == old @last_read
   }
 
-  claim every pub method except [write] { @goal == old @goal }
+  claim every pub method except [write, write_numbered] { @goal == old @goal }
 
   // A stream's measurement changes only when that stream reports.
-  claim every pub method except [write] {
+  claim every pub method except [write, write_numbered] {
     identical(@producer, old @producer) and @last_write == old @last_write
   }
 
@@ -122,7 +125,7 @@ pub fn Matcher.smoothed_fill(self) -> F64 { @level.mean() }
 pub fn Matcher.slips_owed(self) -> F64 { @debt.items() }
 
 // Reports that the producer has `count` more items, and returns how many of them to store. The rest
-// don't fit, and are lost.
+// don't fit, and are lost. If it has any items, the numbering is forgotten.
 pub fn Matcher.write(edit self, at: Duration, count: Size) -> Size fails OutOfOrder {
   claim fails == (old @last_write is some(previous) and at < previous)
   claim if fails or count == 0 { identical(self, old self) }
@@ -145,6 +148,7 @@ pub fn Matcher.write(edit self, at: Duration, count: Size) -> Size fails OutOfOr
   _ = time_since(@last_write, at)
   if count == 0 { return 0 }
   @last_write = at
+  @forget_numbering()
   @producer.record(@settings, at, count)
   stored = @ledger.store(count)
   @level.record(at, @fill())
@@ -153,6 +157,31 @@ pub fn Matcher.write(edit self, at: Duration, count: Size) -> Size fails OutOfOr
   @goal = steering.goal(@settings, @drift(), @surplus())
   stored
 }
+
+// Reports that the producer has `count` items from `position` on in its stream, and returns where
+// they go. Blocks may be lost, repeated or reordered, but their timestamps have to be in order.
+pub fn Matcher.write_numbered(edit self, at: Duration, count: Size, position: Int) -> Placement
+    fails OutOfOrder {
+  _ = time_since(@last_write, at)
+  if count == 0 { return Placement {} }
+  @last_write = at
+  var current = @numbering else Numbering(position)
+  if current.is_jump(@settings, position) { current = Numbering(position) }
+  advance = current.advance(position, count)
+  most_fill = if @is_filling { @settings.target } else { @settings.capacity }
+  placement = current.place(edit @ledger, position, count, most_fill)
+  @numbering = current
+  if advance == 0 { return placement }
+
+  @producer.record(@settings, at, advance)
+  @level.record(at, @fill())
+  @goal = steering.goal(@settings, @drift(), @surplus())
+  placement
+}
+
+// Lets the next numbered write start a new numbering, as for a new sender. The buffer and the drift
+// stay as they are.
+pub fn Matcher.forget_numbering(edit self) { @numbering = none }
 
 // Reports that the consumer needs `count` items, and returns how to interpolate them. `lookahead`
 // is how many items the interpolator reads after the one at an output's position, such as 1 for a

@@ -34,10 +34,15 @@ pub data Settings {
   // About how long it takes to correct most of an error in the fill. Shorter is less smooth. The
   // default is 10 seconds, or 100 times as long as the target lasts if that's more.
   response_time: ResponseTime? = none,
+  // The most items in a row that may be missing from numbered writes, and get stand-ins. A block
+  // that's further ahead is a jump. The default is the capacity.
+  longest_gap: Size? = none,
 } where 0 < target <= capacity
 
 // How many seconds the target lasts. No block should be longer.
 internal fn Settings.target_seconds(self) -> F64 { F64(@target) / @rate }
+
+internal fn Settings.gap_limit(self) -> Size { @longest_gap else @capacity }
 
 internal fn Settings.response_seconds(self) -> F64 {
   if @response_time is some(time) { return time.float_seconds() }

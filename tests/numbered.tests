@@ -1,0 +1,89 @@
+// Numbered writes, a few calls at a time.
+
+import ratematch { Matcher, OutOfOrder, Placement, Settings }
+
+const small = Settings { rate: 1000.0, target: 8, capacity: 16 }
+
+// Makes calls that are 1 ms apart.
+type Caller { matcher: Matcher, now: Duration = 0s }
+
+fn Caller.new(settings: Settings = small) -> Caller { Caller { matcher: Matcher(settings) } }
+
+fn Caller.block(edit self, position: Int, count: Size) -> Placement {
+  @now += 1ms
+  @matcher.write_numbered(@now, count, position)
+}
+
+// Returns whether it got its items.
+fn Caller.read(edit self, count: Size) -> Bool {
+  @now += 1ms
+  @matcher.schedule(@now, count, (_, _) => false) is not none
+}
+
+// Positions 104 to 107 are buffered, and reads aren't waiting.
+fn started(settings: Settings = small) -> Caller {
+  var caller = Caller(settings)
+  expect caller.block(100, 4) == Placement { stored: 4 }
+  expect caller.block(104, 4) == Placement { stored: 4 }
+  expect caller.read(4) and caller.matcher.ledger.buffered == 4
+  caller
+}
+
+test "a gap gets stand-ins, and late items overwrite the places that are still buffered" {
+  var caller = started()
+  expect caller.block(112, 4) == Placement { stand_ins: 4, stored: 4 }
+  expect caller.block(108, 4) == Placement { overwriting: 4, place: 4 }
+  expect caller.block(108, 4) == Placement { overwriting: 4, place: 4 }
+  expect caller.read(6)
+  expect caller.block(108, 4) == Placement { skipped: 2, overwriting: 2, place: 0 }
+  expect caller.block(114, 4) == Placement { overwriting: 2, place: 4, stored: 2 }
+  totals = caller.matcher.ledger
+  expect totals.buffered == 8 and totals.written == 18 and totals.stand_ins == 4
+  expect totals.skipped == 2 and totals.overwriting == 12
+}
+
+test "there's a break after a gap that's cut short, and after refused items" {
+  var caller = started()
+  expect caller.block(118, 4) == Placement { stand_ins: 8, stored: 4 }
+  expect caller.block(114, 4) == Placement { skipped: 4 }
+  expect caller.read(2)
+  expect caller.block(122, 4) == Placement { stored: 2 }
+  expect caller.read(4)
+  expect caller.block(122, 4) == Placement { skipped: 4 }
+  expect caller.block(126, 4) == Placement { stored: 4 }
+  totals = caller.matcher.ledger
+  expect totals.buffered == 16 and totals.written == 26
+  expect totals.skipped == 8 and totals.refused == 2
+}
+
+test "the longest gap is the capacity by default, and one more is a jump" {
+  var within = started(), beyond = started()
+  expect within.block(124, 4) == Placement { stand_ins: 8, stored: 4 }
+  expect beyond.block(125, 4) == Placement { stored: 4 }
+  expect beyond.block(104, 4) == Placement { skipped: 4 }
+}
+
+test "positions don't wrap at either end of an Int" {
+  (lowest, highest) = (Int.min_value(), Int.max_value())
+  var caller = Caller()
+  expect caller.block(lowest, 2) == Placement { stored: 2 }
+  expect caller.block(highest, 4) == Placement { stored: 4 }
+  expect caller.block(lowest, 2) == Placement { skipped: 2 }
+  expect caller.block(highest - 1, 6)
+    == Placement { skipped: 1, overwriting: 4, place: 2, stored: 1 }
+}
+
+test "numbered and plain writes share one order of timestamps" {
+  var matcher = Matcher(small)
+  expect matcher.write(5ms, 2) == 2
+  expect matcher.write_numbered(4ms, 2, 100) fails OutOfOrder { at: 4ms, previous: 5ms }
+  expect matcher.write_numbered(6ms, 2, 100) == Placement { stored: 2 }
+  expect matcher.write_numbered(7ms, 2, 0) == Placement { skipped: 2 }
+  expect matcher.write(6ms, 2) fails OutOfOrder { at: 6ms, previous: 7ms }
+
+  // Neither that write nor an empty one has forgotten the numbering.
+  expect matcher.write(7ms, 0) == 0
+  expect matcher.write_numbered(7ms, 2, 100) == Placement { overwriting: 2, place: 2 }
+  expect matcher.write(7ms, 1) == 1
+  expect matcher.write_numbered(7ms, 2, 100) == Placement { stored: 2 }
+}
