@@ -26,6 +26,8 @@ pub type Numbering {
   pub readonly start: Position,
   // The first position that's new.
   pub readonly next: Position,
+  // How many positions from there on have been given stand-ins. The buffer ends after them.
+  pub readonly covered: Size = 0,
 }
   claim @start <= @next
 
@@ -45,6 +47,14 @@ pub fn Numbering.advance(self, position: Int, count: Size) -> Int {
   Int(max(i128(position) + count - @next, 0))
 }
 
+// Makes a break if the place of a block's first new item has left the buffer, and says if it did.
+pub fn Numbering.break_if_paused(edit self, buffered: Size, position: Int, count: Size) -> Bool {
+  first_new = max(i128(position), @next)
+  is_paused = first_new < i128(position) + count and first_new < @end() - buffered
+  if is_paused { self = Numbering(first_new) }
+  is_paused
+}
+
 // Places a block that isn't a jump. Stand-ins get the room that it leaves under `most_fill`.
 pub fn Numbering.place(
   edit self,
@@ -55,7 +65,7 @@ pub fn Numbering.place(
 ) -> Placement {
   proved require most_fill <= ledger.capacity
 
-  end = @next
+  end = @end()
   front = end - ledger.buffered
   skipped = items_before(max(front, @start), position, count)
   overwriting = items_before(end, position, count) - skipped
@@ -68,12 +78,26 @@ pub fn Numbering.place(
   offered = count - skipped - overwriting
   stored = ledger.store(offered)
 
-  // Positions that got no place put those before them out of step, so a break follows them.
   @next = max(@next, i128(position) + count)
+  @covered = Int(max(end - @next, 0))
+
+  // Positions that got no place put those before them out of step, so a break follows them.
   if stand_ins < gap { @start = position }
   if stored < offered { @start = @next }
   Placement { skipped, overwriting, place, stand_ins, stored }
 }
+
+// Gives the next positions stand-ins until the buffer has `fill` items, and returns how many.
+pub fn Numbering.cover_to(edit self, settings: Settings, edit ledger: Ledger, fill: Size) -> Size {
+  wanted = min(fill, ledger.capacity) - ledger.buffered
+  stand_ins = max(min(wanted, settings.gap_limit() - @covered), 0)
+  ledger.store_stand_ins(stand_ins)
+  @covered += stand_ins
+  stand_ins
+}
+
+// The position of the next item to be appended.
+pub fn Numbering.end(self) -> i128 { @next + @covered }
 
 // How many of a block's items come before a limit.
 fn items_before(limit: i128, position: Int, count: Size) -> Size {

@@ -68,8 +68,9 @@ pub type Matcher {
   claim @ledger.capacity == @settings.capacity
   claim steering.is_in_range(@ratio, @settings) and steering.is_in_range(@goal, @settings)
   claim every pub method { identical(@settings, old @settings) }
-  claim every pub method except [write, write_numbered] {
-    @ledger.written == old @ledger.written and @ledger.refused == old @ledger.refused
+  claim every pub method except [write, write_numbered] { @ledger.refused == old @ledger.refused }
+  claim every pub method except [write, write_numbered, cover_to] {
+    @ledger.written == old @ledger.written
   }
 
   // So the ratio holds while the consumer is paused, and its goal holds while the producer is.
@@ -168,6 +169,7 @@ pub fn Matcher.write_numbered(edit self, at: Duration, count: Size, position: In
   var current = @numbering else Numbering(position)
   if current.is_jump(@settings, position) { current = Numbering(position) }
   advance = current.advance(position, count)
+  if current.break_if_paused(@ledger.buffered, position, count) and not @is_filling { @underrun() }
   most_fill = if @is_filling { @settings.target } else { @settings.capacity }
   placement = current.place(edit @ledger, position, count, most_fill)
   @numbering = current
@@ -177,6 +179,15 @@ pub fn Matcher.write_numbered(edit self, at: Duration, count: Size, position: In
   @level.record(at, @fill())
   @goal = steering.goal(@settings, @drift(), @surplus())
   placement
+}
+
+// Call this before a read, so that missing items don't cause an underrun. It returns how many
+// stand-ins to append for the buffer to hold `fill` items. They take the next positions, up to the
+// longest gap past the newest item. There are none while reads are waiting, or without a numbering.
+pub fn Matcher.cover_to(edit self, fill: Size) -> Size {
+  if @is_filling { return 0 }
+  edit current = @numbering else return 0
+  current.cover_to(@settings, edit @ledger, fill)
 }
 
 // Lets the next numbered write start a new numbering, as for a new sender. The buffer and the drift

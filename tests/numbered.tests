@@ -1,4 +1,4 @@
-// Numbered writes, a few calls at a time.
+// Numbered writes and covering, a few calls at a time.
 
 import ratematch { Matcher, OutOfOrder, Placement, Settings }
 
@@ -42,6 +42,39 @@ test "a gap gets stand-ins, and late items overwrite the places that are still b
   expect totals.skipped == 2 and totals.overwriting == 12
 }
 
+test "covering takes the next positions, and their items overwrite it if they come in time" {
+  var caller = started()
+  expect caller.matcher.cover_to(6) == 2
+  expect caller.read(5)
+  expect caller.matcher.cover_to(6) == 5
+  expect caller.block(112, 4) == Placement { overwriting: 3, place: 3, stored: 1 }
+  expect caller.read(2)
+  expect caller.block(108, 4) == Placement { skipped: 3, overwriting: 1, place: 0 }
+  totals = caller.matcher.ledger
+  expect totals.buffered == 5 and totals.written == 16 and totals.stand_ins == 7
+  expect caller.matcher.underruns == 0
+}
+
+test "new items whose place has left the buffer go at the end, and that's an underrun" {
+  var caller = started()
+  expect caller.matcher.cover_to(6) == 2
+  expect caller.read(5)
+  expect caller.block(108, 4) == Placement { stored: 4 }
+  expect caller.matcher.ledger.buffered == 5 and caller.matcher.underruns == 1
+  expect caller.matcher.cover_to(8) == 0
+  expect not caller.read(2)
+  expect caller.block(112, 4) == Placement { stored: 4 }
+  expect caller.read(2) and caller.matcher.underruns == 1
+}
+
+test "a pause isn't another underrun if reads were already waiting" {
+  var caller = started()
+  expect caller.matcher.cover_to(6) == 2
+  expect caller.read(5) and not caller.read(2)
+  expect caller.block(106, 4) == Placement { skipped: 2, stored: 2 }
+  expect caller.matcher.underruns == 1
+}
+
 test "there's a break after a gap that's cut short, and after refused items" {
   var caller = started()
   expect caller.block(118, 4) == Placement { stand_ins: 8, stored: 4 }
@@ -54,6 +87,43 @@ test "there's a break after a gap that's cut short, and after refused items" {
   totals = caller.matcher.ledger
   expect totals.buffered == 16 and totals.written == 26
   expect totals.skipped == 8 and totals.refused == 2
+}
+
+test "while reads are waiting, nothing is covered, and a gap is only filled up to the target" {
+  var caller = Caller()
+  expect caller.matcher.cover_to(8) == 0
+  expect caller.block(100, 2) == Placement { stored: 2 }
+  expect caller.matcher.cover_to(8) == 0
+  expect caller.block(112, 2) == Placement { stand_ins: 4, stored: 2 }
+  expect caller.read(2)
+
+  before = caller.matcher
+  expect caller.block(500, 0) == Placement {}
+  expect caller.matcher.write_numbered(1ms, 2, 114) fails OutOfOrder { at: 1ms, previous: 2ms }
+  expect caller.matcher.ledger == before.ledger and caller.matcher.last_write == before.last_write
+  expect caller.block(112, 4) == Placement { overwriting: 2, place: 4, stored: 2 }
+}
+
+test "reads are still waiting until one of them finds the buffer at its target" {
+  var caller = Caller()
+  expect caller.block(100, 8) == Placement { stored: 8 }
+  expect caller.matcher.cover_to(12) == 0
+  expect caller.block(110, 2) == Placement { stored: 2 }
+  expect caller.read(2) and caller.matcher.cover_to(12) == 4
+}
+
+test "covering stops at the longest gap, and a jump or a new sender starts at the end" {
+  var caller = started(Settings { ..small, longest_gap: 6 })
+  expect caller.matcher.cover_to(16) == 6
+  expect caller.matcher.cover_to(16) == 0
+  expect caller.block(115, 2) == Placement { stored: 2 } and caller.matcher.ledger.buffered == 12
+  expect caller.block(0, 2) == Placement { skipped: 2 }
+  caller.matcher.forget_numbering()
+  expect caller.block(0, 2) == Placement { stored: 2 }
+  expect caller.matcher.write(caller.now, 1) == 1
+  expect caller.matcher.cover_to(16) == 0
+  expect caller.block(5, 1) == Placement { stored: 1 }
+  expect caller.matcher.underruns == 0
 }
 
 test "the longest gap is the capacity by default, and one more is a jump" {
