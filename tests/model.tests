@@ -93,15 +93,16 @@ test "an interpolated ramp has no seam between blocks" (seed: u8) {
 }
 
 data Tuning { rate: Rate, trim: Trim, slew: Slew, jitter: Jitter, response: ResponseTime? }
-type Kind = write | convert | schedule | discard
-data Call { kind: Kind, wait: Duration, count: Size }
+type Kind = write | write_numbered | cover | forget | convert | schedule | discard
+data Call { kind: Kind, wait: Duration, count: Size, position: Int }
 
-// The ledger's totals would overflow after 128 of the largest writes.
+// The ledger's totals would overflow after 128 writes that each fill the largest buffer.
 type Calls = List<Call> where it.size <= 100
 
 test "no setting or report causes a panic, or a reading that isn't a number" (
   tuning: Tuning,
   sizes: (Size, Size),
+  longest_gap: Size?,
   start: Duration,
   calls: Calls,
 ) {
@@ -115,12 +116,16 @@ test "no setting or report causes a panic, or a reading that isn't a number" (
     max_slew: tuning.slew,
     jitter: tuning.jitter,
     response_time: tuning.response,
+    longest_gap,
   })
 
   for call in calls {
     now += call.wait.abs()
     match call.kind {
       :write => _ = matcher.write(now, call.count)
+      :write_numbered => _ = matcher.write_numbered(now, call.count, call.position)
+      :cover => _ = matcher.cover_to(call.count)
+      :forget => matcher.forget_numbering()
       :convert => _ = matcher.convert(now, call.count)
       // This looks at every item while a slip is due, so the largest counts would take years.
       :schedule => _ = matcher.schedule(now, call.count % 1000, (place, _) => place % 3 == 0)
