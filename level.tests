@@ -40,3 +40,30 @@ test "a restart forgets the past" {
   level.record(1h, 100.0)
   expect level.mean() == 100.0
 }
+
+test "missing items count as if each had come when it was due" (missing: u8, covered: u8) {
+  var lossy = Level(0.1), whole = Level(0.1)
+  for item in 1..=Int(missing) { whole.record(item * 1ms - 500us, F64(item)) }
+  at = Int(missing) * 1ms + 5ms
+  whole.record(at, F64(missing) + 10.0)
+
+  // The consumer's report may be dated after the block's.
+  lossy.cover(covered)
+  lossy.record(each(0s, at + 20ms), F64(covered))
+  end = max(Int(missing) + 10, Int(covered))
+  (appended, ahead) = (end - covered, end - missing - 10)
+  due = Due { age: 0.005, spacing: 0.001 }
+  lossy.record_block(at, F64(end), came: 10, appended, covered: ahead, due)
+
+  // Another block brings the rest, so that nothing is left out.
+  whole.record(at + 50ms, 300.0)
+  lossy.record_block(
+    at + 50ms,
+    300.0,
+    came: 290 - Int(missing),
+    appended: 300 - end,
+    covered: 0,
+    due,
+  )
+  expect lossy.mean().is_near(whole.mean(), 0.01)
+}

@@ -12,7 +12,7 @@ import ./conversion
 import ./debt { Debt }
 import ./exact { units_per_item }
 import ./ledger
-import ./level { Level }
+import ./level { Due, Level }
 import ./numbering { Numbering }
 import ./pace { Pace }
 import ./settings
@@ -118,7 +118,8 @@ pub fn Matcher.new(settings: Settings) -> Matcher {
 // reports leave in doubt is refused, so it may stay none, or stay as it was.
 pub fn Matcher.drift_ppm(self) -> F64? { (try @drift()) * 1e6 }
 
-// The recent average fill, without the sawtooth, and as if the slips that are owed had been made.
+// The recent average fill, without the sawtooth, and as if the slips that are owed had been made
+// and missing items had come on time. It holds while stand-ins cover past the newest item.
 pub fn Matcher.smoothed_fill(self) -> F64 { @level.mean() }
 
 // The drops that are owed and not yet made, or the repeats if it's negative. If this grows toward
@@ -176,7 +177,14 @@ pub fn Matcher.write_numbered(edit self, at: Duration, count: Size, position: In
   if advance == 0 { return placement }
 
   @producer.record(@settings, at, advance)
-  @level.record(at, @fill())
+
+  // Items wait half of a block on average, so this is when the ones before it would have come.
+  new = min(count, advance)
+  spacing = (@producer.slowness else 1.0) / @settings.rate
+  due = Due { age: F64(new) / 2.0 * spacing, spacing }
+  refused = count - placement.skipped - placement.overwriting - placement.stored
+  appended = placement.stand_ins + placement.stored
+  @level.record_block(at, @fill(), came: new - refused, appended, covered: current.covered, due)
   @goal = steering.goal(@settings, @drift(), @surplus())
   placement
 }
@@ -187,12 +195,17 @@ pub fn Matcher.write_numbered(edit self, at: Duration, count: Size, position: In
 pub fn Matcher.cover_to(edit self, fill: Size) -> Size {
   if @is_filling { return 0 }
   edit current = @numbering else return 0
-  current.cover_to(@settings, edit @ledger, fill)
+  stand_ins = current.cover_to(@settings, edit @ledger, fill)
+  @level.cover(stand_ins)
+  stand_ins
 }
 
 // Lets the next numbered write start a new numbering, as for a new sender. The buffer and the drift
 // stay as they are.
-pub fn Matcher.forget_numbering(edit self) { @numbering = none }
+pub fn Matcher.forget_numbering(edit self) {
+  @numbering = none
+  @level.stop_covering()
+}
 
 // Reports that the consumer needs `count` items, and returns how to interpolate them. `lookahead`
 // is how many items the interpolator reads after the one at an output's position, such as 1 for a
@@ -391,6 +404,7 @@ fn Matcher.surplus(self) -> F64 {
 fn Matcher.underrun(edit self) {
   @is_filling = true
   @underruns += 1
+  @level.stop_covering()
   @debt.write_off()
 }
 

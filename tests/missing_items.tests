@@ -1,0 +1,124 @@
+// Steers through lost packets and unsent silence, beside a matcher that gets every block.
+
+import ratematch { Matcher, Settings }
+
+const voice = Settings { rate: 48_000.0, target: 4800, capacity: 9600, longest_gap: 96_000 }
+
+type Missing = nothing | lost | silence
+
+fn Missing.has(self, block: Int) -> Bool {
+  match self {
+    :nothing => false
+    :lost => block % 10 == 7
+    :silence => block % 200 >= 125
+  }
+}
+
+// A producer of 20 ms blocks, and a consumer that covers and then reads every 10 ms.
+data Call {
+  missing: Missing,
+  cover: Size,
+  settings: Settings = voice,
+  ppm: F64 = 100.0,
+  blocks: Int = 30_000,
+}
+
+// The readings after a write.
+data Sample { at: Duration, buffered: Int, trim_ppm: F64, drift_ppm: F64?, smoothed_fill: F64 }
+
+// Returns a sample for each block that came. No item may be lost on the way.
+fn Call.run(self) -> Map<Int, Sample> {
+  var matcher = Matcher(@settings), samples = Map<Int, Sample>(), next_read = 5ms
+  for block in 0..@blocks {
+    at = @due(block)
+    while next_read < at {
+      _ = matcher.cover_to(@cover)
+      _ = matcher.convert(next_read, 480, lookahead: 1)
+      next_read += 10ms
+    }
+
+    if @missing.has(block) { continue }
+    _ = matcher.write_numbered(at, 960, position: 960 * block)
+    samples[block] = Sample {
+      at,
+      buffered: matcher.ledger.buffered,
+      trim_ppm: (F64(matcher.ratio) - 1.0) * 1e6,
+      drift_ppm: matcher.drift_ppm(),
+      smoothed_fill: matcher.smoothed_fill(),
+    }
+  }
+
+  expect matcher.ledger.refused == 0 and matcher.ledger.skipped == 0 and matcher.underruns == 0
+  samples
+}
+
+fn Call.due(self, block: Int) -> Duration {
+  micros = F64(block) * 20_000.0 / (1.0 + @ppm / 1e6)
+  (micros.round().to_int() else panic("it's small")) * 1us
+}
+
+test "neither loss nor silence shifts the delay, the ratio or the drift" {
+  call = Call { missing: each(:lost, :silence), cover: each(482, 4800) }
+  whole = Call { ..call, missing: :nothing, cover: 0 }.run()
+  for block, sample in call.run() {
+    expect sample.at < 10s or sample.drift_ppm is not none
+    if sample.drift_ppm is some(ppm) { expect ppm.is_near(100.0, 1.0) }
+    if sample.at < 2m { continue }
+    expect 75.0 <= sample.trim_ppm <= 125.0
+    expect (sample.buffered - whole[block].buffered).abs() <= 96
+  }
+}
+
+test "how far the consumer covers makes no difference to the steering" {
+  call = Call { missing: each(:nothing, :lost, :silence), cover: 482, blocks: 3000 }
+  least = call.run()
+  for block, sample in Call { ..call, cover: each(5000, 9600) }.run() {
+    expect sample.trim_ppm.is_near(least[block].trim_ppm, 0.001)
+    expect sample.smoothed_fill.is_near(least[block].smoothed_fill, 0.001)
+  }
+}
+
+// It has run for a minute, and then covered for a second of silence. The next block is due at 61 s.
+fn matcher_in_silence(cover: Size) -> Matcher {
+  var matcher = Matcher(voice)
+  for tick in 0..6100 {
+    if tick < 6000 and tick % 2 == 0 { _ = matcher.write_numbered(tick * 10ms, 960, 480 * tick) }
+    _ = matcher.cover_to(cover)
+    _ = matcher.convert(tick * 10ms + 5ms, 480, lookahead: 1)
+  }
+
+  matcher
+}
+
+test "the goal and the smoothed fill hold through a silence, even if an old block comes again" {
+  var matcher = matcher_in_silence(each(482, 9600))
+  goal = matcher.goal
+  expect matcher.write_numbered(61s, 960, position: 960 * 2999).skipped == 960
+  expect matcher.goal == goal and 0.999_99 < goal < 1.000_01
+  expect matcher.smoothed_fill().is_near(4800.0, 5.0)
+}
+
+test "a silence that ends with a jump or a new sender isn't taken for a shortage" {
+  var matcher = matcher_in_silence(4800)
+  match each(0, 1, 2) {
+    0 => _ = matcher.write_numbered(61s, 960, position: 1 << 40)
+    1 => _ = matcher.write(61s, 960)
+    else => {
+      matcher.forget_numbering()
+      _ = matcher.write_numbered(61s, 960, position: 0)
+    }
+  }
+
+  expect matcher.smoothed_fill().is_near(4800.0, 300.0)
+}
+
+test "the smoothed fill falls to what's buffered, once a silence outlasts the longest gap" {
+  var matcher = matcher_in_silence(4800)
+  for tick in 6100..7500 {
+    _ = matcher.cover_to(4800)
+    _ = matcher.convert(tick * 10ms + 5ms, 480, lookahead: 1)
+  }
+
+  expect matcher.underruns == 1
+  expect matcher.smoothed_fill().is_near(F64(matcher.ledger.buffered), 1.0)
+}
