@@ -7,6 +7,8 @@
 // Stand-ins that cover for missing items are left out, since they go in whenever the user likes.
 // Once a later block shows that the items are missing, they're counted from when they were due.
 
+import ./timetable { Due }
+
 pub type Level {
   // Each filter's time constant, in seconds.
   time_constant: F64,
@@ -21,14 +23,6 @@ pub type Level {
 
 // How far each filter's output is above the fill.
 data Offsets { first: F64, second: F64 }
-
-// When the items just before a block were due, in seconds.
-pub data Due {
-  // How long before the block the last of them was.
-  age: F64,
-  // The time from each to the next.
-  spacing: F64,
-}
 
 pub fn Level.new(time_constant: F64) -> Level { Level { time_constant } }
 

@@ -12,12 +12,13 @@ import ./conversion
 import ./debt { Debt }
 import ./exact { units_per_item }
 import ./ledger
-import ./level { Due, Level }
+import ./level { Level }
 import ./numbering { Numbering }
 import ./pace { Pace }
 import ./settings
 import ./slips
 import ./steering
+import ./timetable { Timetable }
 
 pub type Settings = settings.Settings
 pub type Conversion = conversion.Conversion
@@ -62,6 +63,7 @@ pub type Matcher {
   debt: Debt = Debt(),
   level: Level,
   numbering: Numbering? = none,
+  timetable: Timetable = Timetable(),
   producer: Pace = Pace(),
   consumer: Pace = Pace(),
 }
@@ -108,8 +110,7 @@ pub fn Matcher.new(settings: Settings) -> Matcher {
   claim result.ledger.written == 0 and result.ledger.refused == 0 and result.ledger.buffered == 0
   claim result.ledger.read == 0 and result.ledger.dropped == 0 and result.ledger.repeated == 0
 
-  // The filter is fast enough beside the response time that its lag can't cause an overshoot.
-  level = Level(time_constant: settings.response_seconds() / 16.0)
+  level = Level(time_constant: settings.smoothing_seconds())
   Matcher { settings, ledger: Ledger(settings.capacity), level }
 }
 
@@ -167,21 +168,20 @@ pub fn Matcher.write_numbered(edit self, at: Duration, count: Size, position: In
   _ = time_since(@last_write, at)
   if count == 0 { return Placement {} }
   @last_write = at
+  if @numbering is some(last) and last.is_jump(@settings, position) { @forget_numbering() }
   var current = @numbering else Numbering(position)
-  if current.is_jump(@settings, position) { current = Numbering(position) }
   advance = current.advance(position, count)
   if current.break_if_paused(@ledger.buffered, position, count) and not @is_filling { @underrun() }
   most_fill = if @is_filling { @settings.target } else { @settings.capacity }
   placement = current.place(edit @ledger, position, count, most_fill)
   @numbering = current
   if advance == 0 { return placement }
-
   @producer.record(@settings, at, advance)
 
-  // Items wait half of a block on average, so this is when the ones before it would have come.
+  // Blocks from before an underrun say nothing of when items are due after it.
+  if @is_filling { @timetable = Timetable() }
   new = min(count, advance)
-  spacing = (@producer.slowness else 1.0) / @settings.rate
-  due = Due { age: F64(new) / 2.0 * spacing, spacing }
+  due = @timetable.record(@settings, @producer.slowness, at, advance, new)
   refused = count - placement.skipped - placement.overwriting - placement.stored
   appended = placement.stand_ins + placement.stored
   @level.record_block(at, @fill(), came: new - refused, appended, covered: current.covered, due)
@@ -204,6 +204,7 @@ pub fn Matcher.cover_to(edit self, fill: Size) -> Size {
 // stay as they are.
 pub fn Matcher.forget_numbering(edit self) {
   @numbering = none
+  @timetable = Timetable()
   @level.stop_covering()
 }
 

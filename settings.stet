@@ -48,3 +48,6 @@ internal fn Settings.response_seconds(self) -> F64 {
   if @response_time is some(time) { return time.float_seconds() }
   max(10.0, 100.0 * @target_seconds())
 }
+
+// The fill's filter is fast enough beside the response time that its lag can't cause an overshoot.
+internal fn Settings.smoothing_seconds(self) -> F64 { @response_seconds() / 16.0 }

@@ -1,5 +1,6 @@
 // Steers through lost packets and unsent silence, beside a matcher that gets every block.
 
+import random
 import ratematch { Matcher, Settings }
 
 const voice = Settings { rate: 48_000.0, target: 4800, capacity: 9600, longest_gap: 96_000 }
@@ -21,6 +22,12 @@ data Call {
   settings: Settings = voice,
   ppm: F64 = 100.0,
   blocks: Int = 30_000,
+  // Each block is late by up to this.
+  lateness: Duration = 0s,
+  // A block that follows a missing one is this much later, as when a radio has to wake.
+  waking: Duration = 0s,
+  // Each block starts with this many items that the one before it had too.
+  overlap: Size = 0,
 }
 
 // The readings after a write.
@@ -29,8 +36,10 @@ data Sample { at: Duration, buffered: Int, trim_ppm: F64, drift_ppm: F64?, smoot
 // Returns a sample for each block that came. No item may be lost on the way.
 fn Call.run(self) -> Map<Int, Sample> {
   var matcher = Matcher(@settings), samples = Map<Int, Sample>(), next_read = 5ms
+  var rng = random.new(1), at = 0s
   for block in 0..@blocks {
-    at = @due(block)
+    waking = if @missing.has(block - 1) { @waking } else { 0s }
+    at = max(at, @due(block) + waking + @lateness * rng.below(1000) / 1000)
     while next_read < at {
       _ = matcher.cover_to(@cover)
       _ = matcher.convert(next_read, 480, lookahead: 1)
@@ -38,7 +47,8 @@ fn Call.run(self) -> Map<Int, Sample> {
     }
 
     if @missing.has(block) { continue }
-    _ = matcher.write_numbered(at, 960, position: 960 * block)
+    overlap = if block == 0 { 0 } else { @overlap }
+    _ = matcher.write_numbered(at, 960 + overlap, position: 960 * block - overlap)
     samples[block] = Sample {
       at,
       buffered: matcher.ledger.buffered,
@@ -75,6 +85,29 @@ test "how far the consumer covers makes no difference to the steering" {
   for block, sample in Call { ..call, cover: each(5000, 9600) }.run() {
     expect sample.trim_ppm.is_near(least[block].trim_ppm, 0.001)
     expect sample.smoothed_fill.is_near(least[block].smoothed_fill, 0.001)
+  }
+}
+
+test "the block after a silence doesn't shift the delay by being late or long" {
+  base = Call { missing: :silence, cover: 482, blocks: 9000 }
+  call = each(Call { ..base, waking: 15ms }, Call { ..base, overlap: 960 })
+  whole = Call { ..call, missing: :nothing }.run()
+  for block, sample in call.run() {
+    // The late block itself finds fewer items buffered.
+    if sample.at < 2m or block % 200 == 0 { continue }
+    expect (sample.buffered - whole[block].buffered).abs() <= 24
+    expect 50.0 <= sample.trim_ppm <= 150.0
+  }
+}
+
+// With every block there, this lateness moves the ratio between 44 and 159 ppm.
+test "among late reports, missing items don't shift the delay or add much wobble" {
+  call = Call { missing: each(:lost, :silence), cover: 482, blocks: 15_000, lateness: 8ms }
+  whole = Call { ..call, missing: :nothing }.run()
+  for block, sample in call.run() {
+    if sample.at < 2m { continue }
+    expect (sample.buffered - whole[block].buffered).abs() <= 24
+    expect 0.0 <= sample.trim_ppm <= 200.0
   }
 }
 

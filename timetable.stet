@@ -1,0 +1,54 @@
+// Works out when missing items would have come, from when the others did.
+//
+// The block after a gap can't say that by itself. If it's late, or longer than the others, a whole
+// silence would seem late too. So this keeps a running average of when items come, which includes
+// both their wait for the end of a block and the usual lateness.
+
+import ./settings { Settings }
+
+// The average is over about this many targets of the items that came.
+const targets_remembered = 4.0
+
+// When the items just before a block were due, in seconds.
+pub data Due {
+  // How long before the block the last of them was. It's negative if the block overtook them.
+  age: F64,
+  // The time from each to the next.
+  spacing: F64,
+}
+
+pub type Timetable {
+  last_block: Duration? = none,
+  // How many seconds after that block the next item is due.
+  wait: F64 = 0.0,
+}
+
+pub fn Timetable.new() -> Timetable { Timetable {} }
+
+// Records a block that moves the newest position on by `advance`, and has the last `new` of those
+// items. `slowness` is the producer's, if it's known.
+pub fn Timetable.record(
+  edit self,
+  settings: Settings,
+  slowness: F64?,
+  at: Duration,
+  advance: Int,
+  new: Int,
+) -> Due {
+  spacing = (slowness else 1.0) / settings.rate
+
+  // By this block alone, its middle item is due now.
+  var wait = F64(new) / 2.0 * spacing
+  if @last_block is some(last) {
+    expected = @wait + F64(advance) * spacing - (at - last).float_seconds()
+
+    // A block that's out by more than the buffer or its filter can absorb starts a new timetable.
+    if (wait - expected).abs() <= min(settings.target_seconds(), settings.smoothing_seconds()) {
+      share = F64(new) / (F64(new) + targets_remembered * F64(settings.target))
+      wait = expected + share * (wait - expected)
+    }
+  }
+
+  self = Timetable { last_block: at, wait }
+  Due { age: F64(new) * spacing - wait, spacing }
+}
