@@ -20,7 +20,8 @@ pub fn Debt.new() -> Debt { Debt {} }
 
 pub fn Debt.items(self) -> F64 { F64(@units) / F64(units_per_item) }
 
-// Adds what a read owes at this ratio, and pays what it can at harmless places.
+// Adds what a read owes at this ratio, and pays what it can at harmless places. `covered` is how
+// many stand-ins are past the newest item.
 pub fn Debt.pay(
   edit self,
   settings: Settings,
@@ -28,6 +29,7 @@ pub fn Debt.pay(
   count: Size,
   buffered: Size,
   is_harmless: pure fn(Size, Slip) -> Bool,
+  covered: Size = 0,
 ) -> Schedule {
   proved require count <= buffered
 
@@ -44,7 +46,8 @@ pub fn Debt.pay(
     spare = max(buffered - max(settings.target, count), 0)
     slips.with_drops(count, first, Int(min(due, i128(spare))), is_harmless)
   } else {
-    short = max(settings.target - (buffered - count), 0)
+    // Covering adds no delay, so a buffer that it keeps full may still need repeats.
+    short = max(settings.target - (buffered - covered - count), 0)
     slips.with_repeats(count, first, Int(min(due, i128(min(short, count)))), is_harmless)
   }
 

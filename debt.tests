@@ -26,6 +26,11 @@ test "an old debt doesn't carry the fill past the target" {
   expect repeats_owed.pay(frames, 1, 8, 16, (_, _) => true).repeats.size == 2
 }
 
+test "stand-ins that cover past the newest item don't hold back a repeat" {
+  var debt = Debt { units: -9 * units_per_item }
+  expect debt.pay(frames, 1, 8, 20, (_, _) => true, covered: 4).repeats.size == 2
+}
+
 test "writing off a debt keeps its fraction" {
   var debt = Debt { units: -15 * units_per_item / 4 }
   debt.write_off()

@@ -295,7 +295,7 @@ pub fn Matcher.schedule(
   // No drop is made from a buffer that's short of items, and no repeat leaves one with too many.
   claim if succeeds and result is some(made) {
     (made.drops.is_empty() or old @ledger.buffered - made.drops.size >= @settings.target)
-      and (made.repeats.is_empty() or @ledger.buffered <= @settings.target)
+      and (made.repeats.is_empty() or @ledger.buffered - @covered() <= @settings.target)
   }
 
   // Slips are made just when they're due, and at the earliest harmless places.
@@ -341,7 +341,7 @@ pub fn Matcher.schedule(
     return none
   }
 
-  planned = @debt.pay(@settings, @ratio, count, @ledger.buffered, is_harmless)
+  planned = @debt.pay(@settings, @ratio, count, @ledger.buffered, is_harmless, @covered())
   @ledger.remove(planned.taken, dropped: planned.drops.size, repeated: planned.repeats.size)
   @level.record(at, @fill())
   planned
@@ -397,6 +397,9 @@ fn Matcher.drift(self) -> F64? { (try @consumer.slowness) / (try @producer.slown
 // Slips that are owed count as made, so a long wait for a harmless place doesn't ask for more.
 fn Matcher.fill(self) -> F64 { F64(@ledger.buffered) - F64(@phase) - @debt.items() }
 
+// The stand-ins that have been appended past the newest item.
+fn Matcher.covered(self) -> Size { @numbering?.covered else 0 }
+
 fn Matcher.surplus(self) -> F64 {
   if @is_filling { 0.0 } else { @level.mean() - F64(@settings.target) }
 }
@@ -433,9 +436,10 @@ spec fn can_convert(matcher: Matcher, ratio: Ratio, count: Int, lookahead: Int) 
 spec fn slips_due(before: Matcher, ratio: Ratio, count: Int, slip: Slip) -> Int {
   owed = before.debt.units + count * (ratio.units - units_per_item)
   (target, buffered) = (before.settings.target, before.ledger.buffered)
+  left = buffered - before.covered() - count
   due = match slip {
     :drop => min(owed / units_per_item - target / 64, buffered - max(target, count))
-    :repeat => min(-owed / units_per_item - target / 64, min(target - (buffered - count), count))
+    :repeat => min(-owed / units_per_item - target / 64, min(target - left, count))
   }
 
   max(due, 0)

@@ -28,10 +28,20 @@ data Call {
   waking: Duration = 0s,
   // Each block starts with this many items that the one before it had too.
   overlap: Size = 0,
+  // Reads are of whole items, and any of them may slip.
+  is_scheduled: Bool = false,
 }
 
 // The readings after a write.
-data Sample { at: Duration, buffered: Int, trim_ppm: F64, drift_ppm: F64?, smoothed_fill: F64 }
+data Sample {
+  at: Duration,
+  buffered: Int,
+  // The items from the front of the buffer to the end of the block.
+  delay: Int,
+  trim_ppm: F64,
+  drift_ppm: F64?,
+  smoothed_fill: F64,
+}
 
 // Returns a sample for each block that came. No item may be lost on the way.
 fn Call.run(self) -> Map<Int, Sample> {
@@ -42,7 +52,12 @@ fn Call.run(self) -> Map<Int, Sample> {
     at = max(at, @due(block) + waking + @lateness * rng.below(1000) / 1000)
     while next_read < at {
       _ = matcher.cover_to(@cover)
-      _ = matcher.convert(next_read, 480, lookahead: 1)
+      if @is_scheduled {
+        _ = matcher.schedule(next_read, 480, (_, _) => true)
+      } else {
+        _ = matcher.convert(next_read, 480, lookahead: 1)
+      }
+
       next_read += 10ms
     }
 
@@ -52,6 +67,7 @@ fn Call.run(self) -> Map<Int, Sample> {
     samples[block] = Sample {
       at,
       buffered: matcher.ledger.buffered,
+      delay: 960 * (block + 1) - (matcher.ledger.written - matcher.ledger.buffered),
       trim_ppm: (F64(matcher.ratio) - 1.0) * 1e6,
       drift_ppm: matcher.drift_ppm(),
       smoothed_fill: matcher.smoothed_fill(),
@@ -85,6 +101,15 @@ test "how far the consumer covers makes no difference to the steering" {
   for block, sample in Call { ..call, cover: each(5000, 9600) }.run() {
     expect sample.trim_ppm.is_near(least[block].trim_ppm, 0.001)
     expect sample.smoothed_fill.is_near(least[block].smoothed_fill, 0.001)
+  }
+}
+
+test "drops and repeats keep the delay too, however far the consumer covers" {
+  (missing, cover) = (each(Missing.all), each(482, 9600))
+  call = Call { missing, cover, ppm: each(-300.0, 300.0), blocks: 9000, is_scheduled: true }
+  whole = Call { ..call, missing: :nothing, cover: 0 }.run()
+  for block, sample in call.run() {
+    if sample.at >= 2m { expect (sample.delay - whole[block].delay).abs() <= 48 }
   }
 }
 
