@@ -51,8 +51,8 @@ pub fn Level.record_block(
   edit self,
   at: Duration,
   fill: F64,
-  came: Int,
-  appended: Int,
+  came: Size,
+  appended: Size,
   covered: Size,
   due: Due,
 ) {

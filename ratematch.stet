@@ -75,6 +75,24 @@ pub type Matcher {
     @ledger.written == old @ledger.written
   }
 
+  claim @covered() <= (@settings.longest_gap else @settings.capacity)
+  claim every pub method except [write_numbered, cover_to] {
+    @ledger.stand_ins == old @ledger.stand_ins
+  }
+
+  claim every pub method except [write_numbered] {
+    @ledger.skipped == old @ledger.skipped and @ledger.overwriting == old @ledger.overwriting
+  }
+
+  // Reads and discards leave the numbering alone, and covering only moves the buffer's end.
+  claim every pub method except [write, write_numbered, cover_to, forget_numbering] {
+    @numbering == old @numbering
+  }
+
+  claim every pub method except [write, write_numbered, forget_numbering] {
+    @numbering?.start == old @numbering?.start and @numbering?.next == old @numbering?.next
+  }
+
   // So the ratio holds while the consumer is paused, and its goal holds while the producer is.
   claim every pub method except [convert, schedule] {
     @ratio == old @ratio and @last_read == old @last_read
@@ -109,6 +127,8 @@ pub fn Matcher.new(settings: Settings) -> Matcher {
   claim result.ratio == 1 and result.goal == 1 and result.phase == 0 and result.debt.units == 0
   claim result.ledger.written == 0 and result.ledger.refused == 0 and result.ledger.buffered == 0
   claim result.ledger.read == 0 and result.ledger.dropped == 0 and result.ledger.repeated == 0
+  claim result.ledger.stand_ins == 0 and result.ledger.skipped == 0
+  claim result.ledger.overwriting == 0 and result.numbering is none
 
   level = Level(time_constant: settings.smoothing_seconds())
   Matcher { settings, ledger: Ledger(settings.capacity), level }
@@ -145,6 +165,7 @@ pub fn Matcher.write(edit self, at: Duration, count: Size) -> Size fails OutOfOr
     @last_write == at and identical(@producer, (old @producer).after(@settings, at, count))
   }
 
+  claim if succeeds and count > 0 { @numbering is none }
   claim @debt == old @debt and @is_filling == old @is_filling and @underruns == old @underruns
   claim never allocates
 
@@ -165,6 +186,34 @@ pub fn Matcher.write(edit self, at: Duration, count: Size) -> Size fails OutOfOr
 // they go. Blocks may be lost, repeated or reordered, but their timestamps have to be in order.
 pub fn Matcher.write_numbered(edit self, at: Duration, count: Size, position: Int) -> Placement
     fails OutOfOrder {
+  claim fails == (old @last_write is some(previous) and at < previous)
+  claim if fails or count == 0 { identical(self, old self) }
+  claim if succeeds and count == 0 { result == Placement {} }
+  claim if succeeds { totals_follow(old @ledger, @ledger, count, result) }
+
+  // Nothing is overwritten that isn't there, and no new item is skipped.
+  claim if succeeds { result.place + result.overwriting <= old @ledger.buffered }
+  claim if succeeds {
+    result.skipped <= max((old self).first_new(position) - position, 0)
+  }
+
+  claim if succeeds and count > 0 { is_placed(old self, self, position, count, result) }
+  claim if succeeds and count > 0 {
+    is_underrun = (old self).is_pause(position, count) and not old @is_filling
+    @underruns == old @underruns + Int(is_underrun)
+      and @is_filling == (old @is_filling or is_underrun)
+      and if is_underrun { is_written_off(old @debt, @debt) } else { @debt == old @debt }
+  }
+
+  // It's a report of as many items as it advances the newest position by.
+  spec advanced = max(position + count - (old self).first_new(position), 0)
+  claim if succeeds and count > 0 {
+    @last_write == at and identical(@producer, (old @producer).after(@settings, at, advanced))
+  }
+
+  claim if advanced == 0 { @goal == old @goal }
+  claim never allocates
+
   _ = time_since(@last_write, at)
   if count == 0 { return Placement {} }
   @last_write = at
@@ -193,6 +242,19 @@ pub fn Matcher.write_numbered(edit self, at: Duration, count: Size, position: In
 // stand-ins to append for the buffer to hold `fill` items. They take the next positions, up to the
 // longest gap past the newest item. There are none while reads are waiting, or without a numbering.
 pub fn Matcher.cover_to(edit self, fill: Size) -> Size {
+  claim result
+    == if old @is_filling or old @numbering is none {
+      0
+    } else {
+      reach = (@settings.longest_gap else @settings.capacity) - (old self).covered()
+      max(min(min(fill, @settings.capacity) - old @ledger.buffered, reach), 0)
+    }
+
+  claim totals_follow(old @ledger, @ledger, 0, Placement { stand_ins: result })
+  claim @covered() == (old self).covered() + result
+  claim @debt == old @debt and @is_filling == old @is_filling and @underruns == old @underruns
+  claim never allocates
+
   if @is_filling { return 0 }
   edit current = @numbering else return 0
   stand_ins = current.cover_to(@settings, edit @ledger, fill)
@@ -203,6 +265,9 @@ pub fn Matcher.cover_to(edit self, fill: Size) -> Size {
 // Lets the next numbered write start a new numbering, as for a new sender. The buffer and the drift
 // stay as they are.
 pub fn Matcher.forget_numbering(edit self) {
+  claim @numbering is none and @ledger == old @ledger
+  claim @debt == old @debt and @is_filling == old @is_filling and @underruns == old @underruns
+
   @numbering = none
   @timetable = Timetable()
   @level.stop_covering()
@@ -422,6 +487,70 @@ fn time_since(last_report: Duration?, at: Duration) -> Duration {
 
 internal spec fn Matcher.has_measured(self, producer: Pace, consumer: Pace) -> Bool {
   identical(@producer, producer) and identical(@consumer, consumer)
+}
+
+// The totals change by just what the user is told to do, and items are refused only for lack of
+// room.
+spec fn totals_follow(before: Ledger, after: Ledger, count: Int, made: Placement) -> Bool {
+  refused = count - made.skipped - made.overwriting - made.stored
+  after.buffered == before.buffered + made.stand_ins + made.stored
+    and after.written == before.written + made.stand_ins + made.stored
+    and after.stand_ins == before.stand_ins + made.stand_ins
+    and after.skipped == before.skipped + made.skipped
+    and after.overwriting == before.overwriting + made.overwriting
+    and after.refused == before.refused + refused
+    and after.dropped == before.dropped
+    and (refused == 0 or (refused > 0 and after.buffered == after.capacity))
+}
+
+// The numbering that a block at this position is part of. It's none for a first block or a jump.
+spec fn Matcher.continued(self, position: Int) -> Numbering? {
+  current = try @numbering
+  if position - current.next > (@settings.longest_gap else @settings.capacity) { return none }
+  current
+}
+
+// Items are new from this position on.
+spec fn Matcher.first_new(self, position: Int) -> Int {
+  if @continued(position) is some(current) { current.next } else { position }
+}
+
+// The block has new items, and the first one's place has left the buffer.
+spec fn Matcher.is_pause(self, position: Int, count: Int) -> Bool {
+  current = @continued(position) else return false
+  first = max(position, current.next)
+  first < position + count and first < current.next + current.covered - @ledger.buffered
+}
+
+// Where a block with items goes, and the numbering that it leaves.
+spec fn is_placed(
+  before: Matcher,
+  after: Matcher,
+  first: Int,
+  count: Int,
+  made: Placement,
+) -> Bool {
+  now = after.numbering else return false
+  (buffered, first_new) = (before.ledger.buffered, before.first_new(first))
+
+  // After a first block, a jump or a pause, the new items go at the end, after a break.
+  (start, end) = if before.continued(first) is some(last) and not before.is_pause(first, count) {
+    (last.start, last.next + last.covered)
+  } else {
+    (max(first, first_new), max(first, first_new))
+  }
+
+  most = if before.is_filling { before.settings.target } else { before.settings.capacity }
+  is_cut_short = made.stand_ins < first - end
+  is_refused = made.skipped + made.overwriting + made.stored < count
+  made.stand_ins == max(min(first - end, most - buffered - count), 0)
+    and made.skipped == max(min(max(start, end - buffered) - first, count), 0)
+    and made.skipped + made.overwriting == max(min(end - first, count), 0)
+    and made.place
+      == (if made.overwriting == 0 { 0 } else { first + made.skipped - end + buffered })
+    and now.next == max(first_new, first + count)
+    and now.next + now.covered == max(end, first + count)
+    and now.start == if is_refused { first + count } else if is_cut_short { first } else { start }
 }
 
 spec fn Matcher.is_ready(self) -> Bool { not @is_filling or @ledger.buffered >= @settings.target }
