@@ -8,6 +8,9 @@ pub data Marks { drop: Set<Int>, repeat: Set<Int> }
 
 pub type Call =
   | write(Duration, Size)
+  | write_numbered(Duration, Size, Int)
+  | cover_to(Size)
+  | forget_numbering
   | convert(Duration, Size, Size)
   | schedule(Duration, Size, Marks)
   | discard_to(Size)
@@ -29,10 +32,11 @@ pub fn ratio_is_gentle(edit matcher: Matcher, start: Duration, calls: [Call]) {
   }
 }
 
-// However long the producer is silent, the ratio does no more than finish the move that it had
-// begun.
+// However long the producer is silent, and however that's covered, the ratio does no more than
+// finish the move that it had begun.
 pub fn ratio_ignores_silence(edit matcher: Matcher, calls: [Call]) {
   require calls.all(call => not (call is :write(_, count) and count > 0))
+  require calls.all(call => not (call is :write_numbered(_, count, _) and count > 0))
 
   spec low = min(old matcher.ratio, old matcher.goal)
   spec high = max(old matcher.ratio, old matcher.goal)
@@ -45,8 +49,9 @@ pub fn ratio_ignores_silence(edit matcher: Matcher, calls: [Call]) {
   }
 }
 
-// The drift depends on the timestamps and counts alone. After any calls, it's what two Paces find
-// when they're given each stream's reports, and know nothing of the buffer or of what a call did.
+// The drift depends on the timestamps, counts and positions alone. After any calls, it's what two
+// Paces find when they're given each stream's reports, and know nothing of the buffer or of what a
+// call did.
 pub fn drift_ignores_the_buffer(settings: Settings, calls: [Call]) -> ProofOnly<Bool> {
   claim result
 
@@ -54,28 +59,98 @@ pub fn drift_ignores_the_buffer(settings: Settings, calls: [Call]) -> ProofOnly<
   for call in calls {
     invariant matcher.last_write == producer.last and matcher.last_read == consumer.last
     invariant matcher.has_measured(producer.pace, consumer.pace)
+    invariant matcher.current_numbering()?.next == producer.next
 
     make(edit matcher, call)
     match call {
       :write(at, count) => producer.report(settings, at, count)
+      :write_numbered(at, count, position) => producer.report_block(settings, at, count, position)
+      :forget_numbering => producer.next = none
       :convert(at, count, _) | :schedule(at, count, _) => consumer.report(settings, at, count)
-      :discard_to(_) => {}
+      :cover_to(_) | :discard_to(_) => {}
     }
   }
 
   proof_only(identical(matcher.drift_ppm(), ppm_between(producer.pace, consumer.pace)))
 }
 
-type Stream { last: Duration? = none, pace: Pace = Pace() }
+type Stream { last: Duration? = none, pace: Pace = Pace(), next: i128? = none }
 
 fn Stream.report(edit self, settings: Settings, at: Duration, count: Size) {
   if count == 0 or (@last is some(previous) and at < previous) { return }
   @last = at
+  @next = none
   @pace.record(settings, at, count)
+}
+
+fn Stream.report_block(edit self, settings: Settings, at: Duration, count: Size, position: Int) {
+  if count == 0 or (@last is some(previous) and at < previous) { return }
+  @last = at
+  var next = @next else position
+  if next < i128(position) - (settings.longest_gap else settings.capacity) { next = position }
+  end = max(next, i128(position) + count)
+  @next = end
+  @pace.record(settings, at, Int(end - next))
 }
 
 spec fn ppm_between(producer: Pace, consumer: Pace) -> F64? {
   ((try consumer.slowness) / (try producer.slowness) - 1.0) * 1e6
+}
+
+// One of the items of a numbered block.
+pub data Item { at: Duration, count: Size, first: Int, nth: Size } where nth < count
+
+// Take any two items of one numbering that get a place, with any calls between their blocks.
+// They're in the order of their positions, and an item that comes twice gets the same place. With
+// no break between them, they're as far apart as their positions are.
+pub fn items_keep_their_places(
+  edit matcher: Matcher,
+  one: Item,
+  calls: [Call],
+  other: Item,
+) -> (i128, i128)? {
+  require calls.all(call => call is not :forget_numbering)
+  require calls.all(call => not (call is :write(_, count) and count > 0))
+
+  spec position = one.first + one.nth
+  spec apart = other.first + other.nth - position
+  claim if succeeds and result is some((early, late)) {
+    (late - early).sign() == apart.sign()
+      and matcher.current_numbering() is some(numbering)
+      and (position < numbering.start or late - early == apart)
+  }
+
+  early = try write_item(edit matcher, one)
+  for call in calls {
+    invariant has_placed(matcher, position, early)
+
+    make(edit matcher, call)
+  }
+
+  (early, try write_item(edit matcher, other))
+}
+
+// Writes an item's block. If the item gets a place, this returns how many items were ever written
+// before that place, which stays the same as the front of the buffer is read.
+fn write_item(edit matcher: Matcher, item: Item) -> i128? {
+  end = i128(matcher.ledger.written)
+  front = end - matcher.ledger.buffered
+  made = matcher.write_numbered(item.at, item.count, item.first)
+  nth = item.nth - made.skipped
+  if nth < 0 or nth >= made.overwriting + made.stored { return none }
+  if nth < made.overwriting { return front + made.place + nth }
+  end + made.stand_ins + nth - made.overwriting
+}
+
+spec fn has_placed(matcher: Matcher, position: Int, slot: Int) -> Bool {
+  numbering = matcher.current_numbering() else return false
+  offset = matcher.ledger.written - numbering.next - numbering.covered
+  position < numbering.next
+    and if position < numbering.start {
+      slot < numbering.start + offset
+    } else {
+      slot == position + offset
+    }
 }
 
 // Cutting a read in two changes neither the items that it takes nor the fraction that it leaves.
@@ -161,6 +236,11 @@ fn is_marked(marks: Marks, place: Size, slip: Slip) -> Bool {
 fn make(edit matcher: Matcher, call: Call) {
   match call {
     :write(at, count) => _ = matcher.write(at, count) catch _ { return }
+    :write_numbered(at, count, position) => {
+      _ = matcher.write_numbered(at, count, position) catch _ { return }
+    }
+    :cover_to(fill) => _ = matcher.cover_to(fill)
+    :forget_numbering => matcher.forget_numbering()
     :convert(at, count, lookahead) => _ = matcher.convert(at, count, lookahead) catch _ { return }
     :schedule(at, count, marks) => _ = schedule(edit matcher, at, count, marks) catch _ { return }
     :discard_to(keep) => _ = matcher.discard_to(keep)

@@ -489,6 +489,8 @@ internal spec fn Matcher.has_measured(self, producer: Pace, consumer: Pace) -> B
   identical(@producer, producer) and identical(@consumer, consumer)
 }
 
+internal spec fn Matcher.current_numbering(self) -> Numbering? { @numbering }
+
 // The totals change by just what the user is told to do, and items are refused only for lack of
 // room.
 spec fn totals_follow(before: Ledger, after: Ledger, count: Int, made: Placement) -> Bool {
