@@ -180,3 +180,39 @@ test "the smoothed fill falls to what's buffered, once a silence outlasts the lo
   expect matcher.underruns == 1
   expect matcher.smoothed_fill().is_near(F64(matcher.ledger.buffered), 1.0)
 }
+
+// Its blocks are uneven, and go missing in bursts. Some come after the next one, or come twice.
+test "whatever goes missing, the delay is what it would have been" (seed: u16) {
+  var rng = random.new(seed)
+  settings = Settings { rate: 1000.0, target: 200, capacity: 400, longest_gap: 100_000 }
+  var lossy = Matcher(settings), whole = Matcher(settings)
+  nanos_per_item = rng.between(999_700, 1_000_300)
+  (losing, finding) = (0.1 * rng.float(), 0.1 + 0.9 * rng.float())
+  var position = 0, last_count = 0, is_missing = false, next_read = 5ms
+  while position < 150_000 {
+    count = rng.between(10, 40)
+    at = (position + count) * nanos_per_item / 1000 * 1us
+    while next_read < at {
+      _ = lossy.cover_to(rng.between(27, 400))
+      _ = lossy.convert(next_read, 25, lookahead: 1)
+      _ = whole.convert(next_read, 25, lookahead: 1)
+      next_read += 25ms
+    }
+
+    _ = whole.write(at, count)
+    is_missing = position > 1000 and rng.chance(if is_missing { 1.0 - finding } else { losing })
+    if not is_missing {
+      _ = lossy.write_numbered(at, count, position)
+      if rng.chance(0.3) {
+        _ = lossy.write_numbered(at, last_count, position - last_count)
+      }
+
+      if at > 2m { expect (lossy.ledger.read - whole.ledger.read).abs() <= 4 }
+    }
+
+    position += count
+    last_count = count
+  }
+
+  expect lossy.underruns == 0 and lossy.ledger.refused == 0
+}

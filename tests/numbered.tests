@@ -157,3 +157,13 @@ test "numbered and plain writes share one order of timestamps" {
   expect matcher.write(7ms, 1) == 1
   expect matcher.write_numbered(7ms, 2, 100) == Placement { stored: 2 }
 }
+
+test "the largest block can follow the longest gap" {
+  most = 1 << 56
+  var caller = started(Settings { ..small, capacity: most })
+  expect caller.matcher.cover_to(most) == most - 4
+  expect caller.block(108 + most, most) == Placement {}
+  expect caller.read(most)
+  expect caller.block(107 + 3 * most, 1) == Placement { stand_ins: most - 1, stored: 1 }
+  expect caller.matcher.ledger.refused == most and caller.matcher.smoothed_fill().is_finite()
+}
