@@ -68,4 +68,5 @@
 - A position may be any Int, even a negative one.
 - A block with no new items sets the time that the next write can't be before, but changes neither
   the drift nor where the ratio is heading.
-- For a missing item, "on time" is as late as the items that came have lately been.
+- For a missing item, "on time" is as late as the last four targets or so of items that came. That
+  starts afresh after an underrun, a jump or a new numbering.

@@ -2,7 +2,8 @@
 Keeps a buffer between two independently clocked streams near its target fill. You keep the buffer,
 and report timestamped counts. The matcher filters out the sawtooth of block transfers, estimates
 the drift, and gives you a gently changing ratio to resample by. For items that can't be
-interpolated, it schedules rare drops and repeats, at places that you say are harmless.
+interpolated, it schedules rare drops and repeats, at places that you say are harmless. If your
+blocks are numbered, it keeps time through lost packets and unsent silence.
 
 Add it with `stet add PATH-TO-THIS-FOLDER clocks/ratematch`. To see both uses at work, with a
 drifting clock and a pause, run `stet run demo/main.stet` here.
@@ -59,6 +60,71 @@ fn main() {
 }
 ```
 
+## Lost packets and silence
+```stet
+import clocks/ratematch { Matcher, Settings }
+
+fn receive(edit matcher: Matcher, edit buffer: List<u8>, at: Duration, position: Int, items: [u8]) {
+  placement = matcher.write_numbered(at, items.size, position)
+  rest = items[placement.skipped..]
+  for i in 0..placement.overwriting { buffer[placement.place + i] = rest[i] }
+  buffer.grow_by(placement.stand_ins, '.')
+  buffer.extend(rest[placement.overwriting..][..placement.stored])
+}
+
+fn play(edit matcher: Matcher, edit buffer: List<u8>, at: Duration, count: Size) {
+  // Cover for what the read needs, in case the next block is missing.
+  buffer.grow_by(matcher.cover_to(count), '.')
+  schedule = matcher.schedule(at, count, (_, _) => false) else return
+  Console.print(List.filled_by(count, output => buffer[schedule.source(output)]).utf8_lossy())
+  buffer.remove_range(0, schedule.taken)
+}
+
+fn main() {
+  var matcher = Matcher(Settings { rate: 1000.0, target: 8, capacity: 16, longest_gap: 2000 })
+  var buffer = List<u8>()
+  receive(edit matcher, edit buffer, 0ms, position: 100, "abcd")
+  receive(edit matcher, edit buffer, 4ms, position: 104, "efgh")
+  play(edit matcher, edit buffer, 5ms, 6)  // abcdef
+  receive(edit matcher, edit buffer, 10ms, position: 112, "mnop")
+  receive(edit matcher, edit buffer, 11ms, position: 108, "ij")  // It's late, and "kl" is lost.
+  play(edit matcher, edit buffer, 11ms, 6)  // ghij..
+  play(edit matcher, edit buffer, 17ms, 6)  // mnop..
+}
+```
+`write_numbered` takes the position of the block's first item in the stream. That's any Int, and it
+doesn't wrap, so unwrap a 32-bit RTP timestamp first. The first block goes at the buffer's end, and
+starts the numbering. An item is *new* if it's past every position reported so far. Items that are
+left after those that you skip, overwrite with and store are refused.
+
+- **Jumps** come first. If more than `longest_gap` positions lie between the newest item and the
+  block, it goes at the end, after a break, with no stand-ins.
+- **Gaps.** Each position between the buffer's end and the block gets a stand-in. They only get the
+  room that the whole block leaves, up to the capacity, or up to the target while reads are waiting
+  (`is_filling`). If that cuts the gap short, there's a break before the block.
+- **Reordering.** An item that isn't new is skipped if its place has left the buffer, or it's from
+  before the numbering's start or latest break. Any other item whose place is buffered overwrites
+  it, even a duplicate.
+- **Pauses.** New items are never skipped. If the first one's place has left the buffer, they go at
+  the end, after a break. That's an underrun, unless reads were already waiting.
+- **Refused items** never get stand-ins, and there's a break after them.
+- **Covering.** `cover_to(fill)` returns how many stand-ins to append before a read, and they take
+  the next positions. For a conversion, cover to what it takes at the highest ratio plus its
+  lookahead, such as 482 for 480 outputs and a lookahead of 1. They never pass the capacity, or
+  reach more than `longest_gap` past the newest item. There are none while reads are waiting, or
+  without a numbering.
+- **A new sender** needs `forget_numbering()`, or its items may all be skipped as old. A plain write
+  that has items forgets the numbering too. The buffer and the drift stay.
+
+Stand-ins count as written, and are read, slipped and discarded like any item. `ledger` has totals
+of `stand_ins`, and of `skipped` and `overwriting` items, which don't count as written.
+
+For the drift, a block is a report of as many items as it advances the newest position by, and a
+first block or a jump of just its own. The ratio is steered as if missing items had come on time, so
+neither loss, silence nor how far you cover shifts the delay. `smoothed_fill()` counts them that way
+too, and holds while stand-ins cover past the newest item. An item that first comes in a later
+block, as a redundant copy does, isn't missing. It's late, and the delay allows for that.
+
 ## Settings
 | Setting | Default | Meaning |
 |-|-|-|
@@ -69,10 +135,12 @@ fn main() {
 | `max_slew` | 100 ppm/s | How fast the ratio may change. |
 | `jitter` | 2 ms | How late even the most punctual reports can be, including the clock's resolution. A longer delay that's never made up is a pause. If you poll for whole blocks, add the polling period. If the drift stays none, see [Late reports](#late-reports). |
 | `response_time` | 10 s, or 100 times as long as the target lasts if that's more | About how long it takes to correct most of an error in the fill. If it's under about 100 blocks, they make the ratio wobble. |
+| `longest_gap` | The capacity | The most items in a row that may be missing from numbered writes, and get stand-ins. Make it longer than your longest silence. |
 
 ## Using it
 - **Timestamps** are Durations from any origin, on one clock for both streams, and say when the
-  buffer was touched. One that's before its own stream's last fails with `OutOfOrder`.
+  buffer was touched. One that's before its own stream's last fails with `OutOfOrder`. Numbered
+  and plain writes are one stream.
 - **A report of 0 items** has to be in order too, but it changes nothing, and its timestamp isn't
   remembered. Such a read returns none if reads are waiting for a target that the buffer hasn't
   reached, and otherwise a result with no outputs that takes nothing.
@@ -97,8 +165,8 @@ fn main() {
   steered without it.
 - **Tasks** share the matcher along with the buffer, as tests/tasks.tests does.
 - **A call** takes under 100 ns on average with 10 ms blocks, and about 500 ns with 2 s blocks, plus
-  your closure while a slip is due. Only a schedule that has a slip allocates. A total that passes
-  2^63 items panics.
+  your closure while a slip is due. Numbering and covering add under 100 ns to a block. Only a
+  schedule that has a slip allocates. A total that passes 2^63 items panics.
 
 ## Late reports
 Timestamps can't always tell pauses from lateness, so **an estimate that's in doubt is refused.**
@@ -111,7 +179,8 @@ that loses more than `jitter` isn't counted, since it may be a pause, and a stal
 
 By default, 20 ms blocks that are up to 8 ms late get an estimate, and so do 450 ms blocks up to
 1 ms late. At 2 ms late, those hardly ever do. A block is due when its last item is, so uneven
-blocks that you report as they begin count as late.
+blocks that you report as they begin count as late. Exact timestamps can look late too, around close
+pauses, so an estimate may wait if a clock is changing its rate just then.
 
 ### The limit
 Pauses aren't mistaken for drift if the response time is at least 10 s and 100 blocks, as the
@@ -156,6 +225,11 @@ lengthen the response time when you widen it.
   that didn't fit.
 - You're never told to store more than fits, or to take or read an item that isn't buffered. That
   includes a conversion's lookahead, and the places that your closure is asked about.
+- Each item of a numbered block is skipped, overwrites, is stored or is refused, and each gap and
+  each call of `cover_to` gets its stand-ins, by exactly the rules above. You're never told to
+  overwrite a place that isn't buffered, or to skip a new item.
+- Within one numbering, no item gets two places or goes in out of order, and between breaks they're
+  as far apart as their positions are.
 - A read returns none only if it lacks the items, or is waiting for the target. It waits at the
   start, after an underrun and after a discard to below the target. `underruns` counts exactly.
 - Fractions of an item carry over exactly, from one conversion or schedule to the next.
@@ -170,10 +244,12 @@ lengthen the response time when you widen it.
   no faster than its limit. Within that, each such read moves it as far as it may toward `goal`. A
   gap between them counts for no longer than the target lasts, rounded up to a microsecond.
 - The ratio holds while the buffer is filling or the consumer asks for no items. While the producer
-  is silent, it does no more than finish the move that it had begun.
-- The drift depends on the settings and each stream's timestamps and counts alone. Reads that return
-  none and items that are refused still count, and a discard makes no difference. A stream that has
-  been measured never loses its estimate.
+  is silent, it does no more than finish the move that it had begun, however you cover. Neither
+  covering nor a block with no new items changes `goal`.
+- The drift depends on the settings and each stream's timestamps, counts and positions alone. A
+  block counts for what it advances the newest position by. Reads that return none and items that
+  are refused still count, and covering and discards make no difference. A stream that has been
+  measured never loses its estimate.
 - A report that's out of order fails, and changes nothing. A report of 0 items changes nothing
   either, and such a read takes nothing.
 
@@ -199,5 +275,9 @@ with late reports, stalls and pauses:
 - The fill settles near its target without overshooting, most of an error is corrected in the
   response time, and blocks don't make the ratio wobble. It settles again after any mix of pauses,
   discards and kinds of read.
+- Loss, silence and covering don't shift the delay or the drift. That's tried with both kinds of
+  read, late reports, and uneven blocks that go missing in bursts.
+- Numbering writes consecutively, without covering, leaves the ratio and every read as they'd be
+  with plain writes.
 - Noise hardly adds any slips.
 - `slips_owed()` is the exact debt, as a float.
