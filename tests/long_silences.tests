@@ -1,0 +1,114 @@
+// Covers for long silences, beside a matcher that gets every block.
+
+import random
+import ratematch { Matcher, Settings }
+
+const voice = Settings { rate: 48_000.0, target: 4800, capacity: 9600, longest_gap: 48_000_000 }
+
+// The blocks or reads from `first` up to `end`. They're counted from 0.
+data Stretch { first: Int, end: Int }
+
+fn Stretch.has(self, n: Int) -> Bool { @first <= n < @end }
+
+// A producer of 20 ms blocks, and a consumer that covers and then reads every 10 ms, from 5 ms.
+data Call {
+  silences: List<Stretch>,
+  cover: Size,
+  length: Duration = 10m,
+  producer_ppm: F64 = 100.0,
+  missed_reads: Stretch = Stretch { first: 0, end: 0 },
+  // Each block is late by up to this.
+  lateness: Duration = 0s,
+  // Reads are of whole items, and any of them may slip.
+  is_scheduled: Bool = false,
+  seed: Int = 1,
+}
+
+// The furthest that the delay was from that with every block, and the ratio from the true drift.
+data Shift { items: Int = 0, ppm: F64 = 0.0 }
+
+fn Shift.expect_slight(self) { expect @items <= 96 and @ppm <= 25.0 }
+
+// Returns the shift after the reads from a time on. No item may be lost on the way.
+fn Call.shift(self, from: Duration) -> Shift {
+  var quiet = Matcher(voice), whole = Matcher(voice), rng = random.new(@seed)
+  var shift = Shift {}, block = 0, next_write = 0s
+  for tick in 0..@length.ms() / 10 {
+    at = tick * 10ms + 5ms
+    while next_write <= at {
+      _ = whole.write_numbered(next_write, 960, position: 960 * block)
+      if not @silences.any(silence => silence.has(block)) {
+        _ = quiet.write_numbered(next_write, 960, position: 960 * block)
+      }
+
+      block += 1
+      next_write = on_clock(block * 20ms, @producer_ppm) + @lateness * rng.below(1001) / 1000
+    }
+
+    if @missed_reads.has(tick) { continue }
+    extra_delay = @read(edit whole, at) - @read(edit quiet, at)
+    if at < from { continue }
+    shift.items = max(shift.items, extra_delay.abs())
+    shift.ppm = max(shift.ppm, ((F64(quiet.ratio) - 1.0) * 1e6 - @producer_ppm).abs())
+  }
+
+  expect quiet.ledger.refused == 0 and quiet.ledger.skipped == 0 and quiet.underruns == 0
+  shift
+}
+
+// Returns how many items have ever left the buffer.
+fn Call.read(self, edit matcher: Matcher, at: Duration) -> Int {
+  _ = matcher.cover_to(@cover)
+  if @is_scheduled {
+    _ = matcher.schedule(at, 480, (_, _) => true)
+  } else {
+    _ = matcher.convert(at, 480, lookahead: 1)
+  }
+
+  matcher.ledger.written - matcher.ledger.buffered
+}
+
+// When a clock that's `ppm` fast shows a time.
+fn on_clock(time: Duration, ppm: F64) -> Duration {
+  micros = F64(time.micros()) / (1.0 + ppm / 1e6)
+  (micros.round().to_int() else panic("it's small")) * 1us
+}
+
+// After the first minute, there are two seconds of talk in every two minutes.
+fn listener(cover: Size) -> Call {
+  later = List.filled_by(9, n => Stretch { first: 6000 * n + 6100, end: 6000 * n + 12_000 })
+  Call { silences: [Stretch { first: 3000, end: 6000 }] + later, cover, length: 20m }
+}
+
+test "nine minutes of silence after a hello don't shift the delay, for either kind of read" {
+  silences = [Stretch { first: 500, end: 27_000 }]
+  call = Call { silences, cover: each(482, 4800), is_scheduled: each(false, true) }
+  call.shift(from: 4m).expect_slight()
+}
+
+test "the delay and the ratio are steady for someone who mostly listens" {
+  listener(each(482, 4800)).shift(from: 4m).expect_slight()
+}
+
+test "a backlog from just before a silence is steered away, and no further" {
+  silences = [Stretch { first: 3250, end: 18_250 }]
+  call = Call { silences, cover: each(482, 4800), missed_reads: Stretch { first: 6000, end: 6005 } }
+  call.shift(from: 4m).expect_slight()
+}
+
+test "a silence that begins before there's an estimate doesn't shift the delay if clocks agree" {
+  silences = [Stretch { first: 150, end: 27_000 }]
+  Call { silences, cover: each(482, 4800), producer_ppm: 0.0 }.shift(from: 4m).expect_slight()
+}
+
+test "a drift that isn't known shifts the delay by no more than its error, and is steered back" {
+  call = Call { silences: [Stretch { first: 150, end: 15_000 }], cover: each(482, 4800) }
+  expect call.shift(from: 4m).items <= 1600
+  call.shift(from: 8m).expect_slight()
+}
+
+test "late blocks hardly shift the delay of someone who mostly listens" {
+  call = Call { ..listener(each(482, 4800)), lateness: 8ms, seed: each(1..=4) }
+  shift = call.shift(from: 4m)
+  expect shift.items <= 480 and shift.ppm <= 400.0
+}
