@@ -16,25 +16,35 @@ data Call {
   cover: Size,
   length: Duration = 10m,
   producer_ppm: F64 = 100.0,
+  consumer_ppm: F64 = 0.0,
   missed_reads: Stretch = Stretch { first: 0, end: 0 },
   // Each block is late by up to this.
   lateness: Duration = 0s,
+  // And each read by up to this.
+  read_lateness: Duration = 0s,
   // Reads are of whole items, and any of them may slip.
   is_scheduled: Bool = false,
   seed: Int = 1,
 }
 
 // The furthest that the delay was from that with every block, and the ratio from the true drift.
-data Shift { items: Int = 0, ppm: F64 = 0.0 }
+data Shift {
+  items: Int = 0,
+  ppm: F64 = 0.0,
+  // The most items, at any time in the call, that the error in the drift so far doesn't explain.
+  unexplained: F64 = 0.0,
+}
 
 fn Shift.expect_slight(self) { expect @items <= 96 and @ppm <= 25.0 }
 
 // Returns the shift after the reads from a time on. No item may be lost on the way.
 fn Call.shift(self, from: Duration) -> Shift {
   var quiet = Matcher(voice), whole = Matcher(voice), rng = random.new(@seed)
-  var shift = Shift {}, block = 0, next_write = 0s
+  var shift = Shift {}, block = 0, next_write = 0s, at = 0s, error = 0.0
+  drift_ppm = ((1e6 + @producer_ppm) / (1e6 + @consumer_ppm) - 1.0) * 1e6
   for tick in 0..@length.ms() / 10 {
-    at = tick * 10ms + 5ms
+    due = on_clock(tick * 10ms + 5ms, @consumer_ppm)
+    at = max(at, due + @read_lateness * rng.below(1001) / 1000)
     while next_write <= at {
       _ = whole.write_numbered(next_write, 960, position: 960 * block)
       if not @silences.any(silence => silence.has(block)) {
@@ -46,10 +56,17 @@ fn Call.shift(self, from: Duration) -> Shift {
     }
 
     if @missed_reads.has(tick) { continue }
+
+    // The other matcher knows better during a silence, and once it has an estimate.
+    if @silences.any(silence => silence.has(block)) or whole.drift_ppm() is not none {
+      error += ((quiet.drift_ppm() else 0.0) - drift_ppm).abs() / 1e6 * 480.0
+    }
+
     extra_delay = @read(edit whole, at) - @read(edit quiet, at)
+    shift.unexplained = max(shift.unexplained, F64(extra_delay.abs()) - error)
     if at < from { continue }
     shift.items = max(shift.items, extra_delay.abs())
-    shift.ppm = max(shift.ppm, ((F64(quiet.ratio) - 1.0) * 1e6 - @producer_ppm).abs())
+    shift.ppm = max(shift.ppm, ((F64(quiet.ratio) - 1.0) * 1e6 - drift_ppm).abs())
   }
 
   expect quiet.ledger.refused == 0 and quiet.ledger.skipped == 0 and quiet.underruns == 0
@@ -111,4 +128,50 @@ test "late blocks hardly shift the delay of someone who mostly listens" {
   call = Call { ..listener(each(482, 4800)), lateness: 8ms, seed: each(1..=4) }
   shift = call.shift(from: 4m)
   expect shift.items <= 480 and shift.ppm <= 400.0
+}
+
+// From `least` to `most`, and as often in each decade as in any other.
+fn spread(edit rng: random.Rng, least: Int, most: Int) -> Int {
+  (F64(least) * (F64(most) / F64(least)).pow(rng.float())).to_int() else panic("it's small")
+}
+
+// There are up to three silences, of up to five minutes. The first may begin as soon as reads do.
+fn any_call(edit rng: random.Rng) -> Call {
+  var silences = List<Stretch>(), end = 5
+  for _ in 0..rng.between(1, 3) {
+    first = end + spread(edit rng, 1, 3000)
+    end = first + if rng.chance(0.5) { rng.between(1, 15_000) } else { spread(edit rng, 1, 15_000) }
+    silences.push(Stretch { first, end })
+  }
+
+  // A drift that may not be known mustn't add up to more than the buffer has room for.
+  most_drift = if silences[0].first > 500 { 500.0 } else { 1000.0 / (960.0 * F64(end)) * 1e6 }
+  drift = if rng.chance(0.3) { 0.0 } else { min(most_drift, 500.0) * (2.0 * rng.float() - 1.0) }
+  consumer_ppm = F64(rng.between(-450, 450))
+
+  // The consumer may miss some reads just before a silence, or during it.
+  missed = max(2 * silences[rng.below(silences.size)].first + rng.between(-600, 600), 20)
+  Call {
+    silences,
+    cover: if rng.chance(0.5) { 482 } else { rng.between(482, 9600) },
+    length: end * 20ms + 2m,
+    producer_ppm: consumer_ppm + drift,
+    consumer_ppm,
+    missed_reads: Stretch { first: missed, end: missed + rng.below(5) },
+    is_scheduled: rng.chance(0.5),
+    seed: rng.below(1 << 32),
+  }
+}
+
+test "no covered silence shifts the delay by more than the error in the drift" (seed: u32) {
+  var rng = random.new(seed)
+  call = any_call(edit rng)
+  shift = call.shift(from: call.length - 10s)
+
+  // A backlog may drain a little sooner or later than with every block: for a schedule, since the
+  // blocks' sawtooth lets it slip earlier, and in the first 7 s, since the consumer isn't measured.
+  missed = call.missed_reads
+  is_rough = missed.end > missed.first and (call.is_scheduled or missed.first < 700)
+  expect shift.unexplained <= if is_rough { 240.0 } else { 96.0 }
+  shift.expect_slight()
 }
