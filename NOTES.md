@@ -1,12 +1,9 @@
 # Notes
 
 ## Open questions
-- **Are reads still "waiting" once the buffer is at its target, but before the next read?** I took
-  them to wait for as long as `is_filling` is true, which is until a read finds the target there. In
-  between, covering appends nothing, a gap gets no stand-ins, and a pause isn't another underrun.
-- **May a repeat leave the buffer above its target, if covering put it there?** I let it. Otherwise
-  a consumer that covers to a read past the target could never repeat an item, and a slow producer
-  would eat up its delay.
+- **Should `cover_to` append more than it's asked to, when a silence owes drops?** A schedule that's
+  covered to just its count has no stand-in to spare, so rule 6 outranks rule 16. I left `cover_to`
+  as it is, and those drops wait until the silence ends. README.md says to cover a little further.
 
 ## Rules that must always hold
 1. No item goes missing or appears from nowhere: items written plus repeats equal items read,
@@ -41,9 +38,17 @@
 15. Covering changes neither the drift nor where the ratio is heading. Its stand-ins never pass the
     capacity, or reach more than the longest gap past the newest item.
 16. The ratio is steered as if missing items had come on time. Neither loss, silence nor how far I
-    cover shifts my delay.
+    cover shifts my delay. That holds for a covered silence of any length up to the longest gap,
+    whenever it begins and for both kinds of read, within
+    [README.md's limit](README.md#long-silences).
+17. A silent producer goes at the last estimate of the drift, or with no drift if there's none. My
+    delay may shift by that guess's error over the silence, and is steered back afterwards.
+18. In a silence, only reads that deliver stand-ins for it change where the ratio is heading. If it
+    isn't covered, the ratio only finishes the move that it had begun.
 
 ## Other rules
+- Reads are waiting until one of them finds the target there. Until then, covering appends nothing,
+  a gap gets no stand-ins past the target, and a pause isn't another underrun.
 - A read is all or nothing. Items that are left when a stream ends, short of a read or of the
   target, stay in the user's buffer.
 - A read that returns none still counts as a tick of the consumer's clock, and refused items as
@@ -57,8 +62,10 @@
 - A stream isn't measured if its rate is further from the claimed one than the limit for a stutter.
   With a response time over 10 s, that narrows toward `max_trim`, even if both are off alike.
 - Up to a 64th of the target is left owed, in either direction, before any slip is made.
-- No drop takes the buffer below its target. No repeat leaves it above, not counting stand-ins that
-  are past the newest item. Slips go to the earliest harmless places.
+- No drop takes the fill below its target, and no repeat leaves it above. That fill leaves out
+  stand-ins that are past the newest item, so a repeat may leave the buffer above its target if
+  covering put it there. Once only those stand-ins are left, it counts what the silent producer is
+  guessed to have made. Slips go to the earliest harmless places.
 - An underrun or a discard cancels the whole slips that are owed, and keeps the fraction.
 - Items that `discard_to` removes count as dropped. Discarding to below the target makes reads wait,
   and is a discard even if there's nothing to remove. Any other call that removes nothing isn't one.

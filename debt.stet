@@ -21,7 +21,8 @@ pub fn Debt.new() -> Debt { Debt {} }
 pub fn Debt.items(self) -> F64 { F64(@units) / F64(units_per_item) }
 
 // Adds what a read owes at this ratio, and pays what it can at harmless places. `covered` is how
-// many stand-ins are past the newest item.
+// many stand-ins are past the newest item, and `guessed` is how many items a silent producer is
+// taken to have made since that one.
 pub fn Debt.pay(
   edit self,
   settings: Settings,
@@ -30,6 +31,7 @@ pub fn Debt.pay(
   buffered: Size,
   is_harmless: pure fn(Size, Slip) -> Bool,
   covered: Size = 0,
+  guessed: Size = 0,
 ) -> Schedule {
   proved require count <= buffered
 
@@ -40,14 +42,16 @@ pub fn Debt.pay(
   due = whole_items_due(owed, settings)
   first = if @is_front_repeated { 1 } else { 0 }
 
+  // This is the fill with every item on time. How far the user covers has nothing to do with it.
+  fill = buffered - covered + guessed
+
   // A debt can be out of date by the time that it's paid, as after an overflow. So no slip may
   // carry the fill past the target, where it would do more harm than good.
   schedule = if owed > 0 {
-    spare = max(buffered - max(settings.target, count), 0)
+    spare = max(min(fill - settings.target, buffered - count), 0)
     slips.with_drops(count, first, Int(min(due, i128(spare))), is_harmless)
   } else {
-    // Covering adds no delay, so a buffer that it keeps full may still need repeats.
-    short = max(settings.target - (buffered - covered - count), 0)
+    short = max(settings.target - (fill - count), 0)
     slips.with_repeats(count, first, Int(min(due, i128(min(short, count)))), is_harmless)
   }
 

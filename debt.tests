@@ -31,6 +31,23 @@ test "stand-ins that cover past the newest item don't hold back a repeat" {
   expect debt.pay(frames, 1, 8, 20, (_, _) => true, covered: 4).repeats.size == 2
 }
 
+test "stand-ins that cover past the newest item don't let an old debt drop more" {
+  var debt = Debt { units: 9 * units_per_item }
+  expect debt.pay(frames, 1, 4, 20, (_, _) => true, covered: 8).drops.size == 2
+}
+
+test "in a silence, slips go by the guess, and drops by the stand-ins that are spare too" {
+  (buffered, drops) = each((4, 0), (5, 1), (6, 2), (20, 2))
+  covered = 100 + buffered
+  var drops_owed = Debt { units: 9 * units_per_item }
+  made = drops_owed.pay(frames, 1, 4, buffered, (_, _) => true, covered, guessed: 112)
+  expect made.drops.size == drops
+
+  var repeats_owed = Debt { units: -9 * units_per_item }
+  undone = repeats_owed.pay(frames, 1, 4, buffered, (_, _) => true, covered, guessed: 113)
+  expect undone.repeats.size == 1
+}
+
 test "writing off a debt keeps its fraction" {
   var debt = Debt { units: -15 * units_per_item / 4 }
   debt.write_off()

@@ -7,7 +7,7 @@
 // Stand-ins that cover for missing items are left out, since they go in whenever the user likes.
 // Once a later block shows that the items are missing, they're counted from when they were due.
 
-import ./timetable { Due }
+import ./timetable { Due, Guess }
 
 pub type Level {
   // Each filter's time constant, in seconds.
@@ -28,6 +28,20 @@ pub fn Level.new(time_constant: F64) -> Level { Level { time_constant } }
 
 pub fn Level.mean(self) -> F64 {
   if @uncounted > 0.0 { @held } else { @fill + @offsets.second }
+}
+
+// What the mean would be if the items of a guess had come on time. `covered` is how many stand-ins
+// are past the newest item.
+pub fn Level.mean_with(self, guess: Guess, covered: Size) -> F64 {
+  // A restart may have counted some of those already.
+  missing = guess.items - (F64(covered) - @uncounted)
+  var level = self
+  if missing > 0.0 {
+    level.record(guess.at, @fill + @uncounted + missing)
+    level.backdate(guess.at, missing, Due { age: 0.0, spacing: guess.spacing })
+  }
+
+  level.fill + level.offsets.second
 }
 
 // Records that the fill changed at a time, which may be before the latest change.

@@ -32,9 +32,11 @@ pub fn ratio_is_gentle(edit matcher: Matcher, start: Duration, calls: [Call]) {
   }
 }
 
-// However long the producer is silent, and however that's covered, the ratio does no more than
-// finish the move that it had begun.
+// However long a silence that isn't covered lasts, the ratio does no more than finish the move that
+// it had begun.
 pub fn ratio_ignores_silence(edit matcher: Matcher, calls: [Call]) {
+  proved require is_uncovered(matcher)
+  require calls.all(call => call is not :cover_to(_))
   require calls.all(call => not (call is :write(_, count) and count > 0))
   require calls.all(call => not (call is :write_numbered(_, count, _) and count > 0))
 
@@ -44,9 +46,14 @@ pub fn ratio_ignores_silence(edit matcher: Matcher, calls: [Call]) {
 
   for call in calls {
     invariant matcher.goal == old matcher.goal and low <= matcher.ratio <= high
+    invariant is_uncovered(matcher)
 
     make(edit matcher, call)
   }
+}
+
+spec fn is_uncovered(matcher: Matcher) -> Bool {
+  (matcher.current_numbering()?.covered else 0) == 0
 }
 
 // The drift depends on the timestamps, counts and positions alone. After any calls, it's what two

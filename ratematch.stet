@@ -76,6 +76,10 @@ pub type Matcher {
   }
 
   claim @covered() <= (@settings.longest_gap else @settings.capacity)
+
+  // There's only a guess at a silent producer once reads have reached the stand-ins for it.
+  claim @timetable.guess is none or @is_in_silence()
+
   claim every pub method except [write_numbered, cover_to] {
     @ledger.stand_ins == old @ledger.stand_ins
   }
@@ -93,12 +97,12 @@ pub type Matcher {
     @numbering?.start == old @numbering?.start and @numbering?.next == old @numbering?.next
   }
 
-  // So the ratio holds while the consumer is paused, and its goal holds while the producer is.
+  // So the ratio holds while the consumer is paused, and covering doesn't change its goal.
   claim every pub method except [convert, schedule] {
     @ratio == old @ratio and @last_read == old @last_read
   }
 
-  claim every pub method except [write, write_numbered] { @goal == old @goal }
+  claim every pub method except [write, write_numbered, convert, schedule] { @goal == old @goal }
 
   // A stream's measurement changes only when that stream reports.
   claim every pub method except [write, write_numbered] {
@@ -177,7 +181,7 @@ pub fn Matcher.write(edit self, at: Duration, count: Size) -> Size fails OutOfOr
   stored = @ledger.store(count)
   @level.record(at, @fill())
 
-  // Only new items change the goal, so the ratio doesn't chase a buffer that a pause is draining.
+  // Reading real items doesn't change the goal, so it doesn't chase a buffer that a pause drains.
   @goal = steering.goal(@settings, @drift(), @surplus())
   stored
 }
@@ -285,6 +289,8 @@ pub fn Matcher.convert(edit self, at: Duration, count: Size, lookahead: Size = 0
     moved_gently(old self, self, at) and moved_promptly(old self, self, at)
   }
 
+  claim @goal == old @goal or (succeeds and result is not none and (old self).is_in_silence())
+
   claim if succeeds {
     identical(@consumer, (old @consumer).after(@settings, at, count))
   }
@@ -325,7 +331,7 @@ pub fn Matcher.convert(edit self, at: Duration, count: Size, lookahead: Size = 0
   @ledger.remove(planned.taken)
   @debt.count_conversion(@settings, count)
   if planned.taken > 0 { @debt.forget_front() }
-  @level.record(at, @fill())
+  @end_read(at)
   planned
 }
 
@@ -344,6 +350,8 @@ pub fn Matcher.schedule(
     moved_gently(old self, self, at) and moved_promptly(old self, self, at)
   }
 
+  claim @goal == old @goal or (succeeds and result is not none and (old self).is_in_silence())
+
   claim if succeeds {
     identical(@consumer, (old @consumer).after(@settings, at, count))
   }
@@ -358,15 +366,18 @@ pub fn Matcher.schedule(
   }
 
   // No drop is made from a buffer that's short of items, and no repeat leaves one with too many.
+  // Stand-ins past the newest item don't count, and in a silence the guess does instead.
+  claim @guessed() == 0 or (old self).is_in_silence()
   claim if succeeds and result is some(made) {
-    (made.drops.is_empty() or old @ledger.buffered - made.drops.size >= @settings.target)
-      and (made.repeats.is_empty() or @ledger.buffered - @covered() <= @settings.target)
+    fill = old @ledger.buffered - @covered() + @guessed()
+    (made.drops.is_empty() or fill - made.drops.size >= @settings.target)
+      and (made.repeats.is_empty() or fill - made.taken <= @settings.target)
   }
 
   // Slips are made just when they're due, and at the earliest harmless places.
   claim if succeeds and result is some(made) {
-    slips_on_time(old self, @ratio, made, :drop, is_harmless)
-      and slips_on_time(old self, @ratio, made, :repeat, is_harmless)
+    slips_on_time(old self, self, made, :drop, is_harmless)
+      and slips_on_time(old self, self, made, :repeat, is_harmless)
   }
 
   // An item that's in the middle of a repeat stays in the buffer, and doesn't slip again.
@@ -406,9 +417,10 @@ pub fn Matcher.schedule(
     return none
   }
 
-  planned = @debt.pay(@settings, @ratio, count, @ledger.buffered, is_harmless, @covered())
+  buffered = @ledger.buffered
+  planned = @debt.pay(@settings, @ratio, count, buffered, is_harmless, @covered(), @guessed())
   @ledger.remove(planned.taken, dropped: planned.drops.size, repeated: planned.repeats.size)
-  @level.record(at, @fill())
+  @end_read(at)
   planned
 }
 
@@ -443,6 +455,7 @@ fn Matcher.begin_read(edit self, at: Duration, count: Size) -> Bool {
   @consumer.record(@settings, at, count)
   @level.record(at, @fill())
   if not may_read { return false }
+  if @is_in_silence() { @timetable.guess_until(@settings, @silent_slowness(), at) }
   if @is_filling {
     @is_filling = false
 
@@ -456,6 +469,17 @@ fn Matcher.begin_read(edit self, at: Duration, count: Size) -> Bool {
   true
 }
 
+// Records a read that got its items. In a silence no block will set the goal, so the guess does.
+fn Matcher.end_read(edit self, at: Duration) {
+  @level.record(at, @fill())
+  guess = @timetable.guess else return
+  surplus = @level.mean_with(guess, @covered()) - F64(@settings.target)
+  @goal = steering.goal(@settings, @drift(), surplus)
+}
+
+// A silent producer goes at the last estimate of the drift, or with no drift if there's none.
+fn Matcher.silent_slowness(self) -> F64? { (try @consumer.slowness) / (1.0 + (@drift() else 0.0)) }
+
 // Any error in the clock that gives the timestamps is in both measurements, and cancels out.
 fn Matcher.drift(self) -> F64? { (try @consumer.slowness) / (try @producer.slowness) - 1.0 }
 
@@ -464,6 +488,14 @@ fn Matcher.fill(self) -> F64 { F64(@ledger.buffered) - F64(@phase) - @debt.items
 
 // The stand-ins that have been appended past the newest item.
 fn Matcher.covered(self) -> Size { @numbering?.covered else 0 }
+
+// Only stand-ins for what comes after the newest item are left to read.
+fn Matcher.is_in_silence(self) -> Bool { @covered() >= max(@ledger.buffered, 1) }
+
+// The whole items that the producer is taken to have made in a silence, up to the latest read.
+fn Matcher.guessed(self) -> Size {
+  (@timetable.guess?.items else 0.0).to_int_clamped(0, 1 << 56)
+}
 
 fn Matcher.surplus(self) -> F64 {
   if @is_filling { 0.0 } else { @level.mean() - F64(@settings.target) }
@@ -564,13 +596,13 @@ spec fn can_convert(matcher: Matcher, ratio: Ratio, count: Int, lookahead: Int) 
 }
 
 // How many slips of a kind a read should make, if it has enough harmless places.
-spec fn slips_due(before: Matcher, ratio: Ratio, count: Int, slip: Slip) -> Int {
-  owed = before.debt.units + count * (ratio.units - units_per_item)
+spec fn slips_due(before: Matcher, after: Matcher, count: Int, slip: Slip) -> Int {
+  owed = before.debt.units + count * (after.ratio.units - units_per_item)
   (target, buffered) = (before.settings.target, before.ledger.buffered)
-  left = buffered - before.covered() - count
+  fill = buffered - before.covered() + after.guessed()
   due = match slip {
-    :drop => min(owed / units_per_item - target / 64, buffered - max(target, count))
-    :repeat => min(-owed / units_per_item - target / 64, min(target - left, count))
+    :drop => min(owed / units_per_item - target / 64, min(fill - target, buffered - count))
+    :repeat => min(-owed / units_per_item - target / 64, min(target - (fill - count), count))
   }
 
   max(due, 0)
@@ -578,13 +610,13 @@ spec fn slips_due(before: Matcher, ratio: Ratio, count: Int, slip: Slip) -> Int 
 
 spec fn slips_on_time(
   before: Matcher,
-  ratio: Ratio,
+  after: Matcher,
   made: Schedule,
   slip: Slip,
   is_harmless: pure fn(Size, Slip) -> Bool,
 ) -> Bool {
   chosen = if slip is :drop { made.drops } else { made.repeats }
-  due = slips_due(before, ratio, made.outputs, slip)
+  due = slips_due(before, after, made.outputs, slip)
   first = if before.debt.is_front_repeated { 1 } else { 0 }
   chosen.size <= due
     and (every place in chosen { place >= first })

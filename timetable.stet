@@ -3,6 +3,8 @@
 // The block after a gap can't say that by itself. If it's late, or longer than the others, a whole
 // silence would seem late too. So this keeps a running average of when items come, which includes
 // both their wait for the end of a block and the usual lateness.
+//
+// While reads deliver stand-ins for a silence, there's no block to go by, so it keeps a guess.
 
 import ./settings { Settings }
 
@@ -17,10 +19,14 @@ pub data Due {
   spacing: F64,
 }
 
+// How many items past the newest a silent producer had made by the time of a read.
+pub data Guess { at: Duration, items: F64, spacing: F64, is_measured: Bool }
+
 pub type Timetable {
   last_block: Duration? = none,
   // How many seconds after that block the next item is due.
   wait: F64 = 0.0,
+  pub readonly guess: Guess? = none,
 }
 
 pub fn Timetable.new() -> Timetable { Timetable {} }
@@ -35,12 +41,16 @@ pub fn Timetable.record(
   advance: Int,
   new: Int,
 ) -> Due {
-  spacing = (slowness else 1.0) / settings.rate
+  spacing = @guess?.spacing else (slowness else 1.0) / settings.rate
 
   // By this block alone, its middle item is due now.
   var wait = F64(new) / 2.0 * spacing
   if @last_block is some(last) {
-    expected = @wait + F64(advance) * spacing - (at - last).float_seconds()
+    expected = if @guess is some(guess) {
+      (F64(advance) - guess.items) * spacing - (at - guess.at).float_seconds()
+    } else {
+      @wait + F64(advance) * spacing - (at - last).float_seconds()
+    }
 
     // A block that's out by more than the buffer or its filter can absorb starts a new timetable.
     if (wait - expected).abs() <= min(settings.target_seconds(), settings.smoothing_seconds()) {
@@ -51,4 +61,20 @@ pub fn Timetable.record(
 
   self = Timetable { last_block: at, wait }
   Due { age: F64(new) * spacing - wait, spacing }
+}
+
+// Brings the guess up to the time of a read. `slowness` is what to take the producer's for, and is
+// none until the consumer has been measured.
+pub fn Timetable.guess_until(edit self, settings: Settings, slowness: F64?, at: Duration) {
+  last = @last_block else return
+  spacing = (slowness else 1.0) / settings.rate
+
+  // The first measurement goes for the whole silence, and later ones only from then on.
+  items = if @guess is some(earlier) and earlier.is_measured {
+    earlier.items + (at - earlier.at).float_seconds() / spacing
+  } else {
+    ((at - last).float_seconds() - @wait) / spacing
+  }
+
+  @guess = Guess { at, items, spacing, is_measured: slowness is not none }
 }

@@ -125,14 +125,16 @@ test "the block after a silence doesn't shift the delay by being late or long" {
   }
 }
 
-// With every block there, this lateness moves the ratio between 44 and 159 ppm.
+// With every block there, this lateness moves the ratio between 44 and 159 ppm. It goes on being
+// steered through a silence, by the few blocks before it, so that adds a little more than loss
+// does.
 test "among late reports, missing items don't shift the delay or add much wobble" {
   call = Call { missing: each(:lost, :silence), cover: 482, blocks: 15_000, lateness: 8ms }
   whole = Call { ..call, missing: :nothing }.run()
   for block, sample in call.run() {
     if sample.at < 2m { continue }
     expect (sample.buffered - whole[block].buffered).abs() <= 24
-    expect 0.0 <= sample.trim_ppm <= 200.0
+    expect 0.0 <= sample.trim_ppm <= if call.missing is :silence { 210.0 } else { 200.0 }
   }
 }
 
@@ -154,6 +156,20 @@ test "the goal and the smoothed fill hold through a silence, even if an old bloc
   expect matcher.write_numbered(61s, 960, position: 960 * 2999).skipped == 960
   expect matcher.goal == goal and 0.999_99 < goal < 1.000_01
   expect matcher.smoothed_fill().is_near(4800.0, 5.0)
+}
+
+test "in a silence, only a read that delivers stand-ins changes the goal" {
+  var matcher = matcher_in_silence(482)
+  goal = matcher.goal
+
+  // The consumer has missed five reads.
+  _ = matcher.cover_to(482)
+  expect matcher.convert(61_055ms, 0) is not none and matcher.goal == goal
+  if each(true, false) {
+    expect matcher.convert(61_055ms, 960) is none and matcher.goal == goal
+  } else {
+    expect matcher.convert(61_055ms, 480) is not none and matcher.goal > goal
+  }
 }
 
 test "a silence that ends with a jump or a new sender isn't taken for a shortage" {
