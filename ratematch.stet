@@ -11,6 +11,7 @@ must only panic explicitly
 import ./conversion
 import ./debt { Debt }
 import ./exact { units_per_item }
+import ./lag { Lag }
 import ./ledger
 import ./level { Level }
 import ./numbering { Numbering }
@@ -64,6 +65,8 @@ pub type Matcher {
   level: Level,
   numbering: Numbering? = none,
   timetable: Timetable = Timetable(),
+  // The consumer's, since the last block with new items.
+  lag: Lag = Lag(),
   producer: Pace = Pace(),
   consumer: Pace = Pace(),
 }
@@ -235,6 +238,7 @@ pub fn Matcher.write_numbered(edit self, at: Duration, count: Size, position: In
   if @is_filling { @timetable = Timetable() }
   new = min(count, advance)
   due = @timetable.record(@settings, @producer.slowness, at, advance, new)
+  @lag = @lag.restarted()
   refused = count - placement.skipped - placement.overwriting - placement.stored
   appended = placement.stand_ins + placement.stored
   @level.record_block(at, @fill(), came: new - refused, appended, covered: current.covered, due)
@@ -451,11 +455,18 @@ fn Matcher.begin_read(edit self, at: Duration, count: Size) -> Bool {
   elapsed = time_since(@last_read, at)
   may_read = not @is_filling or @ledger.buffered >= @settings.target
   if count == 0 { return may_read }
+  if @consumer.slowness is none and @last_read is not none {
+    @lag.record(@settings, elapsed, count)
+  }
+
   @last_read = at
   @consumer.record(@settings, at, count)
   @level.record(at, @fill())
   if not may_read { return false }
-  if @is_in_silence() { @timetable.guess_until(@settings, @silent_slowness(), at) }
+  if @is_in_silence() {
+    @timetable.guess_until(@settings, @silent_slowness(), @lag.seconds(@settings), at)
+  }
+
   if @is_filling {
     @is_filling = false
 

@@ -63,9 +63,15 @@ pub fn Timetable.record(
   Due { age: F64(new) * spacing - wait, spacing }
 }
 
-// Brings the guess up to the time of a read. `slowness` is what to take the producer's for, and is
-// none until the consumer has been measured.
-pub fn Timetable.guess_until(edit self, settings: Settings, slowness: F64?, at: Duration) {
+// Brings the guess up to the time of a read. `slowness` is what to take the producer's for. It's
+// none until the consumer has been measured, and `lag` is then the consumer's since the last block.
+pub fn Timetable.guess_until(
+  edit self,
+  settings: Settings,
+  slowness: F64?,
+  lag: F64,
+  at: Duration,
+) {
   last = @last_block else return
   spacing = (slowness else 1.0) / settings.rate
 
@@ -73,7 +79,7 @@ pub fn Timetable.guess_until(edit self, settings: Settings, slowness: F64?, at: 
   items = if @guess is some(earlier) and earlier.is_measured {
     earlier.items + (at - earlier.at).float_seconds() / spacing
   } else {
-    ((at - last).float_seconds() - @wait) / spacing
+    ((at - last).float_seconds() - @wait - if slowness is none { lag } else { 0.0 }) / spacing
   }
 
   @guess = Guess { at, items, spacing, is_measured: slowness is not none }

@@ -30,17 +30,17 @@ test "after a pause, items are due by the blocks that follow it" {
 
 test "the first measurement goes for a whole guess, and later ones only from then on" {
   var timetable = steady()
-  timetable.guess_until(blocks, none, 3010ms)
+  timetable.guess_until(blocks, none, lag: 0.5, 3510ms)
   expect timetable.guess is some(claimed) and claimed.items.is_near(1000.0, 1e-6)
-  timetable.guess_until(blocks, 2.0, 4010ms)
+  timetable.guess_until(blocks, 2.0, lag: 0.5, 4010ms)
   expect timetable.guess is some(first) and first.items.is_near(1000.0, 1e-6)
-  timetable.guess_until(blocks, 0.5, 5010ms)
+  timetable.guess_until(blocks, 0.5, lag: 0.5, 5010ms)
   expect timetable.guess is some(later) and later.items.is_near(3000.0, 1e-6)
 }
 
 test "the block after a silence is judged by the guess, and ends it" {
   var timetable = steady()
-  timetable.guess_until(blocks, 1.001, 12_000ms)
+  timetable.guess_until(blocks, 1.001, lag: 0.0, 12_000ms)
   expect timetable.record(blocks, none, 12_010ms, 10_000, 20).age.is_near(0.010, 1e-4)
   expect timetable.guess is none
 }

@@ -175,3 +175,17 @@ test "no covered silence shifts the delay by more than the error in the drift" (
   expect shift.unexplained <= if is_rough { 240.0 } else { 96.0 }
   shift.expect_slight()
 }
+
+test "with no estimate, a silent producer keeps in step with reads that are too late to measure" {
+  ppm = each(-500.0, 500.0)
+  call = Call {
+    silences: [Stretch { first: each(150, 3000), end: 27_000 }],
+    cover: 482,
+    producer_ppm: ppm,
+    consumer_ppm: ppm,
+    read_lateness: 30ms,
+    missed_reads: Stretch { first: 9000, end: each(9000, 9005) },
+  }
+
+  expect call.shift(from: 4m).items <= 480
+}
