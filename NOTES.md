@@ -76,4 +76,5 @@
 - A block with no new items sets the time that the next write can't be before, but changes neither
   the drift nor where the ratio is heading.
 - For a missing item, "on time" is as late as the last four targets or so of items that came. That
-  starts afresh after an underrun, a jump or a new numbering.
+  starts afresh after an underrun, a jump or a new numbering. Items from before a covered silence
+  count for less the longer it was, and for next to nothing after a few response times.

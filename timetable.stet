@@ -26,6 +26,8 @@ pub type Timetable {
   last_block: Duration? = none,
   // How many seconds after that block the next item is due.
   wait: F64 = 0.0,
+  // How much of its usual weight the average has. A guess wears it down, and blocks restore it.
+  weight: F64 = 1.0,
   pub readonly guess: Guess? = none,
 }
 
@@ -44,9 +46,12 @@ pub fn Timetable.record(
   spacing = @guess?.spacing else (slowness else 1.0) / settings.rate
 
   // By this block alone, its middle item is due now.
-  var wait = F64(new) / 2.0 * spacing
+  var wait = F64(new) / 2.0 * spacing, past_wait = wait
+  remembered = targets_remembered * F64(settings.target)
   if @last_block is some(last) {
     expected = if @guess is some(guess) {
+      // A guess's error builds up, so the blocks after a long one soon take over the timetable.
+      @weight *= (-(guess.at - last).float_seconds().abs() / settings.response_seconds()).exp()
       (F64(advance) - guess.items) * spacing - (at - guess.at).float_seconds()
     } else {
       @wait + F64(advance) * spacing - (at - last).float_seconds()
@@ -54,13 +59,14 @@ pub fn Timetable.record(
 
     // A block that's out by more than the buffer or its filter can absorb starts a new timetable.
     if (wait - expected).abs() <= min(settings.target_seconds(), settings.smoothing_seconds()) {
-      share = F64(new) / (F64(new) + targets_remembered * F64(settings.target))
-      wait = expected + share * (wait - expected)
+      // The missing items keep to the guess that they were steered by, however little it weighs.
+      past_wait = expected + F64(new) / (F64(new) + remembered) * (wait - expected)
+      wait = expected + F64(new) / (F64(new) + @weight * remembered) * (wait - expected)
     }
   }
 
-  self = Timetable { last_block: at, wait }
-  Due { age: F64(new) * spacing - wait, spacing }
+  self = Timetable { last_block: at, wait, weight: min(@weight + F64(new) / remembered, 1.0) }
+  Due { age: F64(new) * spacing - past_wait, spacing }
 }
 
 // Brings the guess up to the time of a read. `slowness` is what to take the producer's for. It's

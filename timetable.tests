@@ -44,3 +44,15 @@ test "the block after a silence is judged by the guess, and ends it" {
   expect timetable.record(blocks, none, 12_010ms, 10_000, 20).age.is_near(0.010, 1e-4)
   expect timetable.guess is none
 }
+
+test "after a long guess, a late block hardly moves the past, and the next few outweigh it" {
+  var timetable = steady()
+  timetable.guess_until(blocks, 1.0, lag: 0.0, 302s)
+  expect timetable.record(blocks, none, 302_040ms, 300_000, 20).age.is_near(0.050, 0.002)
+  for n in 0..19 {
+    _ = timetable.record(blocks, none, 302_040ms + max(n - 1, 0) * 20ms, 20, 20)
+  }
+
+  timetable.guess_until(blocks, 1.0, lag: 0.0, 303_390ms)
+  expect timetable.guess is some(guess) and guess.items.is_near(1000.0, 4.0)
+}

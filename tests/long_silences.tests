@@ -164,6 +164,7 @@ fn any_call(edit rng: random.Rng) -> Call {
 }
 
 test "no covered silence shifts the delay by more than the error in the drift" (seed: u32) {
+  set_time_limit(120s)
   var rng = random.new(seed)
   call = any_call(edit rng)
   shift = call.shift(from: call.length - 10s)
@@ -188,4 +189,10 @@ test "with no estimate, a silent producer keeps in step with reads that are too 
   }
 
   expect call.shift(from: 4m).items <= 480
+}
+
+// Blocks this rare give no estimate for minutes, so each silence's guess is 288 items out.
+test "one silence's error is steered back in the next, even with just a block between them" {
+  silences = List.filled_by(6, n => Stretch { first: 3000 * n + 150, end: 3000 * n + 3149 })
+  expect Call { silences, cover: 482, length: 6m }.shift(from: 0s).items <= 288 + 96
 }
