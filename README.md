@@ -73,8 +73,8 @@ fn receive(edit matcher: Matcher, edit buffer: List<u8>, at: Duration, position:
 }
 
 fn play(edit matcher: Matcher, edit buffer: List<u8>, at: Duration, count: Size) {
-  // Cover for what the read needs, in case the next block is missing.
-  buffer.grow_by(matcher.cover_to(count), '.')
+  // Cover for what the read needs and a drop, in case the next block is missing.
+  buffer.grow_by(matcher.cover_to(count + 1), '.')
   schedule = matcher.schedule(at, count, (_, _) => false) else return
   Console.print(List.filled_by(count, output => buffer[schedule.source(output)]).utf8_lossy())
   buffer.remove_range(0, schedule.taken)
@@ -109,10 +109,11 @@ left after those that you skip, overwrite with and store are refused.
   the end, after a break. That's an underrun, unless reads were already waiting.
 - **Refused items** never get stand-ins, and there's a break after them.
 - **Covering.** `cover_to(fill)` returns how many stand-ins to append before a read, and they take
-  the next positions. For a conversion, cover to what it takes at the highest ratio plus its
-  lookahead, such as 482 for 480 outputs and a lookahead of 1. They never pass the capacity, or
-  reach more than `longest_gap` past the newest item. There are none while reads are waiting, or
-  without a numbering.
+  the next positions. Cover to what the read takes at the highest ratio, rounded up, plus any
+  lookahead, such as 482 for 480 outputs and a lookahead of 1. A schedule that's covered to just its
+  count has nothing to drop, so its drops wait until a silence ends. Stand-ins never pass the
+  capacity, or reach more than `longest_gap` past the newest item. There are none while reads are
+  waiting, or without a numbering.
 - **A new sender** needs `forget_numbering()`, or its items may all be skipped as old. A plain write
   that has items forgets the numbering too. The buffer and the drift stay.
 
@@ -124,6 +125,24 @@ first block or a jump of just its own. The ratio is steered as if missing items 
 neither loss, silence nor how far you cover shifts the delay. `smoothed_fill()` counts them that way
 too, and holds while stand-ins cover past the newest item. An item that first comes in a later
 block, as a redundant copy does, isn't missing. It's late, and the delay allows for that.
+
+### Long silences
+A covered silence may begin at any time, and last up to `longest_gap`. While reads deliver stand-ins
+for it, the ratio goes on being steered, and schedules go on slipping where you say it's harmless.
+If a silence isn't covered, the ratio only finishes the move that it had begun.
+
+Nothing says how fast a silent producer's clock runs. So it's taken to go at the last estimate of
+the drift, or with no drift if there's none. **The delay may shift by that guess's error times the
+length of the silence,** and is steered back afterwards. For example, a drift of 100 ppm that isn't
+known yet adds 30 ms in five minutes. If that's more than the buffer has to spare, the silence ends
+with a gap that's cut short, or with an underrun.
+
+- The guess starts from how late the last four targets or so of items came. It can't tell a pause
+  among those from lateness, so the delay may be off by part of either until the producer is back.
+- A backlog from a consumer's pause drains gently during a silence. It isn't in the buffer yet, so
+  `discard_to` can't remove it. Until the consumer has been measured, a pause may go unnoticed if
+  it's no longer than `jitter` plus `max_trim` of 10 s, or of 100 targets if that's more. That's
+  12 ms by default.
 
 ## Settings
 | Setting | Default | Meaning |
@@ -165,8 +184,9 @@ block, as a redundant copy does, isn't missing. It's late, and the delay allows 
   steered without it.
 - **Tasks** share the matcher along with the buffer, as tests/tasks.tests does.
 - **A call** takes under 100 ns on average with 10 ms blocks, and about 500 ns with 2 s blocks, plus
-  your closure while a slip is due. Numbering and covering add under 100 ns to a block. Only a
-  schedule that has a slip allocates. A total that passes 2^63 items panics.
+  your closure while a slip is due. Numbering and covering add under 100 ns to a block, and a covered
+  silence about as much to a read. Only a schedule that has a slip allocates. A total that passes
+  2^63 items panics.
 
 ## Late reports
 Timestamps can't always tell pauses from lateness, so **an estimate that's in doubt is refused.**
@@ -237,15 +257,17 @@ lengthen the response time when you widen it.
 - `Schedule.source` gives the items in order. Each is delivered once, unless it's one that you
   marked and it's dropped, or delivered twice. A repeat that's split between two reads doesn't slip
   again.
-- Slips are made just when they're due, at the earliest harmless places. An underrun or a discard
-  cancels the whole slips that are owed, and keeps the fraction. So do conversions, once they've
-  delivered the target with no schedule between them. Nothing else cancels any.
+- Slips are made just when they're due, at the earliest harmless places. In a covered silence that
+  goes by the guess at the producer, which is only tested. An underrun or a discard cancels the
+  whole slips that are owed, and keeps the fraction. So do conversions, once they've delivered the
+  target with no schedule between them. Nothing else cancels any.
 - The ratio stays in its range, and over any stretch between two reads that ask for items it changes
   no faster than its limit. Within that, each such read moves it as far as it may toward `goal`. A
   gap between them counts for no longer than the target lasts, rounded up to a microsecond.
-- The ratio holds while the buffer is filling or the consumer asks for no items. While the producer
-  is silent, it does no more than finish the move that it had begun, however you cover. Neither
-  covering nor a block with no new items changes `goal`.
+- The ratio holds while the buffer is filling or the consumer asks for no items. In a silence that
+  isn't covered, it does no more than finish the move that it had begun. Neither covering nor a
+  block with no new items changes `goal`. A read only does if it gets its items, and the buffer had
+  nothing but stand-ins past the newest item.
 - The drift depends on the settings and each stream's timestamps, counts and positions alone. A
   block counts for what it advances the newest position by. Reads that return none and items that
   are refused still count, and covering and discards make no difference. A stream that has been
@@ -277,6 +299,9 @@ with late reports, stalls and pauses:
   discards and kinds of read.
 - Loss, silence and covering don't shift the delay or the drift. That's tried with both kinds of
   read, late reports, and uneven blocks that go missing in bursts.
+- The limit for long silences. tests/long_silences.tests compares the delay with that when every
+  block is sent, for silences of up to nine minutes. It draws their starts and lengths, both clocks,
+  the kind of read, how far it covers, and missed reads. Late reports are only sampled.
 - Numbering writes consecutively, without covering, leaves the ratio and every read as they'd be
   with plain writes.
 - Noise hardly adds any slips.
