@@ -293,7 +293,7 @@ pub fn Matcher.convert(edit self, at: Duration, count: Size, lookahead: Size = 0
     moved_gently(old self, self, at) and moved_promptly(old self, self, at)
   }
 
-  claim @goal == old @goal or (succeeds and result is not none and (old self).is_in_silence())
+  claim @goal == old @goal or (succeeds and result is not none and has_only_cover(old self))
 
   claim if succeeds {
     identical(@consumer, (old @consumer).after(@settings, at, count))
@@ -354,7 +354,7 @@ pub fn Matcher.schedule(
     moved_gently(old self, self, at) and moved_promptly(old self, self, at)
   }
 
-  claim @goal == old @goal or (succeeds and result is not none and (old self).is_in_silence())
+  claim @goal == old @goal or (succeeds and result is not none and has_only_cover(old self))
 
   claim if succeeds {
     identical(@consumer, (old @consumer).after(@settings, at, count))
@@ -371,7 +371,7 @@ pub fn Matcher.schedule(
 
   // No drop is made from a buffer that's short of items, and no repeat leaves one with too many.
   // Stand-ins past the newest item don't count, and in a silence the guess does instead.
-  claim @guessed() == 0 or (old self).is_in_silence()
+  claim @guessed() == 0 or has_only_cover(old self)
   claim if succeeds and result is some(made) {
     fill = old @ledger.buffered - @covered() + @guessed()
     (made.drops.is_empty() or fill - made.drops.size >= @settings.target)
@@ -599,6 +599,12 @@ spec fn is_placed(
 }
 
 spec fn Matcher.is_ready(self) -> Bool { not @is_filling or @ledger.buffered >= @settings.target }
+
+// Everything in the buffer is a stand-in that's past the newest item.
+spec fn has_only_cover(matcher: Matcher) -> Bool {
+  numbering = matcher.numbering else return false
+  numbering.covered > 0 and numbering.end() - matcher.ledger.buffered >= numbering.next
+}
 
 spec fn can_convert(matcher: Matcher, ratio: Ratio, count: Int, lookahead: Int) -> Bool {
   taken = (matcher.phase.units + count * ratio.units) / units_per_item
