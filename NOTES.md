@@ -4,6 +4,9 @@
 - **Should `cover_to` append more than it's asked to, when a silence owes drops?** A schedule that's
   covered to just its count has no stand-in to spare, so rule 6 outranks rule 16. I left `cover_to`
   as it is, and those drops wait until the silence ends. README.md says to cover a little further.
+- **May the limit for a silence include pauses that can't be told from lateness?** I let it, and
+  README.md names the two: the producer's in its last few blocks, and a short one of a consumer that
+  hasn't been measured. Neither shifts the delay by more than the pause itself.
 
 ## Rules that must always hold
 1. No item goes missing or appears from nowhere: items written plus repeats equal items read,
