@@ -6,7 +6,7 @@
   as it is, and those drops wait until the silence ends. README.md says to cover a little further.
 - **May the limit for a silence include pauses that can't be told from lateness?** I let it, and
   README.md names the two: the producer's in its last few blocks, and a short one of a consumer that
-  hasn't been measured. Neither shifts the delay by more than the pause itself.
+  hasn't been measured. Each may shift the delay by about its own length, until the silence ends.
 
 ## Rules that must always hold
 1. No item goes missing or appears from nowhere: items written plus repeats equal items read,

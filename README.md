@@ -184,9 +184,9 @@ with a gap that's cut short, or with an underrun.
   steered without it.
 - **Tasks** share the matcher along with the buffer, as tests/tasks.tests does.
 - **A call** takes under 100 ns on average with 10 ms blocks, and about 500 ns with 2 s blocks, plus
-  your closure while a slip is due. Numbering and covering add under 100 ns to a block, and a covered
-  silence about as much to a read. Only a schedule that has a slip allocates. A total that passes
-  2^63 items panics.
+  your closure while a slip is due. Numbering and covering add under 100 ns to a block, and a
+  covered silence about as much to a read. Only a schedule that has a slip allocates. A total that
+  passes 2^63 items panics.
 
 ## Late reports
 Timestamps can't always tell pauses from lateness, so **an estimate that's in doubt is refused.**
