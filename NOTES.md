@@ -1,12 +1,13 @@
 # Notes
 
 ## Open questions
-- **Should `cover_to` append more than it's asked to, when a silence owes drops?** A schedule that's
-  covered to just its count has no stand-in to spare, so rule 6 outranks rule 16. I left `cover_to`
-  as it is, and those drops wait until the silence ends. README.md says to cover a little further.
-- **May the limit for a silence include pauses that can't be told from lateness?** I let it, and
-  README.md names the two: the producer's in its last few blocks, and a short one of a consumer that
-  hasn't been measured. Each may shift the delay by about its own length, until the silence ends.
+- **May the ratio jump to an expected drift while reads are still waiting for the target?** A read
+  that returns none has asked for items, so rule 3 outranks the ticket there. The ratio only jumps
+  before the first such read. After that it moves at its limit, which takes 2.5 s for 250 ppm.
+- **Should an expected drift beyond `max_trim` count in full?** I count it as `max_trim`. The ratio
+  couldn't follow more, and a wild value would keep it at its limit until there's an estimate.
+- **Does a drift that's given during a silence go for all of that silence?** I let it, since it's
+  about the devices and not the moment. So the delay that has built up is steered back at once.
 
 ## Rules that must always hold
 1. No item goes missing or appears from nowhere: items written plus repeats equal items read,
@@ -30,8 +31,9 @@
    around close pauses when a clock is changing its rate.
 9. Items that don't fit are refused, and count as neither written nor dropped.
 10. The drift depends on my settings, timestamps, counts and positions alone, whatever reads,
-    covering, overflows and discards do to the buffer. A numbered block counts for as many items as
-    it advances the newest position by, and a first block or a jump for just its own.
+    covering, overflows and discards do to the buffer, and whatever drift I say to expect. A
+    numbered block counts for as many items as it advances the newest position by, and a first block
+    or a jump for just its own.
 11. A report of 0 items changes nothing, and nor does one that's out of order.
 12. Within one numbering, no item gets two places or goes in out of order, and between breaks each
     sits exactly where its position says.
@@ -39,15 +41,25 @@
     skipped.
 14. Numbering my writes consecutively, without covering, changes no answer.
 15. Covering changes neither the drift nor where the ratio is heading. Its stand-ins never pass the
-    capacity, or reach more than the longest gap past the newest item.
+    capacity, or reach more than the longest gap past the newest item. It appends no more than I ask
+    for, even if a schedule then has no stand-in to drop, and its drops wait for the silence to end.
 16. The ratio is steered as if missing items had come on time. Neither loss, silence nor how far I
     cover shifts my delay. That holds for a covered silence of any length up to the longest gap,
     whenever it begins and for both kinds of read, within
-    [README.md's limit](README.md#long-silences).
-17. A silent producer goes at the last estimate of the drift, or with no drift if there's none. My
-    delay may shift by that guess's error over the silence, and is steered back afterwards.
-18. In a silence, only reads that deliver stand-ins for it change where the ratio is heading. If it
-    isn't covered, the ratio only finishes the move that it had begun.
+    [README.md's limit](README.md#long-silences). That includes two kinds of pause that can't be
+    told from lateness: the producer's in its last few blocks, and a short one of a consumer that
+    hasn't been measured. Each may shift my delay by about its own length, until the silence ends.
+17. A silent producer goes at the last estimate of the drift, or at the expected drift if there's
+    none. My delay may shift by that guess's error over the silence, and is steered back afterwards.
+18. Once I've asked to read items, only reads that deliver stand-ins for a silence change where the
+    ratio is heading during it. If it isn't covered, the ratio only finishes the move that it had
+    begun, even if I give a drift to expect.
+19. While there's no estimate, the drift that I last said to expect takes its place, for both kinds
+    of read. I may give it at any time, and it lasts through underruns, discards and new numberings.
+    If I give it before I've asked to read any items, my first read is already at it.
+20. Once there's an estimate, it's used and the expected drift isn't. Giving one changes no answer.
+21. An expected drift that isn't a finite number is refused, and changes nothing. If I never give
+    one, no drift is expected.
 
 ## Other rules
 - Reads are waiting until one of them finds the target there. Until then, covering appends nothing,
