@@ -46,6 +46,13 @@ OutOfOrder is Shown {
   fn text(self) -> Text { "a report at {@at} came after one at {@previous}" }
 }
 
+// An expected drift was infinite, or wasn't a number. It changed nothing.
+pub data NotFinite { ppm: F64 }
+
+NotFinite is Shown {
+  fn text(self) -> Text { "a drift of {@ppm} ppm isn't a finite number" }
+}
+
 pub type Matcher {
   pub readonly settings: Settings,
   pub readonly ledger: Ledger,
@@ -69,6 +76,8 @@ pub type Matcher {
   lag: Lag = Lag(),
   producer: Pace = Pace(),
   consumer: Pace = Pace(),
+  // The user's word for the drift, as a fraction. It's only used while there's no estimate.
+  expected_drift: F64 = 0.0,
 }
   claim @ledger.capacity == @settings.capacity
   claim steering.is_in_range(@ratio, @settings) and steering.is_in_range(@goal, @settings)
@@ -101,11 +110,11 @@ pub type Matcher {
   }
 
   // So the ratio holds while the consumer is paused, and covering doesn't change its goal.
-  claim every pub method except [convert, schedule] {
-    @ratio == old @ratio and @last_read == old @last_read
+  claim every pub method except [convert, schedule, expect_drift] { @ratio == old @ratio }
+  claim every pub method except [convert, schedule] { @last_read == old @last_read }
+  claim every pub method except [write, write_numbered, convert, schedule, expect_drift] {
+    @goal == old @goal
   }
-
-  claim every pub method except [write, write_numbered, convert, schedule] { @goal == old @goal }
 
   // A stream's measurement changes only when that stream reports.
   claim every pub method except [write, write_numbered] {
@@ -146,6 +155,25 @@ pub fn Matcher.new(settings: Settings) -> Matcher {
 // reports leave in doubt is refused, so it may stay none, or stay as it was.
 pub fn Matcher.drift_ppm(self) -> F64? { (try @drift()) * 1e6 }
 
+// Gives the drift to steer by until there's an estimate, such as `drift_ppm` from an earlier call
+// between the same devices. It replaces any earlier value, and counts for no more than `max_trim`.
+// If no read has asked for items yet, the ratio starts there.
+pub fn Matcher.expect_drift(edit self, ppm: F64) fails NotFinite {
+  // The ratio's limit holds from the first read on, and the next block or stand-in sets its goal.
+  claim if old @last_read is not none { @ratio == old @ratio and @goal == old @goal }
+
+  if not ppm.is_finite() { fail NotFinite { ppm } }
+  if @drift() is not none { return }
+
+  // The ratio couldn't follow any more, and the fill could never be steered back against it.
+  most = F64(@settings.max_trim)
+  @expected_drift = ppm.clamp(-most, most) / 1e6
+  if @last_read is none {
+    @goal = steering.goal(@settings, @expected_drift, surplus: 0.0)
+    @ratio = @goal
+  }
+}
+
 // The recent average fill, without the sawtooth, and as if the slips that are owed had been made
 // and missing items had come on time. It holds while stand-ins cover past the newest item.
 pub fn Matcher.smoothed_fill(self) -> F64 { @level.mean() }
@@ -185,7 +213,7 @@ pub fn Matcher.write(edit self, at: Duration, count: Size) -> Size fails OutOfOr
   @level.record(at, @fill())
 
   // Reading real items doesn't change the goal, so it doesn't chase a buffer that a pause drains.
-  @goal = steering.goal(@settings, @drift(), @surplus())
+  @goal = steering.goal(@settings, @assumed_drift(), @surplus())
   stored
 }
 
@@ -242,7 +270,7 @@ pub fn Matcher.write_numbered(edit self, at: Duration, count: Size, position: In
   refused = count - placement.skipped - placement.overwriting - placement.stored
   appended = placement.stand_ins + placement.stored
   @level.record_block(at, @fill(), came: new - refused, appended, covered: current.covered, due)
-  @goal = steering.goal(@settings, @drift(), @surplus())
+  @goal = steering.goal(@settings, @assumed_drift(), @surplus())
   placement
 }
 
@@ -485,11 +513,13 @@ fn Matcher.end_read(edit self, at: Duration) {
   @level.record(at, @fill())
   guess = @timetable.guess else return
   surplus = @level.mean_with(guess, @covered()) - F64(@settings.target)
-  @goal = steering.goal(@settings, @drift(), surplus)
+  @goal = steering.goal(@settings, @assumed_drift(), surplus)
 }
 
 // A silent producer goes at the last estimate of the drift, or with no drift if there's none.
 fn Matcher.silent_slowness(self) -> F64? { (try @consumer.slowness) / (1.0 + (@drift() else 0.0)) }
+
+fn Matcher.assumed_drift(self) -> F64 { @drift() else @expected_drift }
 
 // Any error in the clock that gives the timestamps is in both measurements, and cancels out.
 fn Matcher.drift(self) -> F64? { (try @consumer.slowness) / (try @producer.slowness) - 1.0 }

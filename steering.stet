@@ -8,10 +8,10 @@ const units_per_ppb = 1_000_000
 
 // Returns the ratio that cancels the drift and removes a surplus of items, which may be negative.
 // There's no integral term, so nothing can wind up while a stream is paused.
-pub fn goal(settings: Settings, drift: F64?, surplus: F64) -> Ratio {
+pub fn goal(settings: Settings, drift: F64, surplus: F64) -> Ratio {
   claim is_in_range(result, settings)
 
-  trim = (drift else 0.0) + correction(settings, surplus / settings.rate)
+  trim = drift + correction(settings, surplus / settings.rate)
   limit = settings.max_trim.units * units_per_ppb
   Exact.units(units_per_item + (trim * F64(units_per_item)).round().to_int_clamped(-limit, limit))
 }

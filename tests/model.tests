@@ -93,8 +93,8 @@ test "an interpolated ramp has no seam between blocks" (seed: u8) {
 }
 
 data Tuning { rate: Rate, trim: Trim, slew: Slew, jitter: Jitter, response: ResponseTime? }
-type Kind = write | write_numbered | cover | forget | convert | schedule | discard
-data Call { kind: Kind, wait: Duration, count: Size, position: Int }
+type Kind = write | write_numbered | cover | forget | convert | schedule | discard | expect_drift
+data Call { kind: Kind, wait: Duration, count: Size, position: Int, ppm: F64 }
 
 // The ledger's totals would overflow after 128 writes that each fill the largest buffer.
 type Calls = List<Call> where it.size <= 100
@@ -130,6 +130,7 @@ test "no setting or report causes a panic, or a reading that isn't a number" (
       // This looks at every item while a slip is due, so the largest counts would take years.
       :schedule => _ = matcher.schedule(now, call.count % 1000, (place, _) => place % 3 == 0)
       :discard => _ = matcher.discard_to(call.count)
+      :expect_drift => matcher.expect_drift(call.ppm) catch _ { expect not call.ppm.is_finite() }
     }
 
     expect matcher.smoothed_fill().is_finite() and matcher.slips_owed().is_finite()

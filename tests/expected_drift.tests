@@ -1,0 +1,161 @@
+// Tells a matcher the drift to expect. long_silences.tests has what that does in a silence.
+
+import ratematch { Matcher, NotFinite, Settings }
+
+const voice = Settings { rate: 48_000.0, target: 4800, capacity: 9600, longest_gap: 48_000_000 }
+
+test "a new matcher makes its first read at the drift that it was told" {
+  var matcher = Matcher(voice)
+  matcher.expect_drift(250.0)
+  _ = matcher.write(0ms, 4800)
+  expect matcher.convert(1ms, 4000, lookahead: 1)?.taken == 4001
+  expect matcher.ratio == 1.00025 and matcher.phase == 0 and matcher.drift_ppm() is none
+}
+
+test "telling it again replaces the earlier drift" {
+  var matcher = Matcher(voice)
+  matcher.expect_drift(250.0)
+  matcher.expect_drift(-500.0)
+  _ = matcher.write(0ms, 4800)
+  expect matcher.convert(1ms, 4000, lookahead: 1)?.taken == 3998
+  expect matcher.ratio == 0.9995 and matcher.phase == 0 and matcher.drift_ppm() is none
+}
+
+test "writes and reads of 0 items don't make it too late to start there, to the last digit" {
+  var matcher = Matcher(voice)
+  _ = matcher.write(0ms, 4800)
+  _ = matcher.convert(0ms, 0)
+  matcher.expect_drift(99.123_456_789)
+  for at in [1ms, 11ms] {
+    expect matcher.schedule(at, 480, (_, _) => true) is not none
+    expect matcher.ratio == 1.000_099_123_456_789
+  }
+}
+
+test "once a read has asked for items, even in vain, the ratio goes there at its limit" {
+  var matcher = Matcher(voice)
+  _ = matcher.write(0ms, each(960, 4800))
+  _ = matcher.convert(5ms, 480)
+  matcher.expect_drift(250.0)
+  expect matcher.ratio == 1 and matcher.goal == 1
+  _ = matcher.write(5ms, 4800 - matcher.ledger.buffered)
+  expect matcher.goal == 1.00025
+  steps = if matcher.is_filling { 1 } else { 2 }
+  for at in [15ms, 25ms] { _ = matcher.convert(at, 480) }
+  expect F64(matcher.ratio).is_near(1.0 + F64(steps) * 1e-6, 1e-12)
+}
+
+test "a drift that isn't a finite number is refused, and the earlier one stands" {
+  var matcher = Matcher(voice)
+  matcher.expect_drift(250.0)
+  ppm = each(0.0 / 0.0, F64.infinity(), -F64.infinity())
+  expect matcher.expect_drift(ppm) fails NotFinite { .. }
+  _ = matcher.write(0ms, 4800)
+  expect matcher.ratio == 1.00025 and matcher.goal == 1.00025
+  expect "{NotFinite { ppm: F64.infinity() }}" == "a drift of Infinity ppm isn't a finite number"
+}
+
+test "the expected drift lasts through underruns, discards and new numberings" {
+  var matcher = Matcher(voice)
+  matcher.expect_drift(250.0)
+  _ = matcher.write_numbered(0ms, 4800, position: 0)
+  expect matcher.convert(1ms, 9000) is none and matcher.underruns == 1
+  _ = matcher.discard_to(0)
+  matcher.forget_numbering()
+  _ = matcher.write_numbered(2ms, 4800, position: 77)
+  expect matcher.convert(3ms, 4000, lookahead: 1)?.taken == 4001 and matcher.goal == 1.00025
+}
+
+// A producer of 20 ms blocks, and a consumer that covers and then reads every 10 ms, from 5 ms.
+data Call {
+  matcher: Matcher = Matcher(voice),
+  producer_ppm: F64 = 100.0,
+  // Every timestamp is multiplied by this.
+  stretch: F64 = 1.0,
+  is_scheduled: Bool = false,
+  blocks: Int = 0,
+  reads: Int = 0,
+}
+
+// The time of the next read, by the consumer's own clock.
+fn Call.now(self) -> Duration { @reads * 10ms + 5ms }
+
+// Makes the next read, and any write that comes before it.
+fn Call.step(edit self) {
+  at = @timestamp(F64(@now().micros()))
+  written_at = @timestamp(F64(@blocks * 20_000) / (1.0 + @producer_ppm / 1e6))
+  if written_at <= at {
+    _ = @matcher.write_numbered(written_at, 960, position: 960 * @blocks)
+    @blocks += 1
+  }
+
+  _ = @matcher.cover_to(482)
+  if @is_scheduled {
+    _ = @matcher.schedule(at, 480, (_, _) => true)
+  } else {
+    _ = @matcher.convert(at, 480, lookahead: 1)
+  }
+
+  @reads += 1
+  expect @matcher.ledger.refused == 0 and @matcher.underruns == 0
+}
+
+fn Call.timestamp(self, micros: F64) -> Duration {
+  ((micros * @stretch).round().to_int() else panic("it's small")) * 1us
+}
+
+test "on a link that never gets an estimate, the fill is steered around the expected drift" {
+  var told = Call { producer_ppm: 400.0, stretch: 1.005, is_scheduled: each(false, true) }
+  var untold = copy told
+  told_at = each(5ms, 1m + 5ms)
+  while told.now() < 10m {
+    if told.now() == told_at { told.matcher.expect_drift(400.0) }
+    told.step()
+    untold.step()
+    expect told.matcher.drift_ppm() is none
+    if told.now() >= 4m { expect told.matcher.smoothed_fill().is_near(4800.0, 24.0) }
+  }
+
+  expect untold.matcher.smoothed_fill().is_near(5030.0, 1.0)
+}
+
+test "a wrong drift never shows in the reading, and gives way to the estimate" {
+  var told = Call { is_scheduled: each(false, true) }
+  var untold = copy told
+  told.matcher.expect_drift(each(-300.0, F64.max_value()))
+  while told.now() < 10m {
+    told.step()
+    untold.step()
+    expect told.matcher.drift_ppm() == untold.matcher.drift_ppm()
+    if told.now() < 4m { continue }
+    expect F64(told.matcher.ratio).is_near(1.0001, 25e-6)
+    expect told.matcher.smoothed_fill().is_near(4800.0, 24.0)
+  }
+}
+
+test "once there's an estimate, telling it a drift changes no answer" {
+  var untold = Call { is_scheduled: each(false, true) }
+  while untold.now() < 1m { untold.step() }
+  expect untold.matcher.drift_ppm() is not none
+  var told = copy untold
+  told.matcher.expect_drift(-300.0)
+  while told.now() < 10m {
+    told.step()
+    untold.step()
+    (a, b) = (told.matcher, untold.matcher)
+    expect a.ratio == b.ratio and a.goal == b.goal and a.phase == b.phase and a.ledger == b.ledger
+    expect a.drift_ppm() == b.drift_ppm() and a.smoothed_fill() == b.smoothed_fill()
+    expect a.slips_owed() == b.slips_owed()
+  }
+}
+
+test "a drift beyond the ratio's range counts as its limit, so the fill can still be steered" {
+  direction = each(-1.0, 1.0)
+  var call = Call { producer_ppm: direction * 900.0, stretch: 1.005 }
+  call.matcher.expect_drift(direction * each(1500.0, 1e6, F64.max_value()))
+  expect call.matcher.ratio == if direction > 0.0 { 1.001 } else { 0.999 }
+  while call.now() < 4m { call.step() }
+
+  // That's an error of 100 ppm, which takes 1 ms of fill to make up for.
+  expect call.matcher.smoothed_fill().is_near(4800.0 - direction * 48.0, 4.0)
+}
