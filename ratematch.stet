@@ -492,7 +492,8 @@ fn Matcher.begin_read(edit self, at: Duration, count: Size) -> Bool {
   @level.record(at, @fill())
   if not may_read { return false }
   if @is_in_silence() {
-    @timetable.guess_until(@settings, @silent_slowness(), @lag.seconds(@settings), at)
+    lag = @lag.seconds(@settings)
+    @timetable.guess_until(@settings, @consumer.slowness, @assumed_drift(), lag, at)
   }
 
   if @is_filling {
@@ -516,9 +517,7 @@ fn Matcher.end_read(edit self, at: Duration) {
   @goal = steering.goal(@settings, @assumed_drift(), surplus)
 }
 
-// A silent producer goes at the last estimate of the drift, or with no drift if there's none.
-fn Matcher.silent_slowness(self) -> F64? { (try @consumer.slowness) / (1.0 + (@drift() else 0.0)) }
-
+// The fill is steered around this, and a silent producer goes at it.
 fn Matcher.assumed_drift(self) -> F64 { @drift() else @expected_drift }
 
 // Any error in the clock that gives the timestamps is in both measurements, and cancels out.

@@ -69,17 +69,19 @@ pub fn Timetable.record(
   Due { age: F64(new) * spacing - past_wait, spacing }
 }
 
-// Brings the guess up to the time of a read. `slowness` is what to take the producer's for. It's
-// none until the consumer has been measured, and `lag` is then the consumer's since the last block.
+// Brings the guess up to the time of a read, for a producer that's `drift` faster than the
+// consumer. `slowness` is the consumer's. Until that's measured, it goes by `lag` since the last
+// block.
 pub fn Timetable.guess_until(
   edit self,
   settings: Settings,
   slowness: F64?,
+  drift: F64,
   lag: F64,
   at: Duration,
 ) {
   last = @last_block else return
-  spacing = (slowness else 1.0) / settings.rate
+  spacing = (slowness else 1.0) / (1.0 + drift) / settings.rate
 
   // The first measurement goes for the whole silence, and later ones only from then on.
   items = if @guess is some(earlier) and earlier.is_measured {

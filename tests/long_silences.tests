@@ -24,6 +24,8 @@ data Call {
   read_lateness: Duration = 0s,
   // Reads are of whole items, and any of them may slip.
   is_scheduled: Bool = false,
+  // The drift that both matchers are told to expect, before any report.
+  expected_ppm: F64? = none,
   seed: Int = 1,
 }
 
@@ -42,6 +44,11 @@ fn Call.shift(self, from: Duration) -> Shift {
   var quiet = Matcher(voice), whole = Matcher(voice), rng = random.new(@seed)
   var shift = Shift {}, block = 0, next_write = 0s, at = 0s, error = 0.0
   drift_ppm = ((1e6 + @producer_ppm) / (1e6 + @consumer_ppm) - 1.0) * 1e6
+  if @expected_ppm is some(ppm) {
+    quiet.expect_drift(ppm)
+    whole.expect_drift(ppm)
+  }
+
   for tick in 0..@length.ms() / 10 {
     due = on_clock(tick * 10ms + 5ms, @consumer_ppm)
     at = max(at, due + @read_lateness * rng.below(1001) / 1000)
@@ -59,7 +66,7 @@ fn Call.shift(self, from: Duration) -> Shift {
 
     // The other matcher knows better during a silence, and once it has an estimate.
     if @silences.any(silence => silence.has(block)) or whole.drift_ppm() is not none {
-      error += ((quiet.drift_ppm() else 0.0) - drift_ppm).abs() / 1e6 * 480.0
+      error += ((quiet.drift_ppm() else @expected_ppm else 0.0) - drift_ppm).abs() / 1e6 * 480.0
     }
 
     extra_delay = @read(edit whole, at) - @read(edit quiet, at)
@@ -124,6 +131,25 @@ test "a drift that isn't known shifts the delay by no more than its error, and i
   call.shift(from: 8m).expect_slight()
 }
 
+// The producer mutes for five minutes, before there's an estimate.
+fn early_mute(expected_ppm: F64?) -> Call {
+  Call { silences: [Stretch { first: 150, end: 15_000 }], cover: 482, expected_ppm }
+}
+
+test "a drift that's expected doesn't shift the delay, for either kind of read" {
+  expect Call { ..early_mute(100.0), is_scheduled: each(false, true) }.shift(from: 0s).items <= 96
+  expect 1420 <= early_mute(none).shift(from: 0s).items <= 1440
+}
+
+test "an expected drift that's off shifts the delay by its error, and is steered back" {
+  expect 500 <= early_mute(60.0).shift(from: 0s).items <= 650
+  early_mute(60.0).shift(from: 8m).expect_slight()
+}
+
+test "once there's an estimate, a silent producer goes at that and not at the expected drift" {
+  Call { ..listener(482), expected_ppm: -300.0 }.shift(from: 4m).expect_slight()
+}
+
 test "late blocks hardly shift the delay of someone who mostly listens" {
   call = Call { ..listener(each(482, 4800)), lateness: 8ms, seed: each(1..=4) }
   shift = call.shift(from: 4m)
@@ -166,13 +192,27 @@ fn any_call(edit rng: random.Rng) -> Call {
 test "no covered silence shifts the delay by more than the error in the drift" (seed: u32) {
   set_time_limit(120s)
   var rng = random.new(seed)
-  call = any_call(edit rng)
-  shift = call.shift(from: call.length - 10s)
+  any_call(edit rng).expect_explained()
+}
+
+test "nor does one with an expected drift, however large that is" (seed: u32) {
+  set_time_limit(120s)
+  var rng = random.new(seed), call = any_call(edit rng)
+
+  // The drift that was drawn becomes the error in the expected one, so there's still room for it.
+  ppm = F64(rng.between(-450, 450)) - call.consumer_ppm
+  call.expected_ppm = ppm
+  call.producer_ppm += ppm
+  call.expect_explained()
+}
+
+fn Call.expect_explained(self) {
+  shift = @shift(from: @length - 10s)
 
   // A backlog may drain a little sooner or later than with every block: for a schedule, since the
   // blocks' sawtooth lets it slip earlier, and in the first 7 s, since the consumer isn't measured.
-  missed = call.missed_reads
-  is_rough = missed.end > missed.first and (call.is_scheduled or missed.first < 700)
+  missed = @missed_reads
+  is_rough = missed.end > missed.first and (@is_scheduled or missed.first < 700)
   expect shift.unexplained <= if is_rough { 240.0 } else { 96.0 }
   shift.expect_slight()
 }
@@ -189,6 +229,11 @@ test "with no estimate, a silent producer keeps in step with reads that are too 
   }
 
   expect call.shift(from: 4m).items <= 480
+}
+
+test "a silent producer goes at the expected drift beside reads that are too late to measure" {
+  call = Call { ..early_mute(400.0), producer_ppm: 100.0, consumer_ppm: -300.0 }
+  expect Call { ..call, read_lateness: 30ms }.shift(from: 4m).items <= 480
 }
 
 // Blocks this rare give no estimate for minutes, so each silence's guess is 288 items out.
