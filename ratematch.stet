@@ -167,9 +167,11 @@ pub fn Matcher.expect_drift(edit self, ppm: F64) fails NotFinite {
 
   // The ratio couldn't follow any more, and the fill could never be steered back against it.
   most = F64(@settings.max_trim)
-  @expected_drift = ppm.clamp(-most, most) / 1e6
+  drift = ppm.clamp(-most, most) / 1e6
+  @timetable.revise_guess(from: @expected_drift, to: drift)
+  @expected_drift = drift
   if @last_read is none {
-    @goal = steering.goal(@settings, @expected_drift, surplus: 0.0)
+    @goal = steering.goal(@settings, drift, surplus: 0.0)
     @ratio = @goal
   }
 }

@@ -92,3 +92,11 @@ pub fn Timetable.guess_until(
 
   @guess = Guess { at, items, spacing, is_measured: slowness is not none }
 }
+
+// Makes any guess what it would have been, had it gone at another drift from the start.
+pub fn Timetable.revise_guess(edit self, from: F64, to: F64) {
+  edit guess = @guess else return
+  faster = (1.0 + to) / (1.0 + from)
+  guess.items *= faster
+  guess.spacing /= faster
+}

@@ -44,6 +44,14 @@ test "a guess goes at the drift, whether or not the consumer has been measured" 
   expect timetable.guess is some(guess) and guess.items.is_near(1250.0, 1e-6)
 }
 
+test "a revised guess is what it would have been at the new drift" {
+  var timetable = steady()
+  timetable.guess_until(blocks, 1.0, drift: 0.25, lag: 0.0, 3010ms)
+  timetable.revise_guess(from: 0.25, to: -0.5)
+  expect timetable.guess is some(guess) and guess.items.is_near(500.0, 1e-6)
+  expect timetable.guess is some(slower) and slower.spacing.is_near(0.002, 1e-12)
+}
+
 test "the block after a silence is judged by the guess, and ends it" {
   var timetable = steady()
   timetable.guess_until(blocks, 1.001, drift: 0.0, lag: 0.0, 12_000ms)

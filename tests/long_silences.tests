@@ -24,8 +24,9 @@ data Call {
   read_lateness: Duration = 0s,
   // Reads are of whole items, and any of them may slip.
   is_scheduled: Bool = false,
-  // The drift that both matchers are told to expect, before any report.
+  // The drift that both matchers are told to expect, and how many reads are due before that.
   expected_ppm: F64? = none,
+  told_after: Int = 0,
   seed: Int = 1,
 }
 
@@ -44,12 +45,14 @@ fn Call.shift(self, from: Duration) -> Shift {
   var quiet = Matcher(voice), whole = Matcher(voice), rng = random.new(@seed)
   var shift = Shift {}, block = 0, next_write = 0s, at = 0s, error = 0.0
   drift_ppm = ((1e6 + @producer_ppm) / (1e6 + @consumer_ppm) - 1.0) * 1e6
-  if @expected_ppm is some(ppm) {
-    quiet.expect_drift(ppm)
-    whole.expect_drift(ppm)
-  }
-
+  var told_ppm = 0.0
   for tick in 0..@length.ms() / 10 {
+    if tick == @told_after and @expected_ppm is some(ppm) {
+      quiet.expect_drift(ppm)
+      whole.expect_drift(ppm)
+      told_ppm = ppm
+    }
+
     due = on_clock(tick * 10ms + 5ms, @consumer_ppm)
     at = max(at, due + @read_lateness * rng.below(1001) / 1000)
     while next_write <= at {
@@ -66,7 +69,7 @@ fn Call.shift(self, from: Duration) -> Shift {
 
     // The other matcher knows better during a silence, and once it has an estimate.
     if @silences.any(silence => silence.has(block)) or whole.drift_ppm() is not none {
-      error += ((quiet.drift_ppm() else @expected_ppm else 0.0) - drift_ppm).abs() / 1e6 * 480.0
+      error += ((quiet.drift_ppm() else told_ppm) - drift_ppm).abs() / 1e6 * 480.0
     }
 
     extra_delay = @read(edit whole, at) - @read(edit quiet, at)
@@ -144,6 +147,24 @@ test "a drift that's expected doesn't shift the delay, for either kind of read" 
 test "an expected drift that's off shifts the delay by its error, and is steered back" {
   expect 500 <= early_mute(60.0).shift(from: 0s).items <= 650
   early_mute(60.0).shift(from: 8m).expect_slight()
+}
+
+// That's at 5 s, before the consumer has been measured, or at 150 s.
+test "a drift that's given during a silence goes for all of it" {
+  call = Call {
+    ..early_mute(100.0),
+    told_after: each(500, 15_000),
+    is_scheduled: each(false, true),
+  }
+
+  expect call.shift(from: 0s).items <= 720 + 96
+  call.shift(from: 4m).expect_slight()
+}
+
+test "a drift that's given just as a silence ends does no harm" {
+  call = Call { ..early_mute(each(100.0, -1e6, 1e300)), told_after: each(29_990, 29_997) }
+  expect call.shift(from: 0s).items <= 1430 + 480
+  call.shift(from: 8m).expect_slight()
 }
 
 test "once there's an estimate, a silent producer goes at that and not at the expected drift" {
