@@ -14,6 +14,7 @@ pub type Call =
   | convert(Duration, Size, Size)
   | schedule(Duration, Size, Marks)
   | discard_to(Size)
+  | expect_drift(F64)
 
 // Over any stretch of time, and whatever is called, the ratio moves no faster than its limit.
 pub fn ratio_is_gentle(edit matcher: Matcher, start: Duration, calls: [Call]) {
@@ -33,10 +34,11 @@ pub fn ratio_is_gentle(edit matcher: Matcher, start: Duration, calls: [Call]) {
 }
 
 // However long a silence that isn't covered lasts, the ratio does no more than finish the move that
-// it had begun.
+// it had begun. Before the first read, an expected drift may still say where it starts.
 pub fn ratio_ignores_silence(edit matcher: Matcher, calls: [Call]) {
   proved require is_uncovered(matcher)
   require calls.all(call => call is not :cover_to(_))
+  require matcher.last_read is not none or calls.all(call => call is not :expect_drift(_))
   require calls.all(call => not (call is :write(_, count) and count > 0))
   require calls.all(call => not (call is :write_numbered(_, count, _) and count > 0))
 
@@ -47,6 +49,7 @@ pub fn ratio_ignores_silence(edit matcher: Matcher, calls: [Call]) {
   for call in calls {
     invariant matcher.goal == old matcher.goal and low <= matcher.ratio <= high
     invariant is_uncovered(matcher)
+    invariant old matcher.last_read is none or matcher.last_read is not none
 
     make(edit matcher, call)
   }
@@ -74,7 +77,7 @@ pub fn drift_ignores_the_buffer(settings: Settings, calls: [Call]) -> ProofOnly<
       :write_numbered(at, count, position) => producer.report_block(settings, at, count, position)
       :forget_numbering => producer.next = none
       :convert(at, count, _) | :schedule(at, count, _) => consumer.report(settings, at, count)
-      :cover_to(_) | :discard_to(_) => {}
+      :cover_to(_) | :discard_to(_) | :expect_drift(_) => {}
     }
   }
 
@@ -251,5 +254,6 @@ fn make(edit matcher: Matcher, call: Call) {
     :convert(at, count, lookahead) => _ = matcher.convert(at, count, lookahead) catch _ { return }
     :schedule(at, count, marks) => _ = schedule(edit matcher, at, count, marks) catch _ { return }
     :discard_to(keep) => _ = matcher.discard_to(keep)
+    :expect_drift(ppm) => matcher.expect_drift(ppm) catch _ { return }
   }
 }

@@ -116,6 +116,9 @@ pub type Matcher {
     @goal == old @goal
   }
 
+  // The expected drift lasts until another is given.
+  claim every pub method except [expect_drift] { identical(@expected_drift, old @expected_drift) }
+
   // A stream's measurement changes only when that stream reports.
   claim every pub method except [write, write_numbered] {
     identical(@producer, old @producer) and @last_write == old @last_write
@@ -145,6 +148,7 @@ pub fn Matcher.new(settings: Settings) -> Matcher {
   claim result.ledger.read == 0 and result.ledger.dropped == 0 and result.ledger.repeated == 0
   claim result.ledger.stand_ins == 0 and result.ledger.skipped == 0
   claim result.ledger.overwriting == 0 and result.numbering is none
+  claim result.expected_drift == 0.0
 
   level = Level(time_constant: settings.smoothing_seconds())
   Matcher { settings, ledger: Ledger(settings.capacity), level }
@@ -159,6 +163,18 @@ pub fn Matcher.drift_ppm(self) -> F64? { (try @drift()) * 1e6 }
 // between the same devices. It replaces any earlier value, and counts for no more than `max_trim`.
 // If no read has asked for items yet, the ratio starts there.
 pub fn Matcher.expect_drift(edit self, ppm: F64) fails NotFinite {
+  claim fails == not ppm.is_finite()
+  claim if fails or (old self).drift_ppm() is not none { identical(self, old self) }
+  claim @ledger == old @ledger and @numbering == old @numbering
+  claim @debt == old @debt and @is_filling == old @is_filling and @underruns == old @underruns
+  claim never allocates
+
+  // Before any read, the ratio starts at the drift, to a millionth of a ppm.
+  spec is_in_range = ppm.abs() <= F64(old @settings.max_trim)
+  claim if is_in_range and old @last_read is none and (old self).drift_ppm() is none {
+    (F64(@ratio.units - units_per_item) - ppm * 1e9).abs() <= 1000.0 and @goal == @ratio
+  }
+
   // The ratio's limit holds from the first read on, and the next block or stand-in sets its goal.
   claim if old @last_read is not none { @ratio == old @ratio and @goal == old @goal }
 
@@ -171,7 +187,7 @@ pub fn Matcher.expect_drift(edit self, ppm: F64) fails NotFinite {
   @timetable.revise_guess(from: @expected_drift, to: drift)
   @expected_drift = drift
   if @last_read is none {
-    @goal = steering.goal(@settings, drift, surplus: 0.0)
+    @goal = steering.trimmed(@settings, drift)
     @ratio = @goal
   }
 }

@@ -11,7 +11,16 @@ const units_per_ppb = 1_000_000
 pub fn goal(settings: Settings, drift: F64, surplus: F64) -> Ratio {
   claim is_in_range(result, settings)
 
-  trim = drift + correction(settings, surplus / settings.rate)
+  trimmed(settings, drift + correction(settings, surplus / settings.rate))
+}
+
+// Returns the ratio that's `trim` above 1, or the nearest that's in its range.
+pub fn trimmed(settings: Settings, trim: F64) -> Ratio {
+  claim is_in_range(result, settings)
+  claim if trim.abs() <= F64(settings.max_trim) / 1e6 {
+    (F64(result.units - units_per_item) - trim * 1e15).abs() <= 10.0
+  }
+
   limit = settings.max_trim.units * units_per_ppb
   Exact.units(units_per_item + (trim * F64(units_per_item)).round().to_int_clamped(-limit, limit))
 }
