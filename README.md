@@ -132,10 +132,11 @@ for it, the ratio goes on being steered, and schedules go on slipping where you 
 If a silence isn't covered, the ratio only finishes the move that it had begun.
 
 Nothing says how fast a silent producer's clock runs. So it's taken to go at the last estimate of
-the drift, or with no drift if there's none. **The delay may shift by that guess's error times the
-length of the silence,** and is steered back afterwards. For example, a drift of 100 ppm that isn't
-known yet adds 30 ms in five minutes. If that's more than the buffer has to spare, the silence ends
-with a gap that's cut short, or with an underrun.
+the drift, or else at [the one that you expect](#a-drift-that-you-already-know), or with no drift.
+**The delay may shift by that guess's error times the length of the silence,** and is steered back
+afterwards. For example, a drift of 100 ppm that isn't known yet adds 30 ms in five minutes. If
+that's more than the buffer has to spare, the silence ends with a gap that's cut short, or with an
+underrun.
 
 - The guess starts from how late the last four targets or so of items came. It can't tell a pause
   among those from lateness, so the delay may be off by part of either until the producer is back.
@@ -143,6 +144,49 @@ with a gap that's cut short, or with an underrun.
   `discard_to` can't remove it. Until the consumer has been measured, a pause may go unnoticed if
   it's no longer than `jitter` plus `max_trim` of 10 s, or of 100 targets if that's more. That's
   12 ms by default.
+- If the consumer's clock is further than `max_trim` from the timestamps' own, that error passes for
+  such pauses and adds to the guess's, whatever drift you expect. Raise `max_trim` to cover it.
+
+## A drift that you already know
+```stet
+import clocks/ratematch { Matcher, Settings }
+
+// Takes the drift that was saved for a pair of devices, and returns the one to save now.
+fn call(saved_ppm: F64?) -> F64? {
+  var matcher = Matcher(Settings { rate: 48_000.0, target: 4800, capacity: 9600 })
+  if saved_ppm is some(ppm) { matcher.expect_drift(ppm) }
+  Console.print("starts at {F64(matcher.ratio).to_fixed(5)}")
+
+  // A minute of a producer that's 100 ppm fast.
+  for n in 0..6000 {
+    _ = matcher.write(n * 9999us, 480)
+    _ = matcher.convert(n * 10ms + 5ms, 480)
+  }
+
+  // A call that got no estimate leaves the saved drift as it was.
+  matcher.drift_ppm() else saved_ppm
+}
+
+fn main() {
+  saved_ppm = call(none)  // starts at 1.00000
+  _ = call(saved_ppm)  // starts at 1.00010
+}
+```
+`expect_drift` takes ppm, as `drift_ppm()` gives them, so save one for each direction. Until there's
+an estimate, the fill is steered around it and a silent producer goes at it, for both kinds of read.
+From the first estimate on it isn't used, and giving it changes nothing. It never shows in
+`drift_ppm()`.
+
+- **Give it at any time.** It replaces any earlier value, and lasts through underruns, discards and
+  new numberings. During a covered silence it goes for all of that silence, so the delay that has
+  built up is steered back without waiting for the producer.
+- **The ratio starts there** if no read has asked for items yet. After one has, even if it returned
+  none, the ratio keeps to `max_slew`, and heads there from the next block with new items or the
+  next read in a covered silence. By default, 250 ppm then takes 2.5 s.
+- **A value that isn't finite** fails with `NotFinite`, and changes nothing. One that's beyond
+  `max_trim` counts as `max_trim`.
+- **A wrong value** acts like a drift that isn't known. While there's no estimate, the fill sits off
+  its target by about the error times the response time, which is 1 ms for 100 ppm by default.
 
 ## Settings
 | Setting | Default | Meaning |
@@ -181,7 +225,7 @@ with a gap that's cut short, or with an underrun.
 - **Readings** are `ratio`, `drift_ppm()`, `smoothed_fill()`, `slips_owed()`, `underruns`, and the
   totals in `ledger`. The drift is none for about the first 0.7 of the response time, and until
   each stream has made at least seven reports. With late reports it may stay none, and the fill is
-  steered without it.
+  steered around the expected drift, if you gave one.
 - **Tasks** share the matcher along with the buffer, as tests/tasks.tests does.
 - **A call** takes under 100 ns on average with 10 ms blocks, and about 500 ns with 2 s blocks, plus
   your closure while a slip is due. Numbering and covering add under 100 ns to a block, and a
@@ -264,14 +308,19 @@ lengthen the response time when you widen it.
 - The ratio stays in its range, and over any stretch between two reads that ask for items it changes
   no faster than its limit. Within that, each such read moves it as far as it may toward `goal`. A
   gap between them counts for no longer than the target lasts, rounded up to a microsecond.
-- The ratio holds while the buffer is filling or the consumer asks for no items. In a silence that
-  isn't covered, it does no more than finish the move that it had begun. Neither covering nor a
-  block with no new items changes `goal`. A read only does if it gets its items, and the buffer had
+- Until a read has asked for items, an expected drift within `max_trim` sets the ratio, to a
+  millionth of a ppm. Apart from that, the ratio holds while the buffer is filling or the consumer
+  asks for no items, and in a silence that isn't covered it does no more than finish the move that
+  it had begun. Covering and a block with no new items don't change `goal`, and nor does an expected
+  drift once a read has asked for items. A read only does if it gets its items, and the buffer had
   nothing but stand-ins past the newest item.
+- An expected drift is refused just if it isn't finite. Giving one changes nothing if it's refused,
+  or if there's an estimate. No other call changes the one that's kept. Steering by it is only
+  tested.
 - The drift depends on the settings and each stream's timestamps, counts and positions alone. A
   block counts for what it advances the newest position by. Reads that return none and items that
-  are refused still count, and covering and discards make no difference. A stream that has been
-  measured never loses its estimate.
+  are refused still count, and covering, discards and an expected drift make no difference. A stream
+  that has been measured never loses its estimate.
 - A report that's out of order fails, and changes nothing. A report of 0 items changes nothing
   either, and such a read takes nothing.
 
@@ -302,6 +351,9 @@ with late reports, stalls and pauses:
 - The limit for long silences. tests/long_silences.tests compares the delay with that when every
   block is sent, for silences of up to nine minutes. It draws their starts and lengths, both clocks,
   the kind of read, how far it covers, and missed reads. Late reports are only sampled.
+- The fill is steered around an expected drift, a silent producer goes at it, and the first estimate
+  takes over from it. That's tried with both kinds of read, with right, wrong and wild values, and
+  on drawn silences. Giving it partway through a call or a silence is only sampled.
 - Numbering writes consecutively, without covering, leaves the ratio and every read as they'd be
   with plain writes.
 - Noise hardly adds any slips.
