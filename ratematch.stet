@@ -119,6 +119,9 @@ pub type Matcher {
   // The expected drift lasts until another is given.
   claim every pub method except [expect_drift] { identical(@expected_drift, old @expected_drift) }
 
+  // There's no estimate before the first read.
+  claim @last_read is not none or @consumer.slowness is none
+
   // A stream's measurement changes only when that stream reports.
   claim every pub method except [write, write_numbered] {
     identical(@producer, old @producer) and @last_write == old @last_write
@@ -171,7 +174,7 @@ pub fn Matcher.expect_drift(edit self, ppm: F64) fails NotFinite {
 
   // Before any read, the ratio starts at the drift, to a millionth of a ppm.
   spec is_in_range = ppm.abs() <= F64(old @settings.max_trim)
-  claim if is_in_range and old @last_read is none and (old self).drift_ppm() is none {
+  claim if is_in_range and old @last_read is none {
     (F64(@ratio.units - units_per_item) - ppm * 1e9).abs() <= 1000.0 and @goal == @ratio
   }
 
