@@ -36,6 +36,9 @@ data Shift {
   ppm: F64 = 0.0,
   // The most items, at any time in the call, that the error in the drift so far doesn't explain.
   unexplained: F64 = 0.0,
+  // `items` and `unexplained`, had both matchers made the slips that they owe.
+  items_once_paid: F64 = 0.0,
+  unexplained_once_paid: F64 = 0.0,
 }
 
 fn Shift.expect_slight(self) { expect @items <= 96 and @ppm <= 25.0 }
@@ -74,8 +77,11 @@ fn Call.shift(self, from: Duration) -> Shift {
 
     extra_delay = @read(edit whole, at) - @read(edit quiet, at)
     shift.unexplained = max(shift.unexplained, F64(extra_delay.abs()) - error)
+    once_paid = (F64(extra_delay) - quiet.slips_owed() + whole.slips_owed()).abs()
+    shift.unexplained_once_paid = max(shift.unexplained_once_paid, once_paid - error)
     if at < from { continue }
     shift.items = max(shift.items, extra_delay.abs())
+    shift.items_once_paid = max(shift.items_once_paid, once_paid)
     shift.ppm = max(shift.ppm, ((F64(quiet.ratio) - 1.0) * 1e6 - drift_ppm).abs())
   }
 
@@ -213,29 +219,114 @@ fn any_call(edit rng: random.Rng) -> Call {
 test "no covered silence shifts the delay by more than the error in the drift" (seed: u32) {
   set_time_limit(120s)
   var rng = random.new(seed)
-  any_call(edit rng).expect_explained()
+  call = any_call(edit rng)
+  shift = call.shift(from: call.length - 10s)
+
+  // A backlog may drain a little sooner or later than with every block: for a schedule, since the
+  // blocks' sawtooth lets it slip earlier, and in the first 7 s, since the consumer isn't measured.
+  missed = call.missed_reads
+  is_rough = missed.end > missed.first and (call.is_scheduled or missed.first < 700)
+  expect shift.unexplained <= if is_rough { 240.0 } else { 96.0 }
+  shift.expect_slight()
 }
 
-test "nor does one with an expected drift, however large that is" (seed: u32) {
+test "nor does one with an expected drift" (seed: u32) {
   set_time_limit(120s)
   var rng = random.new(seed), call = any_call(edit rng)
 
   // The drift that was drawn becomes the error in the expected one, so there's still room for it.
-  ppm = F64(rng.between(-450, 450)) - call.consumer_ppm
-  call.expected_ppm = ppm
-  call.producer_ppm += ppm
-  call.expect_explained()
+  error = call.producer_ppm - call.consumer_ppm
+  drift = F64(rng.between(-500, 500))
+  call.producer_ppm = call.consumer_ppm + drift
+  call.expected_ppm = drift - error
+  call.expect_steered_back()
 }
 
-fn Call.expect_explained(self) {
-  shift = @shift(from: @length - 10s)
+test "a backlog drains slowly if a large drift leaves the ratio little room" {
+  Call {
+    silences: [Stretch { first: 7, end: 9307 }, Stretch { first: 9683, end: 10_280 }],
+    cover: 9322,
+    length: 325_600ms,
+    producer_ppm: 189.0,
+    consumer_ppm: -402.0,
+    missed_reads: Stretch { first: 19_334, end: 19_337 },
+    expected_ppm: 503.0,
+  }.expect_steered_back()
+}
 
-  // A backlog may drain a little sooner or later than with every block: for a schedule, since the
-  // blocks' sawtooth lets it slip earlier, and in the first 7 s, since the consumer isn't measured.
-  missed = @missed_reads
-  is_rough = missed.end > missed.first and (@is_scheduled or missed.first < 700)
-  expect shift.unexplained <= if is_rough { 240.0 } else { 96.0 }
-  shift.expect_slight()
+test "expecting too much of a slight drift leaves repeats owed, where there would be drops" {
+  call = Call { ..early_mute(30.0), producer_ppm: 10.0, length: 7m, is_scheduled: true }
+  expect 96 < call.shift(from: 6m).items <= 2 * (4800 / 64 + 1)
+  call.expect_steered_back()
+}
+
+test "a backlog drains later from a ratio that a wrong expected drift has held back" {
+  call = Call {
+    silences: [(31, 185), (195, 426), (427, 434)].map(((first, end)) => Stretch { first, end }),
+    cover: 482,
+    length: 2m,
+    producer_ppm: -171.0,
+    consumer_ppm: 165.0,
+    missed_reads: Stretch { first: 1264, end: 1268 },
+    expected_ppm: -687.0,
+  }
+
+  call.expect_steered_back()
+
+  // It takes both the backlog and the error.
+  expect Call { ..call, expected_ppm: -336.0 }.shift(from: 0s).unexplained <= 24.0
+  expect Call { ..call, missed_reads: Stretch { first: 0, end: 0 } }.shift(from: 0s).unexplained
+    <= 24.0
+}
+
+test "one missed read before the consumer is measured shifts the delay, whatever is expected" {
+  call = Call {
+    silences: [Stretch { first: 12, end: 408 }, Stretch { first: 411, end: 2644 }],
+    cover: 482,
+    length: 3m,
+    producer_ppm: 312.0,
+    consumer_ppm: 312.0,
+    missed_reads: Stretch { first: 280, end: 281 },
+    expected_ppm: each(none, 0.0),
+  }
+
+  expect 240 < call.shift(from: 0s).items <= 480
+  call.expect_steered_back()
+}
+
+test "a schedule's backlog drains as it would with every block, apart from the slips that it owes" {
+  Call {
+    silences: [Stretch { first: 6, end: 990 }],
+    cover: 482,
+    length: 140s,
+    producer_ppm: -298.0,
+    consumer_ppm: 195.0,
+    missed_reads: Stretch { first: 540, end: 542 },
+    is_scheduled: true,
+    expected_ppm: -493.0,
+  }.expect_steered_back()
+}
+
+fn Call.expect_steered_back(self) {
+  // A backlog takes longer to drain on top of a large drift.
+  shift = Call { ..self, length: @length + 2m }.shift(from: @length + 110s)
+
+  // Beside the allowance above, README.md's limit has one for a short pause in the first 7 s. And a
+  // wrong drift sets the two ratios apart, for as long as a backlog moves both at their limit.
+  // That's up to 20 s, from one end of their range to the other.
+  missed = @missed_reads.end - @missed_reads.first
+  is_early = @missed_reads.first < 700
+  error = (@producer_ppm - @consumer_ppm - (@expected_ppm else 0.0)).abs() / 1e6
+  var most = if missed > 0 and is_early { 240.0 } else { 96.0 }
+  if missed == 1 and is_early { most += 480.0 }
+  if missed > 0 { most += error * 48_000.0 * 20.0 }
+  expect shift.unexplained_once_paid <= most
+
+  // With every block, their sawtooth lets a schedule slip up to half a block sooner.
+  expect shift.unexplained <= most + if @is_scheduled { 480.0 } else { 0.0 }
+
+  // Each matcher may leave a 64th of the target owed, in either direction.
+  expect shift.items <= 2 * (4800 / 64 + 1) and shift.items_once_paid <= 24.0 and shift.ppm <= 25.0
 }
 
 test "with no estimate, a silent producer keeps in step with reads that are too late to measure" {
