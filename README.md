@@ -296,37 +296,45 @@ lengthen the response time when you widen it.
   as far apart as their positions are.
 - A read returns none only if it lacks the items, or is waiting for the target. It waits at the
   start, after an underrun and after a discard to below the target. `underruns` counts exactly.
-- Fractions of an item carry over exactly, from one conversion or schedule to the next.
-  `Conversion.position` gives the exact item, and a fraction that's under 1 and right to 10^-15.
+- Fractions of an item carry over exactly, from one conversion to the next and from one schedule to
+  the next. `Conversion.position` gives the exact item, and a fraction that's under 1 and right to
+  10^-15.
 - `Schedule.source` gives the items in order. Each is delivered once, unless it's one that you
   marked and it's dropped, or delivered twice. A repeat that's split between two reads doesn't slip
   again.
-- Slips are made just when they're due, at the earliest harmless places. In a covered silence that
-  goes by the guess at the producer, which is only tested. An underrun or a discard cancels the
-  whole slips that are owed, and keeps the fraction. So do conversions, once they've delivered the
-  target with no schedule between them. Nothing else cancels any.
-- The ratio stays in its range, and over any stretch between two reads that ask for items it changes
-  no faster than its limit. Within that, each such read moves it as far as it may toward `goal`. A
-  gap between them counts for no longer than the target lasts, rounded up to a microsecond.
+- Slips are made just when they're due, at the earliest harmless places. Whole slips that are owed
+  beyond a 64th of the target are due, as long as they don't carry the fill past the target.
+- An underrun or a discard cancels the whole slips that are owed, and keeps the fraction. So do
+  conversions, once they've delivered the target with no schedule between them. Nothing else cancels
+  any.
+- The ratio stays within `max_trim`. Between any two reads that ask for items, it changes no faster
+  than `max_slew`.
+- Each such read moves the ratio as far as that allows toward `goal`, which is where it's heading.
+  But it holds while reads are waiting, and a gap between reads counts for no longer than the target
+  lasts. Nothing else moves it, except an expected drift before the first such read.
+- `goal` changes only with a write that has new items, a read that gets its items when the buffer
+  has only stand-ins past the newest item, or an expected drift before the first read. So in a
+  silence that isn't covered, the ratio does no more than finish the move that it had begun.
 - Until a read has asked for items, an expected drift within `max_trim` sets the ratio, to a
-  millionth of a ppm. Apart from that, the ratio holds while the buffer is filling or the consumer
-  asks for no items, and in a silence that isn't covered it does no more than finish the move that
-  it had begun. Covering and a block with no new items don't change `goal`, and nor does an expected
-  drift once a read has asked for items. A read only does if it gets its items, and the buffer had
-  nothing but stand-ins past the newest item.
-- An expected drift is refused just if it isn't finite. Giving one changes nothing if it's refused,
-  or if there's an estimate. No other call changes the one that's kept. Steering by it is only
-  tested.
-- The drift depends on the settings and each stream's timestamps, counts and positions alone. A
-  block counts for what it advances the newest position by. Reads that return none and items that
-  are refused still count, and covering, discards and an expected drift make no difference. A stream
-  that has been measured never loses its estimate.
+  millionth of a ppm. A value is refused just if it isn't finite. Giving a drift changes nothing if
+  it's refused, or if there's an estimate.
+- The drift reading depends only on the settings, each stream's timestamps, counts and positions,
+  and when you forget the numbering. A block counts for what it advances the newest position by, and
+  a first block or a jump for just its own items. Reads that return none and items that are refused
+  still count. Covering, discards and an expected drift make no difference. Once there's a reading,
+  it never goes back to none.
 - A report that's out of order fails, and changes nothing. A report of 0 items changes nothing
   either, and such a read takes nothing.
 
 The proofs stop at your buffer: they assume that you store and remove what you're told to. Those
-about schedules are for a closure that marks any fixed set of places. None says that the drift, the
-smoothed fill or the goal is a good one. The laws that span several calls are in proved.stet.
+about schedules are for a closure that marks any fixed set of places. The laws that span several
+calls are in proved.stet.
+
+**No proof says that the drift, the smoothed fill or the goal is right.** So it's only tested that
+pauses aren't taken for drift, and that the fill reaches its target. The same goes for the guess at
+a silent producer, which decides the slips in a silence. It's proved that only `expect_drift`
+changes the expected drift. But it's only tested that the matcher keeps your latest value, steers by
+it, and lets the estimate take over.
 
 ## What's checked at run time
 A call panics if its settings or numbers are outside their types' ranges, if `position` or `source`
