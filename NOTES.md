@@ -1,14 +1,5 @@
 # Notes
 
-## Open questions
-- **May the ratio jump to an expected drift while reads are still waiting for the target?** A read
-  that returns none has asked for items, so rule 3 outranks the ticket there. The ratio only jumps
-  before the first such read. After that it moves at its limit, which takes 2.5 s for 250 ppm.
-- **Should an expected drift beyond `max_trim` count in full?** I count it as `max_trim`. The ratio
-  couldn't follow more, and a wild value would keep it at its limit until there's an estimate.
-- **Does a drift that's given during a silence go for all of that silence?** I let it, since it's
-  about the devices and not the moment. So the delay that has built up is steered back at once.
-
 ## Rules that must always hold
 1. No item goes missing or appears from nowhere: items written plus repeats equal items read,
    dropped and still buffered. Stand-ins count as written, and skipped and overwriting items don't.
@@ -56,10 +47,12 @@
     begun, even if I give a drift to expect.
 19. While there's no estimate, the drift that I last said to expect takes its place, for both kinds
     of read. I may give it at any time, and it lasts through underruns, discards and new numberings.
-    If I give it before I've asked to read any items, my first read is already at it.
+    If I give it before I've asked to read any items, my first read is already at it. After such a
+    read, even one that returned none, the ratio keeps to its limit. If I give it during a silence,
+    it goes for all of that silence.
 20. Once there's an estimate, it's used and the expected drift isn't. Giving one changes no answer.
-21. An expected drift that isn't a finite number is refused, and changes nothing. If I never give
-    one, no drift is expected.
+21. An expected drift that isn't a finite number is refused, and changes nothing. One that's beyond
+    the ratio's range counts as the end of that range. If I never give one, no drift is expected.
 
 ## Other rules
 - Reads are waiting until one of them finds the target there. Until then, covering appends nothing,
