@@ -1,9 +1,8 @@
 // Covers for long silences, beside a matcher that gets every block.
 
 import random
-import ratematch { Matcher, Settings }
-
-const voice = Settings { rate: 48_000.0, target: 4800, capacity: 9600, longest_gap: 48_000_000 }
+import ratematch { Matcher }
+import ./receiver { on_clock, voice }
 
 // The blocks or reads from `first` up to `end`. They're counted from 0.
 data Stretch { first: Int, end: Int }
@@ -99,12 +98,6 @@ fn Call.read(self, edit matcher: Matcher, at: Duration) -> Int {
   }
 
   matcher.ledger.written - matcher.ledger.buffered
-}
-
-// When a clock that's `ppm` fast shows a time.
-fn on_clock(time: Duration, ppm: F64) -> Duration {
-  micros = F64(time.micros()) / (1.0 + ppm / 1e6)
-  (micros.round().to_int() else panic("it's small")) * 1us
 }
 
 // After the first minute, there are two seconds of talk in every two minutes.
