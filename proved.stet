@@ -163,6 +163,23 @@ spec fn has_placed(matcher: Matcher, position: Int, slot: Int) -> Bool {
     }
 }
 
+// Whatever positions came before, such as a stray one, a stream that's in order is soon heard. Its
+// blocks have up to `largest` items, and may go missing, with any other calls between them.
+pub fn ordered_blocks_are_heard(edit matcher: Matcher, calls: [Call], largest: Size) {
+  spec most = 2 * old matcher.settings.capacity + 2 * largest
+  claim matcher.ledger.skipped - old matcher.ledger.skipped <= most
+
+  var sent = i128(Int.min_value())
+  for call in calls {
+    if call is :write_numbered(_, count, position) {
+      if position < sent or count > largest { return }
+      sent = i128(position) + count
+    }
+
+    make(edit matcher, call)
+  }
+}
+
 // Cutting a read in two changes neither the items that it takes nor the fraction that it leaves.
 pub fn blocks_add_up(phase: Phase, ratio: Ratio, first: Size, second: Size) -> Bool {
   require first + second <= 1 << 56
