@@ -53,6 +53,8 @@
 20. Once there's an estimate, it's used and the expected drift isn't. Giving one changes no answer.
 21. An expected drift that isn't a finite number is refused, and changes nothing. One that's beyond
     the ratio's range counts as the end of that range. If I never give one, no drift is expected.
+22. Among blocks that come in order, one stray gets no more real items skipped than twice the
+    capacity plus two blocks.
 
 ## Other rules
 - Reads are waiting until one of them finds the target there. Until then, covering appends nothing,

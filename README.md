@@ -114,8 +114,15 @@ left after those that you skip, overwrite with and store are refused.
   count has nothing to drop, so its drops wait until a silence ends. Stand-ins never pass the
   capacity, or reach more than `longest_gap` past the newest item. There are none while reads are
   waiting, or without a numbering.
-- **A new sender** needs `forget_numbering()`, or its items may all be skipped as old. A plain write
-  that has items forgets the numbering too. The buffer and the drift stay.
+- **Strays.** A block with items is *far behind* if more than the capacity's worth of positions lie
+  between its last item and the newest. It's skipped, and its items are counted. Once that count has
+  reached the capacity, the next such block starts a new numbering. Any new item or new numbering
+  clears the count. So among blocks that come in order, **one stray gets no more real items skipped
+  than twice the capacity plus two blocks.** Positions can't say which block is the stray, so a run
+  of very old blocks that's longer than the capacity is played, and strays that keep clearing the
+  count keep the real blocks out.
+- **A new sender** needs `forget_numbering()`, or as many of its items may be skipped as after a
+  stray. A plain write that has items forgets the numbering too. The buffer and the drift stay.
 
 Stand-ins count as written, and are read, slipped and discarded like any item. `ledger` has totals
 of `stand_ins`, and of `skipped` and `overwriting` items, which don't count as written.
@@ -294,6 +301,8 @@ lengthen the response time when you widen it.
   overwrite a place that isn't buffered, or to skip a new item.
 - Within one numbering, no item gets two places or goes in out of order, and between breaks they're
   as far apart as their positions are.
+- Whatever positions came before them, blocks that come in order have no more items skipped than
+  twice the capacity plus two of the largest of them.
 - A read returns none only if it lacks the items, or is waiting for the target. It waits at the
   start, after an underrun and after a discard to below the target. `underruns` counts exactly.
 - Fractions of an item carry over exactly, from one conversion to the next and from one schedule to

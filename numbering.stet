@@ -28,6 +28,8 @@ pub type Numbering {
   pub readonly next: Position,
   // How many positions from there on have been given stand-ins. The buffer ends after them.
   pub readonly covered: Size = 0,
+  // The items of the blocks that were far behind, since the last new item and up to the capacity.
+  pub readonly far_behind: Size = 0,
 }
   claim @start <= @next
 
@@ -36,8 +38,16 @@ pub fn Numbering.new(position: Position) -> Numbering {
   Numbering { start: position, next: position }
 }
 
-pub fn Numbering.is_jump(self, settings: Settings, position: Int) -> Bool {
+// A jump starts a new numbering. So does a block that's far behind, once enough others have been,
+// since the newest position is then likelier to be the stray.
+pub fn Numbering.is_ended_by(self, settings: Settings, position: Int, count: Size) -> Bool {
   position - @next > settings.gap_limit()
+    or (@far_behind >= settings.capacity and @is_far_behind(settings.capacity, position, count))
+}
+
+// More than the capacity's worth of positions lie between a block's last item and the newest.
+fn Numbering.is_far_behind(self, capacity: Size, position: Int, count: Size) -> Bool {
+  @next - 1 - (i128(position) + count) > capacity
 }
 
 // How far a block moves the newest position on, which includes the items that are missing.
@@ -55,7 +65,7 @@ pub fn Numbering.break_if_paused(edit self, buffered: Size, position: Int, count
   is_paused
 }
 
-// Places a block that isn't a jump. Stand-ins get the room that it leaves under `most_fill`.
+// Places a block of this numbering. Stand-ins get the room that it leaves under `most_fill`.
 pub fn Numbering.place(
   edit self,
   edit ledger: Ledger,
@@ -77,6 +87,12 @@ pub fn Numbering.place(
   ledger.store_stand_ins(stand_ins)
   offered = count - skipped - overwriting
   stored = ledger.store(offered)
+
+  if i128(position) + count > @next {
+    @far_behind = 0
+  } else if @is_far_behind(ledger.capacity, position, count) {
+    @far_behind = min(@far_behind + count, ledger.capacity)
+  }
 
   @next = max(@next, i128(position) + count)
   @covered = Int(max(end - @next, 0))

@@ -70,6 +70,7 @@ pub fn drift_ignores_the_buffer(settings: Settings, calls: [Call]) -> ProofOnly<
     invariant matcher.last_write == producer.last and matcher.last_read == consumer.last
     invariant matcher.has_measured(producer.pace, consumer.pace)
     invariant matcher.current_numbering()?.next == producer.next
+    invariant if matcher.current_numbering() is some(now) { now.far_behind == producer.far_behind }
 
     make(edit matcher, call)
     match call {
@@ -84,7 +85,12 @@ pub fn drift_ignores_the_buffer(settings: Settings, calls: [Call]) -> ProofOnly<
   proof_only(identical(matcher.drift_ppm(), ppm_between(producer.pace, consumer.pace)))
 }
 
-type Stream { last: Duration? = none, pace: Pace = Pace(), next: i128? = none }
+type Stream {
+  last: Duration? = none,
+  pace: Pace = Pace(),
+  next: i128? = none,
+  far_behind: Size = 0,
+}
 
 fn Stream.report(edit self, settings: Settings, at: Duration, count: Size) {
   if count == 0 or (@last is some(previous) and at < previous) { return }
@@ -98,7 +104,11 @@ fn Stream.report_block(edit self, settings: Settings, at: Duration, count: Size,
   @last = at
   var next = @next else position
   if next < i128(position) - (settings.longest_gap else settings.capacity) { next = position }
+  is_far_behind = next > i128(position) + count + 1 + settings.capacity
+  if is_far_behind and @far_behind >= settings.capacity { next = position }
+  if is_far_behind { @far_behind = min(@far_behind + count, settings.capacity) }
   end = max(next, i128(position) + count)
+  if end > next { @far_behind = 0 }
   @next = end
   @pace.record(settings, at, Int(end - next))
 }
@@ -134,10 +144,22 @@ pub fn items_keep_their_places(
   for call in calls {
     invariant has_placed(matcher, position, early)
 
+    if call is :write_numbered(_, count, first) and starts_again(matcher, count, first) {
+      return none
+    }
+
     make(edit matcher, call)
   }
 
+  if starts_again(matcher, other.count, other.first) { return none }
   (early, try write_item(edit matcher, other))
+}
+
+// The block starts a new numbering by being far behind.
+fn starts_again(matcher: Matcher, count: Size, first: Int) -> Bool {
+  numbering = matcher.current_numbering() else return false
+  capacity = matcher.settings.capacity
+  numbering.far_behind >= capacity and numbering.next > i128(first) + count + 1 + capacity
 }
 
 // Writes an item's block. If the item gets a place, this returns how many items were ever written
@@ -171,6 +193,13 @@ pub fn ordered_blocks_are_heard(edit matcher: Matcher, calls: [Call], largest: S
 
   var sent = i128(Int.min_value())
   for call in calls {
+    invariant is_catching_up(
+      matcher,
+      matcher.ledger.skipped - old matcher.ledger.skipped,
+      sent,
+      largest,
+    )
+
     if call is :write_numbered(_, count, position) {
       if position < sent or count > largest { return }
       sent = i128(position) + count
@@ -178,6 +207,14 @@ pub fn ordered_blocks_are_heard(edit matcher: Matcher, calls: [Call], largest: S
 
     make(edit matcher, call)
   }
+}
+
+// Either every item that was skipped has been counted as far behind, or few are left to skip.
+spec fn is_catching_up(matcher: Matcher, skipped: Int, sent: Int, largest: Int) -> Bool {
+  capacity = matcher.settings.capacity
+  numbering = matcher.current_numbering() else return skipped <= 2 * capacity + 2 * largest
+  (min(skipped, capacity) <= numbering.far_behind and skipped < capacity + largest)
+    or skipped + max(numbering.next - sent, 0) <= 2 * capacity + 2 * largest
 }
 
 // Cutting a read in two changes neither the items that it takes nor the fraction that it leaves.

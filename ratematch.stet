@@ -106,7 +106,9 @@ pub type Matcher {
   }
 
   claim every pub method except [write, write_numbered, forget_numbering] {
-    @numbering?.start == old @numbering?.start and @numbering?.next == old @numbering?.next
+    @numbering?.start == old @numbering?.start
+      and @numbering?.next == old @numbering?.next
+      and @numbering?.far_behind == old @numbering?.far_behind
   }
 
   // So the ratio holds while the consumer is paused, and covering doesn't change its goal.
@@ -250,7 +252,7 @@ pub fn Matcher.write_numbered(edit self, at: Duration, count: Size, position: In
   // Nothing is overwritten that isn't there, and no new item is skipped.
   claim if succeeds { result.place + result.overwriting <= old @ledger.buffered }
   claim if succeeds {
-    result.skipped <= max((old self).first_new(position) - position, 0)
+    result.skipped <= max((old self).first_new(position, count) - position, 0)
   }
 
   claim if succeeds and count > 0 { is_placed(old self, self, position, count, result) }
@@ -262,7 +264,7 @@ pub fn Matcher.write_numbered(edit self, at: Duration, count: Size, position: In
   }
 
   // It's a report of as many items as it advances the newest position by.
-  spec advanced = max(position + count - (old self).first_new(position), 0)
+  spec advanced = max(position + count - (old self).first_new(position, count), 0)
   claim if succeeds and count > 0 {
     @last_write == at and identical(@producer, (old @producer).after(@settings, at, advanced))
   }
@@ -273,7 +275,10 @@ pub fn Matcher.write_numbered(edit self, at: Duration, count: Size, position: In
   _ = time_since(@last_write, at)
   if count == 0 { return Placement {} }
   @last_write = at
-  if @numbering is some(last) and last.is_jump(@settings, position) { @forget_numbering() }
+  if @numbering is some(last) and last.is_ended_by(@settings, position, count) {
+    @forget_numbering()
+  }
+
   var current = @numbering else Numbering(position)
   advance = current.advance(position, count)
   if current.break_if_paused(@ledger.buffered, position, count) and not @is_filling { @underrun() }
@@ -576,13 +581,14 @@ fn time_since(last_report: Duration?, at: Duration) -> Duration {
   at - previous
 }
 
+// For the laws in proved.stet.
+internal fn Matcher.current_numbering(self) -> Numbering? { @numbering }
+
 // The claims above use these definitions, which are never compiled.
 
 internal spec fn Matcher.has_measured(self, producer: Pace, consumer: Pace) -> Bool {
   identical(@producer, producer) and identical(@consumer, consumer)
 }
-
-internal spec fn Matcher.current_numbering(self) -> Numbering? { @numbering }
 
 // The totals change by just what the user is told to do, and items are refused only for lack of
 // room.
@@ -598,21 +604,36 @@ spec fn totals_follow(before: Ledger, after: Ledger, count: Int, made: Placement
     and (refused == 0 or (refused > 0 and after.buffered == after.capacity))
 }
 
-// The numbering that a block at this position is part of. It's none for a first block or a jump.
-spec fn Matcher.continued(self, position: Int) -> Numbering? {
+// The numbering that a block is part of. It's none if the block starts a new one.
+spec fn Matcher.continued(self, position: Int, count: Int) -> Numbering? {
   current = try @numbering
   if position - current.next > (@settings.longest_gap else @settings.capacity) { return none }
+  if @is_far_behind(position, count) and current.far_behind >= @settings.capacity { return none }
   current
 }
 
+spec fn Matcher.is_far_behind(self, position: Int, count: Int) -> Bool {
+  current = @numbering else return false
+  (last, newest) = (position + count - 1, current.next - 1)
+  newest - last - 1 > @settings.capacity
+}
+
+// A new item or a new numbering clears the count, and only a block that's far behind adds to it.
+spec fn Matcher.far_behind_after(self, position: Int, count: Int) -> Int {
+  current = @continued(position, count) else return 0
+  if position + count > current.next { return 0 }
+  if not @is_far_behind(position, count) { return current.far_behind }
+  min(current.far_behind + count, @settings.capacity)
+}
+
 // Items are new from this position on.
-spec fn Matcher.first_new(self, position: Int) -> Int {
-  if @continued(position) is some(current) { current.next } else { position }
+spec fn Matcher.first_new(self, position: Int, count: Int) -> Int {
+  if @continued(position, count) is some(current) { current.next } else { position }
 }
 
 // The block has new items, and the first one's place has left the buffer.
 spec fn Matcher.is_pause(self, position: Int, count: Int) -> Bool {
-  current = @continued(position) else return false
+  current = @continued(position, count) else return false
   first = max(position, current.next)
   first < position + count and first < current.next + current.covered - @ledger.buffered
 }
@@ -626,10 +647,11 @@ spec fn is_placed(
   made: Placement,
 ) -> Bool {
   now = after.numbering else return false
-  (buffered, first_new) = (before.ledger.buffered, before.first_new(first))
+  (buffered, first_new) = (before.ledger.buffered, before.first_new(first, count))
 
-  // After a first block, a jump or a pause, the new items go at the end, after a break.
-  (start, end) = if before.continued(first) is some(last) and not before.is_pause(first, count) {
+  // In a new numbering or after a pause, the new items go at the end, after a break.
+  (start, end) = if before.continued(first, count) is some(last)
+      and not before.is_pause(first, count) {
     (last.start, last.next + last.covered)
   } else {
     (max(first, first_new), max(first, first_new))
@@ -643,6 +665,7 @@ spec fn is_placed(
     and made.skipped + made.overwriting == max(min(end - first, count), 0)
     and made.place
       == (if made.overwriting == 0 { 0 } else { first + made.skipped - end + buffered })
+    and now.far_behind == before.far_behind_after(first, count)
     and now.next == max(first_new, first + count)
     and now.next + now.covered == max(end, first + count)
     and now.start == if is_refused { first + count } else if is_cut_short { first } else { start }

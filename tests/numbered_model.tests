@@ -24,6 +24,7 @@ type Model {
   run: Int = 0,
   newest: Int? = none,
   end: Int = 0,
+  far_behind: Int = 0,
   is_waiting: Bool = true,
   underruns: Int = 0,
 }
@@ -50,10 +51,16 @@ fn Model.underrun(edit self) {
 // Returns the answer, and how many items the block is a report of.
 fn Model.block(edit self, first: Int, count: Int) -> (Placement, Int) {
   var newest = @newest else first - 1
-  if @newest is none or first - newest - 1 > @longest_gap {
+  last = first + count - 1
+  is_far_behind = newest - last - 1 > twitchy.capacity
+  is_jump = first - newest - 1 > @longest_gap
+  if @newest is none or is_jump or (is_far_behind and @far_behind >= twitchy.capacity) {
     @break_before(first)
     newest = first - 1
   }
+
+  if is_far_behind { @far_behind += count }
+  if last > newest { @far_behind = 0 }
 
   var answer = Placement {}, is_refused = false
   most = if @is_waiting { twitchy.target } else { twitchy.capacity }
@@ -109,6 +116,9 @@ test "any mix of calls gets the model's answers and totals" (seed: u16) {
   longest_gap = [0, 3, 10, 24, 60][rng.below(5)]
   var matcher = Matcher(Settings { ..twitchy, longest_gap }), model = Model { longest_gap }
   var offered = 0, stand_ins = 0, skipped = 0, overwriting = 0
+
+  // In some runs, most blocks are about as far behind as the capacity.
+  chance_behind = [0.0, 0.8][rng.below(2)]
   for _ in 0..600 {
     now += rng.below(4000) * 1us
     count = rng.between(1, 7)
@@ -128,7 +138,8 @@ test "any mix of calls gets the model's answers and totals" (seed: u16) {
       }
       3..=27 => {
         reach = [0, 6, 6, 30][rng.below(4)]
-        first = (model.newest else 0) + 1 + rng.between(-reach, reach)
+        behind = if rng.chance(chance_behind) { 30 } else { 0 }
+        first = (model.newest else 0) + 1 - behind + rng.between(-reach, reach)
         (answer, _) = model.block(first, count)
         expect matcher.write_numbered(now, count, first) == answer
         offered += count
