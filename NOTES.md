@@ -10,7 +10,7 @@
    even if that leaves me with no estimate. With exact timestamps that holds however long my buffer
    or my response time, and README.md gives the one exception, for a stutter. `jitter` draws the
    line between a pause and noise. After a pause the ratio may steer the fill back to its target,
-   but the drift may not move.
+   but the drift may not move. All of that goes for a pause in a silence too.
 5. Nothing is dropped or repeated except where I said that it's harmless.
 6. I'm never told to read an item that isn't there, or to store one that doesn't fit.
 7. While both streams run, my buffer settles near its target, and block transfers don't make the
@@ -19,12 +19,14 @@
 8. With exact timestamps, and clocks within `max_trim`, real drift is found between the pauses. With
    late reports, rule 4 comes first: an estimate that's in doubt is refused, and the last one stands
    or the drift stays none. An estimate may also wait while exact timestamps look late, as they can
-   around close pauses when a clock is changing its rate.
+   around close pauses when a clock is changing its rate. Ordinary talk and lost packets get an
+   estimate, but talk of under three seconds or three blocks between longer silences may not.
 9. Items that don't fit are refused, and count as neither written nor dropped.
 10. The drift depends on my settings, timestamps, counts and positions alone, whatever reads,
     covering, overflows and discards do to the buffer, and whatever drift I say to expect. A
-    numbered block counts for as many items as it advances the newest position by, and a first block
-    or a jump for just its own.
+    numbered block counts for as many items as it advances the newest position by, but for just its
+    own if it starts a numbering, or ends [a silence](README.md#silences-and-the-drift) that's
+    longer than the talk before it.
 11. A report of 0 items changes nothing, and nor does one that's out of order.
 12. Within one numbering, no item gets two places or goes in out of order, and between breaks each
     sits exactly where its position says.

@@ -127,11 +127,22 @@ left after those that you skip, overwrite with and store are refused.
 Stand-ins count as written, and are read, slipped and discarded like any item. `ledger` has totals
 of `stand_ins`, and of `skipped` and `overwriting` items, which don't count as written.
 
-For the drift, a block is a report of as many items as it advances the newest position by, and a
-first block or a jump of just its own. The ratio is steered as if missing items had come on time, so
-neither loss, silence nor how far you cover shifts the delay. `smoothed_fill()` counts them that way
-too, and holds while stand-ins cover past the newest item. An item that first comes in a later
-block, as a redundant copy does, isn't missing. It's late, and the delay allows for that.
+The ratio is steered as if missing items had come on time, so neither loss, silence nor how far you
+cover shifts the delay. `smoothed_fill()` counts them that way too, and holds while stand-ins cover
+past the newest item. An item that first comes in a later block, as a redundant copy does, isn't
+missing. It's late, and the delay allows for that.
+
+### Silences and the drift
+For the drift, a block is a report of as many items as it advances the newest position by, and one
+that starts a numbering of just its own. But over a long silence a pause looks just like drift. So
+**a silence counts as a pause if it's longer than the talk before it,** and the block after it is a
+report of just its own items.
+
+Here a silence is a gap of more than half a second, or of twice `jitter` if that's more. The talk is
+the items that have come since the block that ended the last silence. The limits for pauses and
+stutters below count such a silence as a pause too. So with exact timestamps, talk of three seconds
+and three blocks at a time gets an estimate, however long the silences. Shorter talk between longer
+silences may get none, even if it never pauses, and a second now and then gets none.
 
 ### Long silences
 A covered silence may begin at any time, and last up to `longest_gap`. While reads deliver stand-ins
@@ -328,10 +339,10 @@ lengthen the response time when you widen it.
   millionth of a ppm. A value is refused just if it isn't finite. Giving a drift changes nothing if
   it's refused, or if there's an estimate.
 - The drift reading depends only on the settings, each stream's timestamps, counts and positions,
-  and when you forget the numbering. A block counts for what it advances the newest position by, and
-  a first block or a jump for just its own items. Reads that return none and items that are refused
-  still count. Covering, discards and an expected drift make no difference. Once there's a reading,
-  it never goes back to none.
+  and when you forget the numbering. All that counts of a block is how many new items it has, and
+  how many of its numbering are missing before them. Reads that return none and items that are
+  refused still count. Covering, discards and an expected drift make no difference. Once there's a
+  reading, it never goes back to none.
 - A report that's out of order fails, and changes nothing. A report of 0 items changes nothing
   either, and such a read takes nothing.
 
@@ -360,6 +371,8 @@ with late reports, stalls and pauses:
   inside the limit, and a search of 5,000,000 of them found none that broke it. The worst was off
   by 70% of what it allows. Pauses among stalls, and other streams outside the limit, are only
   sampled.
+- Pauses among silences and losses aren't drift, and which silences count as pauses.
+  tests/sparse_talk.tests draws them, with exact timestamps.
 - The fill settles near its target without overshooting, most of an error is corrected in the
   response time, and blocks don't make the ratio wobble. It settles again after any mix of pauses,
   discards and kinds of read.

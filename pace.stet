@@ -25,6 +25,9 @@ const least_support = 0.7
 // The last of these covers an hour, which is enough to judge any longer period by.
 const finer_tracks = 8
 
+// A gap of more seconds than this is a silence. Shorter ones stretch a period as a block does.
+const longest_loss = finest_period
+
 // What the finer tracks make of the lag per second.
 data Estimate {
   slope: F64,
@@ -41,11 +44,14 @@ pub type Pace {
   finer: [Track; finer_tracks] = [Track(); finer_tracks],
   // One from the end of each main period, since the finest tracks soon forget. The newest is last.
   estimates: [Estimate?; spans_kept] = [none; spans_kept],
+  // The items that have come since the block that ended the last silence.
+  talk: F64 = 0.0,
 }
 
 pub fn Pace.new() -> Pace { Pace {} }
 
-pub fn Pace.record(edit self, settings: Settings, at: Duration, count: Int) {
+// Records a report of `count` items, which follow `missing` ones that never came.
+pub fn Pace.record(edit self, settings: Settings, at: Duration, count: Int, missing: Int = 0) {
   claim never panics
   claim terminates
   claim if count == 0 { identical(self, old self) }
@@ -54,9 +60,10 @@ pub fn Pace.record(edit self, settings: Settings, at: Duration, count: Int) {
   claim if old @slowness is not none { @slowness is not none }
 
   if count == 0 { return }
+  items = @count_block(settings, F64(count), F64(missing))
   period = settings.response_seconds() / periods_per_response
-  @record_finer(settings, period, at, F64(count))
-  if @main.record(settings, period, at, F64(count)) is none { return }
+  @record_finer(settings, period, at, items)
+  if @main.record(settings, period, at, items) is none { return }
 
   for i in 1..spans_kept { @estimates[i - 1] = @estimates[i] }
   newest = @finer_estimate(settings)
@@ -73,10 +80,24 @@ pub fn Pace.record(edit self, settings: Settings, at: Duration, count: Int) {
 }
 
 // `record` on a copy, since a claim can't make a call that edits.
-pub fn Pace.after(self, settings: Settings, at: Duration, count: Int) -> Pace {
+pub fn Pace.after(self, settings: Settings, at: Duration, count: Int, missing: Int = 0) -> Pace {
   var pace = self
-  pace.record(settings, at, count)
+  pace.record(settings, at, count, missing)
   pace
+}
+
+// How many items a block counts for. Over a long silence, a pause is no more lag than drift would
+// be, and only the talk beside it can say which it was. If there's too little of that, the
+// silence's items are left out, so that all of it passes for a pause.
+fn Pace.count_block(edit self, settings: Settings, items: F64, missing: F64) -> F64 {
+  // A gap that's under twice the jitter wouldn't stand out as a pause.
+  if missing <= max(longest_loss, 2.0 * settings.jitter.float_seconds()) * settings.rate {
+    @talk += items
+    return missing + items
+  }
+
+  talk = replace(edit @talk, 0.0)
+  if missing <= talk { missing + items } else { items }
 }
 
 // Each track's checkpoints are the next one's reports, so most calls only touch the first.

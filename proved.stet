@@ -110,7 +110,8 @@ fn Stream.report_block(edit self, settings: Settings, at: Duration, count: Size,
   end = max(next, i128(position) + count)
   if end > next { @far_behind = 0 }
   @next = end
-  @pace.record(settings, at, Int(end - next))
+  first_new = max(next, i128(position))
+  @pace.record(settings, at, Int(end - first_new), missing: Int(first_new - next))
 }
 
 spec fn ppm_between(producer: Pace, consumer: Pace) -> F64? {

@@ -263,10 +263,12 @@ pub fn Matcher.write_numbered(edit self, at: Duration, count: Size, position: In
       and if is_underrun { is_written_off(old @debt, @debt) } else { @debt == old @debt }
   }
 
-  // It's a report of as many items as it advances the newest position by.
+  // It's a report of its new items, and of those that are missing before them.
   spec advanced = max(position + count - (old self).first_new(position, count), 0)
+  spec came = min(count, advanced)
   claim if succeeds and count > 0 {
-    @last_write == at and identical(@producer, (old @producer).after(@settings, at, advanced))
+    @last_write == at
+      and identical(@producer, (old @producer).after(@settings, at, came, advanced - came))
   }
 
   claim if advanced == 0 { @goal == old @goal }
@@ -286,11 +288,11 @@ pub fn Matcher.write_numbered(edit self, at: Duration, count: Size, position: In
   placement = current.place(edit @ledger, position, count, most_fill)
   @numbering = current
   if advance == 0 { return placement }
-  @producer.record(@settings, at, advance)
+  new = min(count, advance)
+  @producer.record(@settings, at, new, missing: advance - new)
 
   // Blocks from before an underrun say nothing of when items are due after it.
   if @is_filling { @timetable = Timetable() }
-  new = min(count, advance)
   due = @timetable.record(@settings, @producer.slowness, at, advance, new)
   @lag = @lag.restarted()
   refused = count - placement.skipped - placement.overwriting - placement.stored

@@ -29,6 +29,12 @@ test "ordinary talk gets an estimate, with or without pauses in its silences" {
   expect first_estimate(talk: 250, cycle: 500, pause: each(0ms, 20ms)) is some(at) and at < 20s
 }
 
+test "a gap of over half a second is only measured across if the talk before it was as long" {
+  (talk, longest_gap) = each((1, 25), (41, 40))
+  expect first_estimate(talk, cycle: talk + longest_gap, pause: 0s) is not none
+  expect first_estimate(talk, cycle: talk + longest_gap + 1, pause: 0s) is none
+}
+
 // An item lasts a millisecond, and timestamps are exact.
 data Talker { settings: Settings, block: Size, ppm: F64, pause: Duration }
 
