@@ -1,7 +1,7 @@
 // Covers for long silences, beside a matcher that gets every block.
 
 import random
-import ratematch { Matcher }
+import ratematch { Matcher, Settings }
 import ./receiver { on_clock, voice }
 
 // The blocks or reads from `first` up to `end`. They're counted from 0.
@@ -13,6 +13,7 @@ fn Stretch.has(self, n: Int) -> Bool { @first <= n < @end }
 data Call {
   silences: List<Stretch>,
   cover: Size,
+  settings: Settings = voice,
   length: Duration = 10m,
   producer_ppm: F64 = 100.0,
   consumer_ppm: F64 = 0.0,
@@ -21,6 +22,10 @@ data Call {
   lateness: Duration = 0s,
   // And each read by up to this.
   read_lateness: Duration = 0s,
+  // With this, the reads' lateness is the Lehmer sequence that follows it.
+  lehmer: Int? = none,
+  // Every timestamp is rounded down to this.
+  resolution: Duration = 1us,
   // Reads are of whole items, and any of them may slip.
   is_scheduled: Bool = false,
   // The drift that both matchers are told to expect, and how many reads are due before that.
@@ -44,10 +49,10 @@ fn Shift.expect_slight(self) { expect @items <= 96 and @ppm <= 25.0 }
 
 // Returns the shift after the reads from a time on. No item may be lost on the way.
 fn Call.shift(self, from: Duration) -> Shift {
-  var quiet = Matcher(voice), whole = Matcher(voice), rng = random.new(@seed)
+  var quiet = Matcher(@settings), whole = Matcher(@settings), rng = random.new(@seed)
   var shift = Shift {}, block = 0, next_write = 0s, at = 0s, error = 0.0
   drift_ppm = ((1e6 + @producer_ppm) / (1e6 + @consumer_ppm) - 1.0) * 1e6
-  var told_ppm = 0.0
+  var told_ppm = 0.0, lehmer = @lehmer
   for tick in 0..@length.ms() / 10 {
     if tick == @told_after and @expected_ppm is some(ppm) {
       quiet.expect_drift(ppm)
@@ -56,11 +61,13 @@ fn Call.shift(self, from: Duration) -> Shift {
     }
 
     due = on_clock(tick * 10ms + 5ms, @consumer_ppm)
-    at = max(at, due + @read_lateness * rng.below(1001) / 1000)
+    lehmer = lehmer.map(x => x * 48_271 % 2_147_483_647)
+    scattered = @read_lateness * rng.below(1001) / 1000
+    at = max(at, due + (lehmer.map(x => x * 1us % @read_lateness) else scattered))
     while next_write <= at {
-      _ = whole.write_numbered(next_write, 960, position: 960 * block)
+      _ = whole.write_numbered(@timestamp(next_write), 960, position: 960 * block)
       if not @silences.any(silence => silence.has(block)) {
-        _ = quiet.write_numbered(next_write, 960, position: 960 * block)
+        _ = quiet.write_numbered(@timestamp(next_write), 960, position: 960 * block)
       }
 
       block += 1
@@ -92,13 +99,15 @@ fn Call.shift(self, from: Duration) -> Shift {
 fn Call.read(self, edit matcher: Matcher, at: Duration) -> Int {
   _ = matcher.cover_to(@cover)
   if @is_scheduled {
-    _ = matcher.schedule(at, 480, (_, _) => true)
+    _ = matcher.schedule(@timestamp(at), 480, (_, _) => true)
   } else {
-    _ = matcher.convert(at, 480, lookahead: 1)
+    _ = matcher.convert(@timestamp(at), 480, lookahead: 1)
   }
 
   matcher.ledger.written - matcher.ledger.buffered
 }
+
+fn Call.timestamp(self, at: Duration) -> Duration { at - at % @resolution }
 
 // After the first minute, there are two seconds of talk in every two minutes.
 fn listener(cover: Size) -> Call {
@@ -345,4 +354,22 @@ test "a silent producer goes at the expected drift beside reads that are too lat
 test "one silence's error is steered back in the next, even with just a block between them" {
   silences = List.filled_by(6, n => Stretch { first: 3000 * n + 150, end: 3000 * n + 3149 })
   expect Call { silences, cover: 482, length: 6m }.shift(from: 0s).items <= 288 + 96
+}
+
+test "a coarse clock shifts the delay by about its resolution, for either kind of read" {
+  call = Call {
+    ..early_mute(99.96),
+    settings: Settings { ..voice, jitter: 10ms },
+    producer_ppm: 500.0,
+    consumer_ppm: 400.0,
+    resolution: 10ms,
+    is_scheduled: each(false, true),
+  }
+
+  expect call.shift(from: 0s).items <= 600
+}
+
+test "late reads don't shift the delay by getting the consumer measured wrongly" {
+  call = Call { ..early_mute(100.0), read_lateness: 20ms, lehmer: each(115, 181) }
+  expect call.shift(from: 0s).items <= 480
 }
