@@ -1,7 +1,7 @@
 // Covers for long silences, beside a matcher that gets every block.
 
 import random
-import ratematch { Matcher, Settings }
+import ratematch { Jitter, Matcher, Settings }
 import ./receiver { on_clock, voice }
 
 // The blocks or reads from `first` up to `end`. They're counted from 0.
@@ -18,6 +18,8 @@ data Call {
   producer_ppm: F64 = 100.0,
   consumer_ppm: F64 = 0.0,
   missed_reads: Stretch = Stretch { first: 0, end: 0 },
+  // The consumer pauses for this long in each minute, from 20 s on.
+  pause: Duration = 0s,
   // Each block is late by up to this.
   lateness: Duration = 0s,
   // And each read by up to this.
@@ -26,6 +28,8 @@ data Call {
   lehmer: Int? = none,
   // Every timestamp is rounded down to this.
   resolution: Duration = 1us,
+  // Or to this for the matcher that gets every block, whose estimate a coarse clock can put off.
+  whole_resolution: Duration? = none,
   // Reads are of whole items, and any of them may slip.
   is_scheduled: Bool = false,
   // The drift that both matchers are told to expect, and how many reads are due before that.
@@ -53,6 +57,7 @@ fn Call.shift(self, from: Duration) -> Shift {
   var shift = Shift {}, block = 0, next_write = 0s, at = 0s, error = 0.0
   drift_ppm = ((1e6 + @producer_ppm) / (1e6 + @consumer_ppm) - 1.0) * 1e6
   var told_ppm = 0.0, lehmer = @lehmer
+  whole_resolution = @whole_resolution else @resolution
   for tick in 0..@length.ms() / 10 {
     if tick == @told_after and @expected_ppm is some(ppm) {
       quiet.expect_drift(ppm)
@@ -60,14 +65,14 @@ fn Call.shift(self, from: Duration) -> Shift {
       told_ppm = ppm
     }
 
-    due = on_clock(tick * 10ms + 5ms, @consumer_ppm)
+    due = on_clock(tick * 10ms + 5ms, @consumer_ppm) + (tick + 4000) / 6000 * @pause
     lehmer = lehmer.map(x => x * 48_271 % 2_147_483_647)
     scattered = @read_lateness * rng.below(1001) / 1000
     at = max(at, due + (lehmer.map(x => x * 1us % @read_lateness) else scattered))
     while next_write <= at {
-      _ = whole.write_numbered(@timestamp(next_write), 960, position: 960 * block)
+      _ = whole.write_numbered(rounded(next_write, whole_resolution), 960, position: 960 * block)
       if not @silences.any(silence => silence.has(block)) {
-        _ = quiet.write_numbered(@timestamp(next_write), 960, position: 960 * block)
+        _ = quiet.write_numbered(rounded(next_write, @resolution), 960, position: 960 * block)
       }
 
       block += 1
@@ -81,7 +86,8 @@ fn Call.shift(self, from: Duration) -> Shift {
       error += ((quiet.drift_ppm() else told_ppm) - drift_ppm).abs() / 1e6 * 480.0
     }
 
-    extra_delay = @read(edit whole, at) - @read(edit quiet, at)
+    extra_delay =
+      @read(edit whole, rounded(at, whole_resolution)) - @read(edit quiet, rounded(at, @resolution))
     shift.unexplained = max(shift.unexplained, F64(extra_delay.abs()) - error)
     once_paid = (F64(extra_delay) - quiet.slips_owed() + whole.slips_owed()).abs()
     shift.unexplained_once_paid = max(shift.unexplained_once_paid, once_paid - error)
@@ -99,15 +105,15 @@ fn Call.shift(self, from: Duration) -> Shift {
 fn Call.read(self, edit matcher: Matcher, at: Duration) -> Int {
   _ = matcher.cover_to(@cover)
   if @is_scheduled {
-    _ = matcher.schedule(@timestamp(at), 480, (_, _) => true)
+    _ = matcher.schedule(at, 480, (_, _) => true)
   } else {
-    _ = matcher.convert(@timestamp(at), 480, lookahead: 1)
+    _ = matcher.convert(at, 480, lookahead: 1)
   }
 
   matcher.ledger.written - matcher.ledger.buffered
 }
 
-fn Call.timestamp(self, at: Duration) -> Duration { at - at % @resolution }
+fn rounded(at: Duration, resolution: Duration) -> Duration { at - at % resolution }
 
 // After the first minute, there are two seconds of talk in every two minutes.
 fn listener(cover: Size) -> Call {
@@ -372,4 +378,63 @@ test "a coarse clock shifts the delay by about its resolution, for either kind o
 test "late reads don't shift the delay by getting the consumer measured wrongly" {
   call = Call { ..early_mute(100.0), read_lateness: 20ms, lehmer: each(115, 181) }
   expect call.shift(from: 0s).items <= 480
+}
+
+// A mute of up to ten minutes, from before there's an estimate, with the right drift expected.
+fn any_mute(edit rng: random.Rng, most_ppm: Int = 450) -> Call {
+  producer_ppm = F64(rng.between(-most_ppm, most_ppm))
+  consumer_ppm = F64(rng.between(-most_ppm, most_ppm))
+  end = rng.between(1000, 30_000)
+  Call {
+    silences: [Stretch { first: rng.between(20, 250), end }],
+    cover: 482,
+    length: end * 20ms + 1s,
+    producer_ppm,
+    consumer_ppm,
+    is_scheduled: rng.chance(0.5),
+    expected_ppm: ((1e6 + producer_ppm) / (1e6 + consumer_ppm) - 1.0) * 1e6,
+    seed: rng.below(1 << 32),
+  }
+}
+
+test "errors in the timestamps don't add up, however long the mute" (seed: u32) {
+  set_time_limit(120s)
+  var rng = random.new(seed), call = any_mute(edit rng)
+  if rng.chance(0.5) {
+    call.read_lateness = rng.between(1, 30) * 1ms
+  } else {
+    resolutions: [Jitter; 5] = [1ms, 2ms, 5ms, 10ms, 15_625us]
+    call.settings.jitter = resolutions[rng.below(5)]
+    call.resolution = call.settings.jitter
+    call.whole_resolution = 1us
+  }
+
+  // Each stream's timestamps may be off by the resolution.
+  most = 48_000.0 * (call.read_lateness + 2 * call.resolution).float_seconds()
+  expect call.shift(from: 0s).items_once_paid <= most + 24.0
+}
+
+test "a consumer's pauses in a mute are steered back, if they stand out from its lateness" (
+  seed: u32,
+) {
+  set_time_limit(120s)
+  var rng = random.new(seed), call = any_mute(edit rng, most_ppm: 200)
+  call.read_lateness = [0ms, 0ms, 2ms, 8ms, 20ms][rng.below(5)]
+  call.pause = max(4ms, call.read_lateness) + rng.below(5) * 1ms
+  expect call.shift(from: 0s).items_once_paid
+    <= 48_000.0 * call.read_lateness.float_seconds() + 48.0
+}
+
+// The clock misleads both measurements alike, so the estimate is right.
+test "a coarse clock's errors don't add up in a mute that has an estimate either" {
+  call = Call {
+    silences: [Stretch { first: 3000, end: 27_000 }],
+    cover: 482,
+    settings: Settings { ..voice, jitter: 10ms },
+    producer_ppm: 400.0,
+    consumer_ppm: 400.0,
+    resolution: 10ms,
+  }
+
+  expect call.shift(from: 0s).items <= 600
 }
