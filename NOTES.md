@@ -40,8 +40,9 @@
     cover shifts my delay. That holds for a covered silence of any length up to the longest gap,
     whenever it begins and for both kinds of read, within
     [README.md's limit](README.md#long-silences). That includes two kinds of pause that can't be
-    told from lateness: the producer's in its last few blocks, and a short one of a consumer that
-    hasn't been measured. Each may shift my delay by about its own length, until the silence ends.
+    told from lateness: the producer's in its last few blocks, and a short one of the consumer. Each
+    may shift my delay by about its own length, until the silence ends. A coarse clock or late reads
+    shift it by no more than about the resolution or the lateness, however long the silence.
 17. A silent producer goes at the last estimate of the drift, or at the expected drift if there's
     none. My delay may shift by that guess's error over the silence, and is steered back afterwards.
 18. Once I've asked to read items, only reads that deliver stand-ins for a silence change where the

@@ -158,12 +158,14 @@ underrun.
 
 - The guess starts from how late the last four targets or so of items came. It can't tell a pause
   among those from lateness, so the delay may be off by part of either until the producer is back.
+- The guess keeps in step with the items that the consumer asks for, so errors in the timestamps
+  don't add up. However long the silence, the delay moves by no more than about the reads' lateness,
+  or the clock's resolution for each stream. `jitter` has to cover that resolution.
 - A backlog from a consumer's pause drains gently during a silence. It isn't in the buffer yet, so
-  `discard_to` can't remove it. Until the consumer has been measured, a pause may go unnoticed if
-  it's no longer than `jitter` plus `max_trim` of 10 s, or of 100 targets if that's more. That's
-  12 ms by default.
-- If the consumer's clock is further than `max_trim` from the timestamps' own, that error passes for
-  such pauses and adds to the guess's, whatever drift you expect. Raise `max_trim` to cover it.
+  `discard_to` can't remove it. A pause may go unnoticed if it's no longer than about `jitter` plus
+  the reads' lateness.
+- If the consumer's clock is further than `max_trim` from the timestamps' own, that error may pass
+  for such pauses and add to the guess's, whatever drift you expect. Raise `max_trim` to cover it.
 
 ## A drift that you already know
 ```stet
@@ -379,8 +381,9 @@ with late reports, stalls and pauses:
 - Loss, silence and covering don't shift the delay or the drift. That's tried with both kinds of
   read, late reports, and uneven blocks that go missing in bursts.
 - The limit for long silences. tests/long_silences.tests compares the delay with that when every
-  block is sent, for silences of up to nine minutes. It draws their starts and lengths, both clocks,
-  the kind of read, how far it covers, and missed reads. Late reports are only sampled.
+  block is sent, for silences of up to ten minutes. It draws their starts and lengths, both clocks,
+  the kind of read, how far it covers, the consumer's pauses, late reads and coarse timestamps. Late
+  blocks are only sampled.
 - The fill is steered around an expected drift, a silent producer goes at it, and the first estimate
   takes over from it. That's tried with both kinds of read, with right, wrong and wild values, and
   on drawn silences. Giving it partway through a call or a silence is only sampled.

@@ -8,9 +8,8 @@
 // Late reports can hide the pauses from all of them, so the finest track has the last word. If it
 // doubts an estimate, the last one stands.
 
-import sorted
 import ./settings { Settings }
-import ./track { Span, Track, spans_kept }
+import ./track { Span, Track, median, spans_kept }
 
 const periods_per_response = 10.0
 
@@ -198,21 +197,3 @@ fn Estimate.rules_out(self, slope: F64) -> Bool { slope > @slope + @margin }
 
 // Leaves out the oldest span if it's the odd one, so a pause in every other span can't win by one.
 fn in_pairs(spans: [Span]) -> [Span] { spans[spans.size % 2..] }
-
-// The median of the slopes that aren't none.
-fn median<T: Copy>(items: [T], slope_of: fn(Int, T) -> F64?) -> F64? {
-  require items.size <= spans_kept
-
-  var slopes = [0.0; spans_kept], count = 0
-  for i, item in items {
-    slopes[count] = slope_of(i, item) else continue
-    count += 1
-  }
-
-  if count == 0 { return none }
-
-  // Pauses only add lag, so the lower of two middle values is the safer one.
-  middle = (count - 1) / 2
-  sorted.select_nth(edit slopes[..count], middle, (a, b) => a < b)
-  slopes[middle]
-}

@@ -11,7 +11,6 @@ must only panic explicitly
 import ./conversion
 import ./debt { Debt }
 import ./exact { units_per_item }
-import ./lag { Lag }
 import ./ledger
 import ./level { Level }
 import ./numbering { Numbering }
@@ -19,6 +18,7 @@ import ./pace { Pace }
 import ./settings
 import ./slips
 import ./steering
+import ./tempo { Tempo }
 import ./timetable { Timetable }
 
 pub type Settings = settings.Settings
@@ -72,8 +72,8 @@ pub type Matcher {
   level: Level,
   numbering: Numbering? = none,
   timetable: Timetable = Timetable(),
-  // The consumer's, since the last block with new items.
-  lag: Lag = Lag(),
+  // The consumer's, in the latest silence.
+  tempo: Tempo = Tempo(),
   producer: Pace = Pace(),
   consumer: Pace = Pace(),
   // The user's word for the drift, as a fraction. It's only used while there's no estimate.
@@ -189,7 +189,6 @@ pub fn Matcher.expect_drift(edit self, ppm: F64) fails NotFinite {
   // The ratio couldn't follow any more, and the fill could never be steered back against it.
   most = F64(@settings.max_trim)
   drift = ppm.clamp(-most, most) / 1e6
-  @timetable.revise_guess(from: @expected_drift, to: drift)
   @expected_drift = drift
   if @last_read is none {
     @goal = steering.trimmed(@settings, drift)
@@ -294,7 +293,6 @@ pub fn Matcher.write_numbered(edit self, at: Duration, count: Size, position: In
   // Blocks from before an underrun say nothing of when items are due after it.
   if @is_filling { @timetable = Timetable() }
   due = @timetable.record(@settings, @producer.slowness, at, advance, new)
-  @lag = @lag.restarted()
   refused = count - placement.skipped - placement.overwriting - placement.stored
   appended = placement.stand_ins + placement.stored
   @level.record_block(at, @fill(), came: new - refused, appended, covered: current.covered, due)
@@ -511,19 +509,11 @@ fn Matcher.begin_read(edit self, at: Duration, count: Size) -> Bool {
   elapsed = time_since(@last_read, at)
   may_read = not @is_filling or @ledger.buffered >= @settings.target
   if count == 0 { return may_read }
-  if @consumer.slowness is none and @last_read is not none {
-    @lag.record(@settings, elapsed, count)
-  }
-
   @last_read = at
   @consumer.record(@settings, at, count)
   @level.record(at, @fill())
   if not may_read { return false }
-  if @is_in_silence() {
-    lag = @lag.seconds(@settings)
-    @timetable.guess_until(@settings, @consumer.slowness, @assumed_drift(), lag, at)
-  }
-
+  if @is_in_silence() { @guess_until(at, count) }
   if @is_filling {
     @is_filling = false
 
@@ -537,6 +527,22 @@ fn Matcher.begin_read(edit self, at: Duration, count: Size) -> Bool {
   true
 }
 
+// Brings the guess at a silent producer up to a read of `count` items. It goes at the estimate of
+// the drift, or else at the expected one.
+fn Matcher.guess_until(edit self, at: Duration, count: Size) {
+  proved require @is_in_silence()
+
+  if @timetable.guess is none { @tempo = Tempo() }
+  @tempo.record(@settings, @consumer.slowness, at, count)
+  slowness = if @producer.slowness is some(measured) and @consumer.slowness is not none {
+    @tempo.corrected(measured)
+  } else {
+    @tempo.slowness(@consumer.slowness) / (1.0 + @expected_drift)
+  }
+
+  @timetable.guess_until(@settings, slowness, at)
+}
+
 // Records a read that got its items. In a silence no block will set the goal, so the guess does.
 fn Matcher.end_read(edit self, at: Duration) {
   @level.record(at, @fill())
@@ -545,7 +551,7 @@ fn Matcher.end_read(edit self, at: Duration) {
   @goal = steering.goal(@settings, @assumed_drift(), surplus)
 }
 
-// The fill is steered around this, and a silent producer goes at it.
+// The fill is steered around this.
 fn Matcher.assumed_drift(self) -> F64 { @drift() else @expected_drift }
 
 // Any error in the clock that gives the timestamps is in both measurements, and cancels out.

@@ -20,7 +20,7 @@ pub data Due {
 }
 
 // How many items past the newest a silent producer had made by the time of a read.
-pub data Guess { at: Duration, items: F64, spacing: F64, is_measured: Bool }
+pub data Guess { at: Duration, items: F64, spacing: F64 }
 
 pub type Timetable {
   last_block: Duration? = none,
@@ -69,34 +69,10 @@ pub fn Timetable.record(
   Due { age: F64(new) * spacing - past_wait, spacing }
 }
 
-// Brings the guess up to the time of a read, for a producer that's `drift` faster than the
-// consumer. `slowness` is the consumer's. Until that's measured, it goes by `lag` since the last
-// block.
-pub fn Timetable.guess_until(
-  edit self,
-  settings: Settings,
-  slowness: F64?,
-  drift: F64,
-  lag: F64,
-  at: Duration,
-) {
+// Guesses what a silent producer had made by the time of a read, if it went at `slowness` for all
+// of the silence.
+pub fn Timetable.guess_until(edit self, settings: Settings, slowness: F64, at: Duration) {
   last = @last_block else return
-  spacing = (slowness else 1.0) / (1.0 + drift) / settings.rate
-
-  // The first measurement goes for the whole silence, and later ones only from then on.
-  items = if @guess is some(earlier) and earlier.is_measured {
-    earlier.items + (at - earlier.at).float_seconds() / spacing
-  } else {
-    ((at - last).float_seconds() - @wait - if slowness is none { lag } else { 0.0 }) / spacing
-  }
-
-  @guess = Guess { at, items, spacing, is_measured: slowness is not none }
-}
-
-// Makes any guess what it would have been, had it gone at another drift from the start.
-pub fn Timetable.revise_guess(edit self, from: F64, to: F64) {
-  edit guess = @guess else return
-  faster = (1.0 + to) / (1.0 + from)
-  guess.items *= faster
-  guess.spacing /= faster
+  spacing = slowness / settings.rate
+  @guess = Guess { at, items: ((at - last).float_seconds() - @wait) / spacing, spacing }
 }

@@ -28,45 +28,29 @@ test "after a pause, items are due by the blocks that follow it" {
   expect timetable.record(blocks, none, 10m + 1s, advance: 1000, new: 20).age.is_near(0.010, 1e-9)
 }
 
-test "the first measurement goes for a whole guess, and later ones only from then on" {
+test "a guess goes at the latest slowness for all of a silence" {
   var timetable = steady()
-  timetable.guess_until(blocks, none, drift: 0.0, lag: 0.5, 3510ms)
-  expect timetable.guess is some(claimed) and claimed.items.is_near(1000.0, 1e-6)
-  timetable.guess_until(blocks, 2.0, drift: 0.0, lag: 0.5, 4010ms)
+  timetable.guess_until(blocks, 2.0, 4010ms)
   expect timetable.guess is some(first) and first.items.is_near(1000.0, 1e-6)
-  timetable.guess_until(blocks, 0.5, drift: 0.0, lag: 0.5, 5010ms)
-  expect timetable.guess is some(later) and later.items.is_near(3000.0, 1e-6)
-}
-
-test "a guess goes at the drift, whether or not the consumer has been measured" {
-  var timetable = steady()
-  timetable.guess_until(blocks, each(none, 1.0), drift: 0.25, lag: 0.0, 3010ms)
-  expect timetable.guess is some(guess) and guess.items.is_near(1250.0, 1e-6)
-}
-
-test "a revised guess is what it would have been at the new drift" {
-  var timetable = steady()
-  timetable.guess_until(blocks, 1.0, drift: 0.25, lag: 0.0, 3010ms)
-  timetable.revise_guess(from: 0.25, to: -0.5)
-  expect timetable.guess is some(guess) and guess.items.is_near(500.0, 1e-6)
-  expect timetable.guess is some(slower) and slower.spacing.is_near(0.002, 1e-12)
+  timetable.guess_until(blocks, 0.5, 5010ms)
+  expect timetable.guess is some(later) and later.items.is_near(6000.0, 1e-6)
 }
 
 test "the block after a silence is judged by the guess, and ends it" {
   var timetable = steady()
-  timetable.guess_until(blocks, 1.001, drift: 0.0, lag: 0.0, 12_000ms)
+  timetable.guess_until(blocks, 1.001, 12_000ms)
   expect timetable.record(blocks, none, 12_010ms, 10_000, 20).age.is_near(0.010, 1e-4)
   expect timetable.guess is none
 }
 
 test "after a long guess, a late block hardly moves the past, and the next few outweigh it" {
   var timetable = steady()
-  timetable.guess_until(blocks, 1.0, drift: 0.0, lag: 0.0, 302s)
+  timetable.guess_until(blocks, 1.0, 302s)
   expect timetable.record(blocks, none, 302_040ms, 300_000, 20).age.is_near(0.050, 0.002)
   for n in 0..19 {
     _ = timetable.record(blocks, none, 302_040ms + max(n - 1, 0) * 20ms, 20, 20)
   }
 
-  timetable.guess_until(blocks, 1.0, drift: 0.0, lag: 0.0, 303_390ms)
+  timetable.guess_until(blocks, 1.0, 303_390ms)
   expect timetable.guess is some(guess) and guess.items.is_near(1000.0, 4.0)
 }

@@ -7,6 +7,7 @@
 // A pause makes all later checkpoints late by the same amount, so it spoils just the span between
 // two of them. The line is broken there, and the pieces share only their slope.
 
+import sorted
 import ./settings { Settings }
 
 pub const spans_kept = 64
@@ -220,7 +221,7 @@ pub fn Span.slope(self, settings: Settings) -> F64? {
   if @could_be_drift(settings) { @lag / @nominal } else { none }
 }
 
-fn Span.excess(self, usual_slope: F64) -> F64 { @lag - usual_slope * @nominal }
+pub fn Span.excess(self, usual_slope: F64) -> F64 { @lag - usual_slope * @nominal }
 
 fn Span.is_steady(self, usual_slope: F64, settings: Settings) -> Bool {
   @excess(usual_slope).abs() <= settings.jitter.float_seconds() and @could_be_drift(settings)
@@ -282,4 +283,22 @@ fn Fit.extend(edit self, span: Span) {
 
 fn Fit.break_run(edit self) {
   self = Fit { spread: @spread, covariance: @covariance, spans: @spans }
+}
+
+// The median of the slopes that aren't none.
+pub fn median<T: Copy>(items: [T], slope_of: fn(Int, T) -> F64?) -> F64? {
+  require items.size <= spans_kept
+
+  var slopes = [0.0; spans_kept], count = 0
+  for i, item in items {
+    slopes[count] = slope_of(i, item) else continue
+    count += 1
+  }
+
+  if count == 0 { return none }
+
+  // Pauses only add lag, so the lower of two middle values is the safer one.
+  middle = (count - 1) / 2
+  sorted.select_nth(edit slopes[..count], middle, (a, b) => a < b)
+  slopes[middle]
 }

@@ -287,7 +287,7 @@ test "a backlog drains later from a ratio that a wrong expected drift has held b
     <= 24.0
 }
 
-test "one missed read before the consumer is measured shifts the delay, whatever is expected" {
+test "one missed read before the consumer is measured is noticed, whatever is expected" {
   call = Call {
     silences: [Stretch { first: 12, end: 408 }, Stretch { first: 411, end: 2644 }],
     cover: 482,
@@ -298,7 +298,7 @@ test "one missed read before the consumer is measured shifts the delay, whatever
     expected_ppm: each(none, 0.0),
   }
 
-  expect 240 < call.shift(from: 0s).items <= 480
+  expect call.shift(from: 0s).items <= 24
   call.expect_steered_back()
 }
 
@@ -319,14 +319,12 @@ fn Call.expect_steered_back(self) {
   // A backlog takes longer to drain on top of a large drift.
   shift = Call { ..self, length: @length + 2m }.shift(from: @length + 110s)
 
-  // Beside the allowance above, README.md's limit has one for a short pause in the first 7 s. And a
-  // wrong drift sets the two ratios apart, for as long as a backlog moves both at their limit.
-  // That's up to 20 s, from one end of their range to the other.
+  // Beside the allowance above, a wrong drift sets the two ratios apart, for as long as a backlog
+  // moves both at their limit. That's up to 20 s, from one end of their range to the other.
   missed = @missed_reads.end - @missed_reads.first
   is_early = @missed_reads.first < 700
   error = (@producer_ppm - @consumer_ppm - (@expected_ppm else 0.0)).abs() / 1e6
   var most = if missed > 0 and is_early { 240.0 } else { 96.0 }
-  if missed == 1 and is_early { most += 480.0 }
   if missed > 0 { most += error * 48_000.0 * 20.0 }
   expect shift.unexplained_once_paid <= most
 
