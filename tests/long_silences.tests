@@ -436,3 +436,11 @@ test "a coarse clock's errors don't add up in a mute that has an estimate either
 
   expect call.shift(from: 0s).items <= 600
 }
+
+const wide = Settings { ..voice, max_trim: 100_000 }
+
+test "an early mute doesn't shift the delay of a source at another rate, if that's expected" {
+  ppm = each(-81_250.0, 88_435.0)
+  call = Call { ..early_mute(ppm), settings: wide, cover: 530, producer_ppm: ppm }
+  expect call.shift(from: 0s).items <= 96
+}
