@@ -444,3 +444,19 @@ test "an early mute doesn't shift the delay of a source at another rate, if that
   call = Call { ..early_mute(ppm), settings: wide, cover: 530, producer_ppm: ppm }
   expect call.shift(from: 0s).items <= 96
 }
+
+test "a large drift that's expected doesn't shift the delay, whichever clock it's in" (seed: u32) {
+  set_time_limit(120s)
+  var rng = random.new(seed)
+  first = spread(edit rng, 8, 1000)
+  end = first + spread(edit rng, 1, 5000)
+  call = Call {
+    ..any_mute(edit rng, most_ppm: 45_000),
+    settings: wide,
+    silences: [Stretch { first, end }],
+    cover: 530,
+    length: end * 20ms + 30s,
+  }
+
+  expect call.shift(from: 0s).items_once_paid <= 96.0
+}
