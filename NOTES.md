@@ -91,3 +91,5 @@
 - For a missing item, "on time" is as late as the last four targets or so of items that came. That
   starts afresh after an underrun, a jump or a new numbering. Items from before a covered silence
   count for less the longer it was, and for next to nothing after a few response times.
+- A consumer that hasn't been measured is taken to go at the claimed rate for the first second or so
+  of a silence. What that does to the delay is steered back during the silence.

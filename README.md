@@ -386,7 +386,8 @@ with late reports, stalls and pauses:
   blocks are only sampled.
 - The fill is steered around an expected drift, a silent producer goes at it, and the first estimate
   takes over from it. That's tried with both kinds of read, with right, wrong and wild values, and
-  on drawn silences. Giving it partway through a call or a silence is only sampled.
+  on drawn silences, with drifts of up to 9%. Giving it partway through a call or a silence is only
+  sampled.
 - Numbering writes consecutively, without covering, leaves the ratio and every read as they'd be
   with plain writes.
 - Noise hardly adds any slips.

@@ -292,7 +292,8 @@ pub fn Matcher.write_numbered(edit self, at: Duration, count: Size, position: In
 
   // Blocks from before an underrun say nothing of when items are due after it.
   if @is_filling { @timetable = Timetable() }
-  due = @timetable.record(@settings, @producer.slowness, at, advance, new)
+  slowness = @producer.slowness else ((@consumer.slowness else 1.0) / (1.0 + @expected_drift))
+  due = @timetable.record(@settings, slowness, at, advance, new)
   refused = count - placement.skipped - placement.overwriting - placement.stored
   appended = placement.stand_ins + placement.stored
   @level.record_block(at, @fill(), came: new - refused, appended, covered: current.covered, due)

@@ -24,8 +24,10 @@ pub data Guess { at: Duration, items: F64, spacing: F64 }
 
 pub type Timetable {
   last_block: Duration? = none,
-  // How many seconds after that block the next item is due.
-  wait: F64 = 0.0,
+  // The average item came this many seconds before that block, and this many positions before the
+  // next item. They're kept apart, since the producer's rate may only be known later.
+  age: F64 = 0.0,
+  behind: F64 = 0.0,
   // How much of its usual weight the average has. A guess wears it down, and blocks restore it.
   weight: F64 = 1.0,
   pub readonly guess: Guess? = none,
@@ -34,38 +36,43 @@ pub type Timetable {
 pub fn Timetable.new() -> Timetable { Timetable {} }
 
 // Records a block that moves the newest position on by `advance`, and has the last `new` of those
-// items. `slowness` is the producer's, if it's known.
+// items. `slowness` is the producer's.
 pub fn Timetable.record(
   edit self,
   settings: Settings,
-  slowness: F64?,
+  slowness: F64,
   at: Duration,
   advance: Int,
   new: Int,
 ) -> Due {
-  spacing = @guess?.spacing else (slowness else 1.0) / settings.rate
+  spacing = @guess?.spacing else (slowness / settings.rate)
 
   // By this block alone, its middle item is due now.
-  var wait = F64(new) / 2.0 * spacing, past_wait = wait
+  var behind = F64(new) / 2.0, wait = behind * spacing, past_wait = wait
   remembered = targets_remembered * F64(settings.target)
   if @last_block is some(last) {
-    expected = if @guess is some(guess) {
-      // A guess's error builds up, so the blocks after a long one soon take over the timetable.
+    expected = @wait(spacing) + F64(advance) * spacing - (at - last).float_seconds()
+
+    // A guess's error builds up, so the blocks after a long one soon take over the timetable.
+    if @guess is some(guess) {
       @weight *= (-(guess.at - last).float_seconds().abs() / settings.response_seconds()).exp()
-      (F64(advance) - guess.items) * spacing - (at - guess.at).float_seconds()
-    } else {
-      @wait + F64(advance) * spacing - (at - last).float_seconds()
     }
 
     // A block that's out by more than the buffer or its filter can absorb starts a new timetable.
     if (wait - expected).abs() <= min(settings.target_seconds(), settings.smoothing_seconds()) {
       // The missing items keep to the guess that they were steered by, however little it weighs.
       past_wait = expected + F64(new) / (F64(new) + remembered) * (wait - expected)
-      wait = expected + F64(new) / (F64(new) + @weight * remembered) * (wait - expected)
+      share = F64(new) / (F64(new) + @weight * remembered)
+      wait = expected + share * (wait - expected)
+
+      // A silence keeps the length that it was guessed to have, whatever the rate turns out to be.
+      passed = F64(if @guess is none { advance } else { new })
+      behind = share * behind + (1.0 - share) * (@behind + passed)
     }
   }
 
-  self = Timetable { last_block: at, wait, weight: min(@weight + F64(new) / remembered, 1.0) }
+  weight = min(@weight + F64(new) / remembered, 1.0)
+  self = Timetable { last_block: at, age: behind * spacing - wait, behind, weight }
   Due { age: F64(new) * spacing - past_wait, spacing }
 }
 
@@ -74,5 +81,8 @@ pub fn Timetable.record(
 pub fn Timetable.guess_until(edit self, settings: Settings, slowness: F64, at: Duration) {
   last = @last_block else return
   spacing = slowness / settings.rate
-  @guess = Guess { at, items: ((at - last).float_seconds() - @wait) / spacing, spacing }
+  @guess = Guess { at, items: ((at - last).float_seconds() - @wait(spacing)) / spacing, spacing }
 }
+
+// How many seconds after the last block the next item is due.
+fn Timetable.wait(self, spacing: F64) -> F64 { @behind * spacing - @age }
