@@ -30,7 +30,8 @@ pub type Tempo {
   // The median lag per second.
   usual_slope: F64 = 0.0,
   // The latest span, if it may count. It waits for the next, since a late checkpoint can split a
-  // pause between two. So neither neighbor of a jump counts.
+  // pause between two. So neither neighbor of a jump counts. The very first can only be judged
+  // then.
   pending: Span? = none,
   was_jump: Bool = false,
   // The lag of the jumps so far, less what has been made up. This and the rest are in seconds.
@@ -76,7 +77,7 @@ pub fn Tempo.record(edit self, settings: Settings, measured: F64?, at: Duration,
   is_jump = excess > most or (excess < -most and @paused > 0.0)
   if is_jump {
     @paused = max(@paused + excess, 0.0)
-  } else if @pending is some(span) {
+  } else if @pending is some(span) and span.excess(slope) <= most {
     @nominal += span.nominal
     @elapsed += span.nominal + span.lag
     if measured is not none and noise <= slack { @missed += span.excess(slope) }

@@ -21,6 +21,16 @@ test "a pause is left out" {
   expect tempo.slowness(measured).is_near(1.0005, 1e-9)
 }
 
+test "a pause in the first span is left out, though it could be drift and has no other to go by" {
+  var tempo = Tempo()
+  for n in 0..1000 {
+    at = n * 10_005us + if n > 25 { 10ms } else { 0ms }
+    tempo.record(Settings { ..reads, max_trim: 100_000 }, none, at, 10)
+  }
+
+  expect tempo.slowness(none).is_near(1.0005, 1e-9)
+}
+
 test "a stall that's made up adds nothing" {
   end = each(50_200ms, 50_501ms, 53s)
   tempo = consumer(0, none, due => if due > 50s { max(due, end) } else { due })
