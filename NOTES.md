@@ -58,6 +58,9 @@
     the ratio's range counts as the end of that range. If I never give one, no drift is expected.
 22. Among blocks that come in order, one stray gets no more real items skipped than twice the
     capacity plus two blocks.
+23. Given enough harmless places, my buffer's real average settles near its target, wherever they
+    fall in a block. A slip may pass the target at a high or low point of the sawtooth, but slips
+    that are out of date don't carry the average past it.
 
 ## Other rules
 - Reads are waiting until one of them finds the target there. Until then, covering appends nothing,
@@ -75,10 +78,9 @@
 - A stream isn't measured if its rate is further from the claimed one than the limit for a stutter.
   With a response time over 10 s, that narrows toward `max_trim`, even if both are off alike.
 - Up to a 64th of the target is left owed, in either direction, before any slip is made.
-- No drop takes the fill below its target, and no repeat leaves it above. That fill leaves out
-  stand-ins that are past the newest item, so a repeat may leave the buffer above its target if
-  covering put it there. Once only those stand-ins are left, it counts what the silent producer is
-  guessed to have made. Slips go to the earliest harmless places.
+- Slips go to the earliest harmless places. The average fill that limits them is taken to the
+  nearest item, and leaves out stand-ins that are past the newest item. Once only those stand-ins
+  are left, it counts what the silent producer is guessed to have made.
 - An underrun or a discard cancels the whole slips that are owed, and keeps the fraction.
 - Items that `discard_to` removes count as dropped. Discarding to below the target makes reads wait,
   and is a discard even if there's nothing to remove. Any other call that removes nothing isn't one.

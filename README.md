@@ -59,6 +59,11 @@ fn main() {
   }
 }
 ```
+Given enough harmless places, the buffer's real average settles near the target, wherever they fall
+in a block. So a slip may pass the target at a high or low point of the sawtooth. But slips that are
+out of date, as after a pause or an overflow, stop once the average has reached it. For the first
+second or so after one of those, uneven or late blocks can put that off by about their unevenness
+or lateness.
 
 ## Lost packets and silence
 ```stet
@@ -325,7 +330,8 @@ lengthen the response time when you widen it.
   marked and it's dropped, or delivered twice. A repeat that's split between two reads doesn't slip
   again.
 - Slips are made just when they're due, at the earliest harmless places. Whole slips that are owed
-  beyond a 64th of the target are due, as long as they don't carry the fill past the target.
+  beyond a 64th of the target are due, as long as they don't carry the matcher's own figure for the
+  average fill past the target. That this figure is right is only tested.
 - An underrun or a discard cancels the whole slips that are owed, and keeps the fraction. So do
   conversions, once they've delivered the target with no schedule between them. Nothing else cancels
   any.
@@ -390,5 +396,7 @@ with late reports, stalls and pauses:
   sampled.
 - Numbering writes consecutively, without covering, leaves the ratio and every read as they'd be
   with plain writes.
+- The real average settles near the target wherever the harmless places are, and slips that are out
+  of date don't carry it past. tests/harmless_places.tests draws blocks, places and pauses.
 - Noise hardly adds any slips.
 - `slips_owed()` is the exact debt, as a float.

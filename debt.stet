@@ -7,6 +7,16 @@ import ./slips { Schedule, Slip }
 // The range holds more items than a Ledger's totals do.
 type Units = i128 where -(1 << 120) <= it <= 1 << 120
 
+// The least and the most that the fill may be averaging, by the ways that there are to tell.
+pub data Average { least: Size, most: Size }
+
+pub fn Average.new(one: F64, other: F64) -> Average {
+  Average { least: whole_items(min(one, other)), most: whole_items(max(one, other)) }
+}
+
+// A fill that's short of missing items can be negative, and a guess can be past any capacity.
+fn whole_items(fill: F64) -> Size { (fill + 0.5).to_int_clamped(0, 1 << 56) }
+
 pub type Debt {
   // Drops that are owed, or repeats if it's negative. An item is 10^15 units.
   pub readonly units: Units = 0,
@@ -20,18 +30,15 @@ pub fn Debt.new() -> Debt { Debt {} }
 
 pub fn Debt.items(self) -> F64 { F64(@units) / F64(units_per_item) }
 
-// Adds what a read owes at this ratio, and pays what it can at harmless places. `covered` is how
-// many stand-ins are past the newest item, and `guessed` is how many items a silent producer is
-// taken to have made since that one.
+// Adds what a read owes at this ratio, and pays what it can at harmless places.
 pub fn Debt.pay(
   edit self,
   settings: Settings,
   ratio: Ratio,
   count: Size,
   buffered: Size,
+  average: Average,
   is_harmless: pure fn(Size, Slip) -> Bool,
-  covered: Size = 0,
-  guessed: Size = 0,
 ) -> Schedule {
   proved require count <= buffered
 
@@ -42,16 +49,13 @@ pub fn Debt.pay(
   due = whole_items_due(owed, settings)
   first = if @is_front_repeated { 1 } else { 0 }
 
-  // This is the fill with every item on time. How far the user covers has nothing to do with it.
-  fill = buffered - covered + guessed
-
   // A debt can be out of date by the time that it's paid, as after an overflow. So no slip may
-  // carry the fill past the target, where it would do more harm than good.
+  // carry the average fill past the target, where it would do more harm than good.
   schedule = if owed > 0 {
-    spare = max(min(fill - settings.target, buffered - count), 0)
+    spare = max(min(average.least - settings.target, buffered - count), 0)
     slips.with_drops(count, first, Int(min(due, i128(spare))), is_harmless)
   } else {
-    short = max(settings.target - (fill - count), 0)
+    short = max(settings.target - average.most, 0)
     slips.with_repeats(count, first, Int(min(due, i128(min(short, count)))), is_harmless)
   }
 

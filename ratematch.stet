@@ -9,12 +9,13 @@ pub module
 must only panic explicitly
 
 import ./conversion
-import ./debt { Debt }
+import ./debt { Average, Debt }
 import ./exact { units_per_item }
 import ./ledger
 import ./level { Level }
 import ./numbering { Numbering }
 import ./pace { Pace }
+import ./sawtooth { Sawtooth }
 import ./settings
 import ./slips
 import ./steering
@@ -70,6 +71,8 @@ pub type Matcher {
   pub readonly last_read: Duration? = none,
   debt: Debt = Debt(),
   level: Level,
+  writes: Sawtooth = Sawtooth(),
+  reads: Sawtooth = Sawtooth(),
   numbering: Numbering? = none,
   timetable: Timetable = Timetable(),
   // The consumer's, in the latest silence.
@@ -232,6 +235,7 @@ pub fn Matcher.write(edit self, at: Duration, count: Size) -> Size fails OutOfOr
   @forget_numbering()
   @producer.record(@settings, at, count)
   stored = @ledger.store(count)
+  @writes.record(@settings, at, stored)
   @level.record(at, @fill())
 
   // Reading real items doesn't change the goal, so it doesn't chase a buffer that a pause drains.
@@ -296,6 +300,7 @@ pub fn Matcher.write_numbered(edit self, at: Duration, count: Size, position: In
   due = @timetable.record(@settings, slowness, at, advance, new)
   refused = count - placement.skipped - placement.overwriting - placement.stored
   appended = placement.stand_ins + placement.stored
+  @writes.record(@settings, at, new - refused)
   @level.record_block(at, @fill(), came: new - refused, appended, covered: current.covered, due)
   @goal = steering.goal(@settings, @assumed_drift(), @surplus())
   placement
@@ -386,6 +391,7 @@ pub fn Matcher.convert(edit self, at: Duration, count: Size, lookahead: Size = 0
     return none
   }
 
+  @reads.record(@settings, at, count)
   @phase = phase
   @ledger.remove(planned.taken)
   @debt.count_conversion(@settings, count)
@@ -424,19 +430,17 @@ pub fn Matcher.schedule(
       and every place in made.repeats { is_harmless(place, :repeat) }
   }
 
-  // No drop is made from a buffer that's short of items, and no repeat leaves one with too many.
-  // Stand-ins past the newest item don't count, and in a silence the guess does instead.
-  claim @guessed() == 0 or has_only_cover(old self)
+  // No slip carries the average fill past the target, by either way of telling what that is.
   claim if succeeds and result is some(made) {
-    fill = old @ledger.buffered - @covered() + @guessed()
-    (made.drops.is_empty() or fill - made.drops.size >= @settings.target)
-      and (made.repeats.is_empty() or fill - made.taken <= @settings.target)
+    average = average_found(old self, self, at, count)
+    (made.drops.is_empty() or average.least - made.drops.size >= @settings.target)
+      and (made.repeats.is_empty() or average.most + made.repeats.size <= @settings.target)
   }
 
   // Slips are made just when they're due, and at the earliest harmless places.
   claim if succeeds and result is some(made) {
-    slips_on_time(old self, self, made, :drop, is_harmless)
-      and slips_on_time(old self, self, made, :repeat, is_harmless)
+    slips_on_time(old self, self, at, made, :drop, is_harmless)
+      and slips_on_time(old self, self, at, made, :repeat, is_harmless)
   }
 
   // An item that's in the middle of a repeat stays in the buffer, and doesn't slip again.
@@ -469,6 +473,7 @@ pub fn Matcher.schedule(
 
   claim if succeeds and result is none { came_up_empty(old self, self) }
 
+  smoothed = @smoothed_fill() + @slips_owed()
   if not @begin_read(at, count) { return none }
   if count == 0 { return slips.empty() }
   if count > @ledger.buffered {
@@ -476,8 +481,9 @@ pub fn Matcher.schedule(
     return none
   }
 
-  buffered = @ledger.buffered
-  planned = @debt.pay(@settings, @ratio, count, buffered, is_harmless, @covered(), @guessed())
+  @reads.record(@settings, at, count)
+  average = @average_fill(at, count, @ledger.buffered, smoothed)
+  planned = @debt.pay(@settings, @ratio, count, @ledger.buffered, average, is_harmless)
   @ledger.remove(planned.taken, dropped: planned.drops.size, repeated: planned.repeats.size)
   @end_read(at)
   planned
@@ -567,9 +573,20 @@ fn Matcher.covered(self) -> Size { @numbering?.covered else 0 }
 // Only stand-ins for what comes after the newest item are left to read.
 fn Matcher.is_in_silence(self) -> Bool { @covered() >= max(@ledger.buffered, 1) }
 
-// The whole items that the producer is taken to have made in a silence, up to the latest read.
-fn Matcher.guessed(self) -> Size {
-  (@timetable.guess?.items else 0.0).to_int_clamped(0, 1 << 56)
+// What the fill averages, to the nearest item, for a read of `count` that has begun. `buffered` is
+// what it found, and `smoothed` is the smoothed fill before it, with no slips counted as made.
+//
+// That's slow to show a pause or an overflow, so this also takes the sawtooth out of the fill as it
+// is now. How far the user covers has nothing to do with either.
+fn Matcher.average_fill(self, at: Duration, count: Size, buffered: Size, smoothed: F64) -> Average {
+  left = F64(buffered - @covered() - count) + @reads.lead(@settings, at)
+
+  // A guess has no sawtooth, and the smoothed fill holds while there is one.
+  if @timetable.guess is some(guess) { return Average(left + guess.items, left + guess.items) }
+  slow = smoothed + F64(count) * (F64(@ratio) - 1.0)
+  quick = left - @writes.lead(@settings, at)
+  margin = @writes.unevenness + @reads.unevenness
+  Average(slow, min(max(slow, quick - margin), quick + margin))
 }
 
 fn Matcher.surplus(self) -> F64 {
@@ -694,14 +711,19 @@ spec fn can_convert(matcher: Matcher, ratio: Ratio, count: Int, lookahead: Int) 
   taken <= matcher.ledger.buffered and (count == 0 or last_item < matcher.ledger.buffered)
 }
 
+spec fn average_found(before: Matcher, after: Matcher, at: Duration, count: Size) -> Average {
+  smoothed = before.smoothed_fill() + before.slips_owed()
+  after.average_fill(at, count, before.ledger.buffered, smoothed)
+}
+
 // How many slips of a kind a read should make, if it has enough harmless places.
-spec fn slips_due(before: Matcher, after: Matcher, count: Int, slip: Slip) -> Int {
+spec fn slips_due(before: Matcher, after: Matcher, at: Duration, count: Size, slip: Slip) -> Int {
   owed = before.debt.units + count * (after.ratio.units - units_per_item)
   (target, buffered) = (before.settings.target, before.ledger.buffered)
-  fill = buffered - before.covered() + after.guessed()
+  average = average_found(before, after, at, count)
   due = match slip {
-    :drop => min(owed / units_per_item - target / 64, min(fill - target, buffered - count))
-    :repeat => min(-owed / units_per_item - target / 64, min(target - (fill - count), count))
+    :drop => min(owed / units_per_item - target / 64, min(average.least - target, buffered - count))
+    :repeat => min(-owed / units_per_item - target / 64, min(target - average.most, count))
   }
 
   max(due, 0)
@@ -710,12 +732,13 @@ spec fn slips_due(before: Matcher, after: Matcher, count: Int, slip: Slip) -> In
 spec fn slips_on_time(
   before: Matcher,
   after: Matcher,
+  at: Duration,
   made: Schedule,
   slip: Slip,
   is_harmless: pure fn(Size, Slip) -> Bool,
 ) -> Bool {
   chosen = if slip is :drop { made.drops } else { made.repeats }
-  due = slips_due(before, after, made.outputs, slip)
+  due = slips_due(before, after, at, made.outputs, slip)
   first = if before.debt.is_front_repeated { 1 } else { 0 }
   chosen.size <= due
     and (every place in chosen { place >= first })

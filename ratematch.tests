@@ -107,6 +107,36 @@ test "the whole slips that are owed lapse once conversions alone have delivered 
   expect matcher.convert(0ms, 1) is not none and matcher.slips_owed() == 0.5 * F64(direction)
 }
 
+// It has had a block of 10 every 10 ms, and reads of 10 between them, so its fill averages 60. Then
+// `missing` blocks don't come. It owes 9 slips, and the next read is at 60,005 ms.
+fn matcher_with_old_debt(direction: Int, cover: Size, missing: Int) -> Matcher {
+  target = 60 - 2 * direction
+  settings = Settings { rate: 1000.0, target, capacity: 120, max_trim: 0, longest_gap: 9000 }
+  var matcher = Matcher { ..Matcher(settings), is_filling: false }
+  _ = matcher.debt.pay(
+    settings,
+    if direction > 0 { 1.5 } else { 0.5 },
+    18,
+    18,
+    Average(0.0, 0.0),
+    (_, _) => false,
+  )
+  _ = matcher.write_numbered(0s, 55, position: -55)
+  for n in 0..=6000 {
+    if n <= 6000 - missing { _ = matcher.write_numbered(n * 10ms, 10, position: 10 * n) }
+    _ = matcher.cover_to(cover)
+    if n < 6000 { _ = matcher.schedule(n * 10ms + 5ms, 10, (_, _) => false) }
+  }
+
+  matcher
+}
+
+test "an old debt stops at the target however far the consumer covers, and in a silence too" {
+  direction = each(-1, 1)
+  var matcher = matcher_with_old_debt(direction, cover: each(20, 120), missing: each(0, 50))
+  expect matcher.schedule(60_005ms, 10, (_, _) => true)?.taken == 10 + 2 * direction
+}
+
 // Its last read began to repeat the item at the front, and at least one more repeat is due.
 fn matcher_in_mid_repeat() -> Matcher {
   var matcher = matcher_in_debt(-1)
