@@ -34,9 +34,7 @@ pub type Tempo {
   // then.
   pending: Span? = none,
   was_jump: Bool = false,
-  // The lag of the jumps so far, less what has been made up. This and the rest are in seconds.
-  paused: F64 = 0.0,
-  // How long the spans that count should have taken at the claimed rate, and how long they did.
+  // The seconds that the spans that count should have taken at the claimed rate, and that they did.
   nominal: F64 = 0.0,
   elapsed: F64 = 0.0,
   // How much of that the consumer's Pace has missed, while reads were punctual.
@@ -52,7 +50,7 @@ pub fn Tempo.slowness(self, measured: F64?) -> F64 {
 // Puts either stream's measured slowness right. What a Pace misses of punctual reads is the steps
 // of a coarse clock, which both streams share. Late reads say nothing about the producer's.
 pub fn Tempo.corrected(self, slowness: F64) -> F64 {
-  slowness * (1.0 + @missed / (@elapsed - @missed + seconds_unseen))
+  slowness * (@elapsed + seconds_unseen) / (@elapsed - @missed + seconds_unseen)
 }
 
 pub fn Tempo.record(edit self, settings: Settings, measured: F64?, at: Duration, count: Size) {
@@ -65,19 +63,14 @@ pub fn Tempo.record(edit self, settings: Settings, measured: F64?, at: Duration,
   }) else 0.0
 
   slope = measured.map(slowness => slowness - 1.0) else @usual_slope
-  (jitter, noise, excess) =
-    (settings.jitter.float_seconds(), @noise(settings), latest.excess(slope))
+  (jitter, noise) = (settings.jitter.float_seconds(), @noise(settings))
   slack = share_for_slack * jitter
 
   // The jitter draws the line for a pause, unless reads are too late to be measured by it.
   is_trusted = measured is not none and not @track.doubts(settings, slope)
   most = jitter + slack + if is_trusted { 0.0 } else { most_noise * noise }
-
-  // Nothing pauses backward, so a quick span is only a jump if there's one to make up.
-  is_jump = excess > most or (excess < -most and @paused > 0.0)
-  if is_jump {
-    @paused = max(@paused + excess, 0.0)
-  } else if @pending is some(span) and span.excess(slope) <= most {
+  is_jump = latest.excess(slope).abs() > most
+  if not is_jump and @pending is some(span) and span.excess(slope) <= most {
     @nominal += span.nominal
     @elapsed += span.nominal + span.lag
     if measured is not none and noise <= slack { @missed += span.excess(slope) }

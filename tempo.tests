@@ -15,8 +15,8 @@ test "a slow clock is followed, whatever it was measured as" {
   expect consumer(5, measured, due => due).slowness(measured).is_near(1.0005, 2e-5)
 }
 
-test "a pause is left out" {
-  (measured, pause) = (each(none, 1.0005), each(2100us, 20ms, 1s))
+test "a pause is left out, and so is a read that's extra" {
+  (measured, pause) = (each(none, 1.0005), each(2100us, 20ms, 1s, -10ms))
   tempo = consumer(5, measured, due => if due > 55s { due + pause } else { due })
   expect tempo.slowness(measured).is_near(1.0005, 1e-9)
 }
@@ -37,8 +37,8 @@ test "a stall that's made up adds nothing" {
   expect tempo.slowness(none).is_near(1.0, 1e-9)
 }
 
-test "a coarse clock's steps count if they're within the jitter, or can't be pauses" {
-  (micros, resolution) = each((5, 2ms), (-5, 2ms), (-5, 10ms))
+test "a coarse clock's steps count if they're within the jitter" {
+  (micros, resolution) = (each(5, -5), 2ms)
   tempo = consumer(micros, 1.0, due => due - due % resolution)
   (truth, tolerance) = (1.0 + F64(micros) / 1e4, 1.1 * resolution.float_seconds() / 100.0)
   expect tempo.slowness(1.0).is_near(truth, tolerance)

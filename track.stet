@@ -285,7 +285,7 @@ fn Fit.break_run(edit self) {
   self = Fit { spread: @spread, covariance: @covariance, spans: @spans }
 }
 
-// The median of the slopes that aren't none.
+// The median of the slopes, or of any other measure of lag, leaving out those that are none.
 pub fn median<T: Copy>(items: [T], slope_of: fn(Int, T) -> F64?) -> F64? {
   require items.size <= spans_kept
 
