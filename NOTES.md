@@ -1,5 +1,12 @@
 # Notes
 
+## Open questions
+- **Should a coarse clock's estimate give way to an expected drift?** With a 10 ms clock, clocks that
+  are 500 and 400 ppm fast read as no drift. Rule 20 has a later mute go at that estimate, so it
+  shifts the delay by 100 ppm of its length (rule 17). I kept both rules.
+- **Is a consumer's pause that's shorter than its reads' lateness a real one?** I took it that it
+  isn't, so in a silence it may go unnoticed (rule 16). Noticing those would let lateness add up.
+
 ## Rules that must always hold
 1. No item goes missing or appears from nowhere: items written plus repeats equal items read,
    dropped and still buffered. Stand-ins count as written, and skipped and overwriting items don't.

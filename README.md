@@ -99,7 +99,7 @@ fn main() {
 ```
 `write_numbered` takes the position of the block's first item in the stream. That's any Int, and it
 doesn't wrap, so unwrap a 32-bit RTP timestamp first. The first block goes at the buffer's end, and
-starts the numbering. An item is *new* if it's past every position reported so far. Items that are
+starts the numbering. An item is *new* if it's past every position in that so far. Items that are
 left after those that you skip, overwrite with and store are refused.
 
 - **Jumps** come first. If more than `longest_gap` positions lie between the newest item and the
@@ -254,8 +254,8 @@ From the first estimate on it isn't used, and giving it changes nothing. It neve
 - **Tasks** share the matcher along with the buffer, as tests/tasks.tests does.
 - **A call** takes under 100 ns on average with 10 ms blocks, and about 500 ns with 2 s blocks, plus
   your closure while a slip is due. Numbering and covering add under 100 ns to a block, and a
-  covered silence about as much to a read. Only a schedule that has a slip allocates. A total that
-  passes 2^63 items panics.
+  covered silence may double or triple the time of a large read. Only a schedule that has a slip
+  allocates. A total that passes 2^63 items panics.
 
 ## Late reports
 Timestamps can't always tell pauses from lateness, so **an estimate that's in doubt is refused.**

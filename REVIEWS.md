@@ -1,4 +1,6 @@
 # Reviews
+Bugs 1, 2 and 4 have since been fixed, and so have the gaps about a stray position and about one
+harmless place in each block. The owner has decided that the other findings need no change.
 
 ## 2027-01-07, at 1f234a2
 I tried README.md's examples, extreme expected drifts, a two-day call, video with targets of 2 to 8
