@@ -99,7 +99,7 @@ fn main() {
 ```
 `write_numbered` takes the position of the block's first item in the stream. That's any Int, and it
 doesn't wrap, so unwrap a 32-bit RTP timestamp first. The first block goes at the buffer's end, and
-starts the numbering. An item is *new* if it's past every position in that so far. Items that are
+starts the numbering. An item is *new* if it's past all of the numbering's positions. Items that are
 left after those that you skip, overwrite with and store are refused.
 
 - **Jumps** come first. If more than `longest_gap` positions lie between the newest item and the
