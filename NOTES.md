@@ -1,9 +1,9 @@
 # Notes
 
 ## Open questions
-- **Should a coarse clock's estimate give way to an expected drift?** With a 10 ms clock, clocks that
-  are 500 and 400 ppm fast read as no drift. Rule 20 has a later mute go at that estimate, so it
-  shifts the delay by 100 ppm of its length (rule 17). I kept both rules.
+- **Should a coarse clock's estimate give way to an expected drift?** With a 10 ms clock, clocks
+  that are 500 and 400 ppm fast read as no drift. Rule 20 has a later mute go at that estimate, so
+  it shifts the delay by 100 ppm of its length (rule 17). I kept both rules.
 - **Is a consumer's pause that's shorter than its reads' lateness a real one?** I took it that it
   isn't, so in a silence it may go unnoticed (rule 16). Noticing those would let lateness add up.
 
@@ -100,5 +100,3 @@
 - For a missing item, "on time" is as late as the last four targets or so of items that came. That
   starts afresh after an underrun, a jump or a new numbering. Items from before a covered silence
   count for less the longer it was, and for next to nothing after a few response times.
-- A consumer that hasn't been measured is taken to go at the claimed rate for the first second or so
-  of a silence. What that does to the delay is steered back during the silence.

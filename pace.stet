@@ -78,6 +78,14 @@ pub fn Pace.record(edit self, settings: Settings, at: Duration, count: Int, miss
   @slowness = 1.0 + slope
 }
 
+// Its slowness, or a rough one until that's known. `now` is the time of its latest report.
+pub fn Pace.rough_slowness(self, settings: Settings, now: Duration) -> F64 {
+  if @slowness is some(measured) { return measured }
+  period = settings.response_seconds() / periods_per_response
+  finest = if period > finest_period { @finer[0] } else { @main }
+  1.0 + finest.rough_slope(settings, min(period, finest_period), now)
+}
+
 // `record` on a copy, since a claim can't make a call that edits.
 pub fn Pace.after(self, settings: Settings, at: Duration, count: Int, missing: Int = 0) -> Pace {
   var pace = self

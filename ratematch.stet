@@ -76,7 +76,7 @@ pub type Matcher {
   numbering: Numbering? = none,
   timetable: Timetable = Timetable(),
   // The consumer's, in the latest silence.
-  tempo: Tempo = Tempo(),
+  tempo: Tempo = Tempo(1.0),
   producer: Pace = Pace(),
   consumer: Pace = Pace(),
   // The user's word for the drift, as a fraction. It's only used while there's no estimate.
@@ -286,6 +286,7 @@ pub fn Matcher.write_numbered(edit self, at: Duration, count: Size, position: In
 
   var current = @numbering else Numbering(position)
   advance = current.advance(position, count)
+  slowness = @producer_slowness(is_after_gap: advance > count)
   if current.break_if_paused(@ledger.buffered, position, count) and not @is_filling { @underrun() }
   most_fill = if @is_filling { @settings.target } else { @settings.capacity }
   placement = current.place(edit @ledger, position, count, most_fill)
@@ -296,7 +297,6 @@ pub fn Matcher.write_numbered(edit self, at: Duration, count: Size, position: In
 
   // Blocks from before an underrun say nothing of when items are due after it.
   if @is_filling { @timetable = Timetable() }
-  slowness = @producer.slowness else ((@consumer.slowness else 1.0) / (1.0 + @expected_drift))
   due = @timetable.record(@settings, slowness, at, advance, new)
   refused = count - placement.skipped - placement.overwriting - placement.stored
   appended = placement.stand_ins + placement.stored
@@ -539,7 +539,7 @@ fn Matcher.begin_read(edit self, at: Duration, count: Size) -> Bool {
 fn Matcher.guess_until(edit self, at: Duration, count: Size) {
   proved require @is_in_silence()
 
-  if @timetable.guess is none { @tempo = Tempo() }
+  if @timetable.guess is none { @tempo = Tempo(@consumer.rough_slowness(@settings, at)) }
   @tempo.record(@settings, @consumer.slowness, at, count)
   slowness = if @producer.slowness is some(measured) and @consumer.slowness is not none {
     @tempo.corrected(measured)
@@ -556,6 +556,19 @@ fn Matcher.end_read(edit self, at: Duration) {
   guess = @timetable.guess else return
   surplus = @level.mean_with(guess, @covered()) - F64(@settings.target)
   @goal = steering.goal(@settings, @assumed_drift(), surplus)
+}
+
+// Until the producer is measured, it's taken to go at the expected drift. A rough rate for the
+// consumer takes a while to find, and only matters if items are missing.
+fn Matcher.producer_slowness(self, is_after_gap: Bool) -> F64 {
+  if @producer.slowness is some(measured) { return measured }
+  consumer = if is_after_gap and @last_read is some(at) {
+    @consumer.rough_slowness(@settings, at)
+  } else {
+    @consumer.slowness else 1.0
+  }
+
+  consumer / (1.0 + @expected_drift)
 }
 
 // The fill is steered around this.

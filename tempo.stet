@@ -41,7 +41,8 @@ pub type Tempo {
   missed: F64 = 0.0,
 }
 
-pub fn Tempo.new() -> Tempo { Tempo {} }
+// It goes by `slowness` until the consumer is measured, or the silence has a span.
+pub fn Tempo.new(slowness: F64) -> Tempo { Tempo { usual_slope: slowness - 1.0 } }
 
 pub fn Tempo.slowness(self, measured: F64?) -> F64 {
   (@elapsed + seconds_unseen * (measured else (1.0 + @usual_slope))) / (@nominal + seconds_unseen)
@@ -56,12 +57,7 @@ pub fn Tempo.corrected(self, slowness: F64) -> F64 {
 pub fn Tempo.record(edit self, settings: Settings, measured: F64?, at: Duration, count: Size) {
   if @track.record(settings, @period, at, F64(count)) is none { return }
   latest = @track.spans().last() else return
-
-  // Two checkpoints can be next to each other, and then their slope is only noise.
-  @usual_slope = median(@track.spans(), (_, span) => {
-    if span.nominal >= short_period / 2.0 { span.slope(settings) } else { none }
-  }) else 0.0
-
+  @usual_slope = @track.rough_slope(settings, short_period, at)
   slope = measured.map(slowness => slowness - 1.0) else @usual_slope
   (jitter, noise) = (settings.jitter.float_seconds(), @noise(settings))
   slack = share_for_slack * jitter

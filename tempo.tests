@@ -2,7 +2,7 @@ const reads = Settings { rate: 1000.0, target: 100, capacity: 200 }
 
 // For 100 s, its reads of 10 items take `micros` too long. `timestamp` is given when each was due.
 fn consumer(micros: Int, measured: F64?, timestamp: fn(Duration) -> Duration) -> Tempo {
-  var tempo = Tempo()
+  var tempo = Tempo(1.0)
   for n in 0..10_000 {
     tempo.record(reads, measured, timestamp(n * (10ms + micros * 1us)), 10)
   }
@@ -22,7 +22,7 @@ test "a pause is left out, and so is a read that's extra" {
 }
 
 test "a pause in the first span is left out, though it could be drift and has no other to go by" {
-  var tempo = Tempo()
+  var tempo = Tempo(1.0)
   for n in 0..1000 {
     at = n * 10_005us + if n > 25 { 10ms } else { 0ms }
     tempo.record(Settings { ..reads, max_trim: 100_000 }, none, at, 10)

@@ -41,6 +41,8 @@ pub data Noise {
 }
 
 pub type Track {
+  first_report: Duration? = none,
+  items_since_first: F64 = 0.0,
   // The last checkpoint. Before there is one, it's the first report, which may have been late.
   anchor: Duration? = none,
   is_anchor_punctual: Bool = false,
@@ -69,10 +71,12 @@ pub fn Track.record(
   items: F64,
 ) -> Checkpoint? {
   anchor = @anchor else {
+    @first_report = at
     @anchor = at
     return none
   }
 
+  @items_since_first += items
   @items_since_anchor += items
   @items_in_period += items
   nominal = @items_since_anchor / settings.rate
@@ -102,6 +106,20 @@ fn Track.remember(edit self, span: Span) {
     for i in 1..spans_kept { @kept[i - 1] = @kept[i] }
     @kept[spans_kept - 1] = span
   }
+}
+
+// The lag per second, for when there's no estimate yet. `now` is the time of the latest report.
+pub fn Track.rough_slope(self, settings: Settings, period: F64, now: Duration) -> F64 {
+  if @span_count == 0 and @first_report is some(first) and @items_since_first > 0.0 {
+    most = F64(settings.max_trim) / 1e6
+    slope = (now - first).float_seconds() * settings.rate / @items_since_first - 1.0
+    return if slope.abs() <= most { slope } else { 0.0 }
+  }
+
+  // Two checkpoints can be next to each other, and then their slope is only noise.
+  median(@spans(), (_, span) => {
+    if span.nominal >= period / 2.0 { span.slope(settings) } else { none }
+  }) else 0.0
 }
 
 // Fits the checkpoints by least squares, with a separate intercept for each unbroken run.

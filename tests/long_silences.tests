@@ -458,5 +458,20 @@ test "a large drift that's expected doesn't shift the delay, whichever clock it'
     length: end * 20ms + 30s,
   }
 
-  expect call.shift(from: 0s).items_once_paid <= 96.0
+  expect call.shift(from: 0s).items_once_paid <= 24.0
+}
+
+test "nor does an early second of silence, or early losses, if it's the consumer that's slow" {
+  lost = List.filled_by(30, n => Stretch { first: 10 * n + 17, end: 10 * n + 18 })
+  call = Call {
+    silences: if each(true, false) { lost } else { [Stretch { first: 38, end: 94 }] },
+    settings: wide,
+    cover: 530,
+    length: 30s,
+    producer_ppm: -12_914.0,
+    consumer_ppm: -44_764.0,
+    expected_ppm: 33_342.5,
+  }
+
+  expect call.shift(from: 0s).items <= 24
 }
