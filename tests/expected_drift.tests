@@ -1,8 +1,7 @@
 // Tells a matcher the drift to expect. long_silences.tests has what that does in a silence.
 
-import ratematch { Matcher, NotFinite, Settings }
-
-const voice = Settings { rate: 48_000.0, target: 4800, capacity: 9600, longest_gap: 48_000_000 }
+import ratematch { Matcher, NotFinite }
+import ./call { Call, Consumer, Producer, Receiver, voice }
 
 test "a new matcher makes its first read at the drift that it was told" {
   var matcher = Matcher(voice)
@@ -66,96 +65,75 @@ test "the expected drift lasts through underruns, discards and new numberings" {
   expect matcher.convert(3ms, 4000, lookahead: 1)?.taken == 4001 and matcher.goal == 1.00025
 }
 
-// A producer of 20 ms blocks, and a consumer that covers and then reads every 10 ms, from 5 ms.
-data Call {
-  matcher: Matcher = Matcher(voice),
-  producer_ppm: F64 = 100.0,
-  // Every timestamp is multiplied by this.
-  stretch: F64 = 1.0,
-  is_scheduled: Bool = false,
-  blocks: Int = 0,
-  reads: Int = 0,
-}
-
-// The time of the next read, by the consumer's own clock.
-fn Call.now(self) -> Duration { @reads * 10ms + 5ms }
-
-// Makes the next read, and any write that comes before it.
-fn Call.step(edit self) {
-  at = @timestamp(F64(@now().micros()))
-  written_at = @timestamp(F64(@blocks * 20_000) / (1.0 + @producer_ppm / 1e6))
-  if written_at <= at {
-    _ = @matcher.write_numbered(written_at, 960, position: 960 * @blocks)
-    @blocks += 1
+// The timestamps' clock is 0.5% fast, so both streams seem too slow to be measured.
+fn unmeasurable(drift_ppm: F64, is_scheduled: Bool = false) -> Call {
+  Call {
+    producer: Producer { ppm: (1e6 + drift_ppm) / 1.005 - 1e6 },
+    consumer: Consumer { ppm: 1e6 / 1.005 - 1e6, is_scheduled },
   }
-
-  _ = @matcher.cover_to(482)
-  if @is_scheduled {
-    _ = @matcher.schedule(at, 480, (_, _) => true)
-  } else {
-    _ = @matcher.convert(at, 480, lookahead: 1)
-  }
-
-  @reads += 1
-  expect @matcher.ledger.refused == 0 and @matcher.underruns == 0
-}
-
-fn Call.timestamp(self, micros: F64) -> Duration {
-  ((micros * @stretch).round().to_int() else panic("it's small")) * 1us
 }
 
 test "on a link that never gets an estimate, the fill is steered around the expected drift" {
-  var told = Call { producer_ppm: 400.0, stretch: 1.005, is_scheduled: each(false, true) }
+  var told = Receiver(unmeasurable(400.0, is_scheduled: each(false, true)))
   var untold = copy told
   told_at = each(5ms, 1m + 5ms)
   while told.now() < 10m {
     if told.now() == told_at { told.matcher.expect_drift(400.0) }
-    told.step()
-    untold.step()
+    told.read()
+    untold.read()
     expect told.matcher.drift_ppm() is none
     if told.now() >= 4m { expect told.matcher.smoothed_fill().is_near(4800.0, 24.0) }
   }
 
   expect untold.matcher.smoothed_fill().is_near(5030.0, 1.0)
+  told.expect_nothing_lost()
+  untold.expect_nothing_lost()
 }
 
 test "a wrong drift never shows in the reading, and gives way to the estimate" {
-  var told = Call { is_scheduled: each(false, true) }
+  var told = Receiver(Call { consumer: Consumer { is_scheduled: each(false, true) } })
   var untold = copy told
   told.matcher.expect_drift(each(-300.0, F64.max_value()))
   while told.now() < 10m {
-    told.step()
-    untold.step()
+    told.read()
+    untold.read()
     expect told.matcher.drift_ppm() == untold.matcher.drift_ppm()
     if told.now() < 4m { continue }
     expect F64(told.matcher.ratio).is_near(1.0001, 25e-6)
     expect told.matcher.smoothed_fill().is_near(4800.0, 24.0)
   }
+
+  told.expect_nothing_lost()
+  untold.expect_nothing_lost()
 }
 
 test "once there's an estimate, telling it a drift changes no answer" {
-  var untold = Call { is_scheduled: each(false, true) }
-  while untold.now() < 1m { untold.step() }
+  var untold = Receiver(Call { consumer: Consumer { is_scheduled: each(false, true) } })
+  untold.read_until(1m)
   expect untold.matcher.drift_ppm() is not none
   var told = copy untold
   told.matcher.expect_drift(-300.0)
   while told.now() < 10m {
-    told.step()
-    untold.step()
+    told.read()
+    untold.read()
     (a, b) = (told.matcher, untold.matcher)
     expect a.ratio == b.ratio and a.goal == b.goal and a.phase == b.phase and a.ledger == b.ledger
     expect a.drift_ppm() == b.drift_ppm() and a.smoothed_fill() == b.smoothed_fill()
     expect a.slips_owed() == b.slips_owed()
   }
+
+  told.expect_nothing_lost()
+  untold.expect_nothing_lost()
 }
 
 test "a drift beyond the ratio's range counts as its limit, so the fill can still be steered" {
   direction = each(-1.0, 1.0)
-  var call = Call { producer_ppm: direction * 900.0, stretch: 1.005 }
-  call.matcher.expect_drift(direction * each(1500.0, 1e6, F64.max_value()))
-  expect call.matcher.ratio == if direction > 0.0 { 1.001 } else { 0.999 }
-  while call.now() < 4m { call.step() }
+  var receiver = Receiver(unmeasurable(direction * 900.0))
+  receiver.matcher.expect_drift(direction * each(1500.0, 1e6, F64.max_value()))
+  expect receiver.matcher.ratio == if direction > 0.0 { 1.001 } else { 0.999 }
+  receiver.read_until(4m)
+  receiver.expect_nothing_lost()
 
   // That's an error of 100 ppm, which takes 1 ms of fill to make up for.
-  expect call.matcher.smoothed_fill().is_near(4800.0 - direction * 48.0, 4.0)
+  expect receiver.matcher.smoothed_fill().is_near(4800.0 - direction * 48.0, 4.0)
 }

@@ -2,7 +2,7 @@
 
 import random
 import ratematch { Jitter, Matcher, Settings }
-import ./receiver { on_clock, voice }
+import ./call { on_clock, voice }
 
 // The blocks or reads from `first` up to `end`. They're counted from 0.
 data Stretch { first: Int, end: Int }

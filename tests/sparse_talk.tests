@@ -2,17 +2,20 @@
 
 import random
 import ratematch { Jitter, Matcher, Settings }
-import ./receiver { Receiver, on_clock }
+import ./call { Call, Producer, Receiver, Stretch, on_clock }
+
+fn pause_in_each(block: Int, cycle: Int, pause: Duration) -> Duration { block / cycle * pause }
 
 // It sends the first `talk` blocks of each `cycle`, and pauses before each. Returns the time of the
 // first estimate. They all have to be right.
 fn first_estimate(talk: Int, cycle: Int, pause: Duration) -> Duration? {
-  var call = Receiver {}, first: Duration? = none
-  for n in 0..30_000 {
-    if n % cycle >= talk { continue }
-    at = on_clock(n * 20ms, 100.0) + n / cycle * pause
-    _ = call.receive(at, 960 * n)
-    ppm = call.matcher.drift_ppm() else continue
+  silences = [Stretch { first: talk, end: cycle, cycle }]
+  call = Call { producer: Producer { silences, delay: pause_in_each(_, cycle, pause) } }
+  var receiver = Receiver(call), first: Duration? = none
+  for _ in 0..call.blocks() {
+    at = receiver.next_write
+    if receiver.write() is none { continue }
+    ppm = receiver.matcher.drift_ppm() else continue
     expect ppm.is_near(100.0, 5.0)
     first = first else at
   }

@@ -1,7 +1,7 @@
 // One block has a position that's nothing to do with the others'.
 
 import ratematch { Matcher, Placement, Settings }
-import ./receiver { Receiver, on_clock }
+import ./call { Call, Receiver }
 
 fn after_a_stray() -> Matcher {
   var matcher = Matcher(Settings { rate: 1000.0, target: 8, capacity: 16 })
@@ -31,16 +31,22 @@ test "a new item clears the count of those that were far behind" {
 
 test "a stray costs a call ten blocks, whether or not it's within the longest gap" {
   stray = each(1_000_000_000, 17_280_000)
-  var call = Receiver {}
-  for n in 0..30_000 {
-    if n == 3001 { _ = call.receive(60s, stray) }
-    at = on_clock(n * 20ms, 100.0)
-    expect call.receive(at, 960 * n).skipped == if 3001 <= n <= 3010 { 960 } else { 0 }
-    if at >= 10s { expect call.matcher.drift_ppm() is not none }
-    if call.matcher.drift_ppm() is some(ppm) { expect ppm.is_near(100.0, 1.0) }
-    if at >= 4m { expect call.matcher.smoothed_fill().is_near(4800.0, 24.0) }
+  var receiver = Receiver(Call {})
+  for n in 0..receiver.call.blocks() {
+    if n == 3001 {
+      receiver.read_until(60s)
+      _ = receiver.matcher.write_numbered(60s, 960, stray)
+    }
+
+    at = receiver.next_write
+    expect receiver.write()?.skipped == if 3001 <= n <= 3010 { 960 } else { 0 }
+    if at >= 10s { expect receiver.matcher.drift_ppm() is not none }
+    if receiver.matcher.drift_ppm() is some(ppm) { expect ppm.is_near(100.0, 1.0) }
+    if at >= 4m {
+      expect receiver.matcher.smoothed_fill().is_near(4800.0, 24.0)
+    }
   }
 
-  expect call.matcher.ledger.skipped == 9600 and call.matcher.ledger.refused == 0
-  expect call.matcher.underruns <= 1
+  expect receiver.matcher.ledger.skipped == 9600 and receiver.matcher.ledger.refused == 0
+  expect receiver.matcher.underruns <= 1
 }
