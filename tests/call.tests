@@ -56,6 +56,10 @@ pub fn Call.blocks(self) -> Int { @length.ms() / 20 }
 
 pub fn Call.reads(self) -> Int { @length.ms() / 10 }
 
+pub fn Call.with_every_block(self) -> Call {
+  Call { ..self, producer: Producer { ..@producer, silences: [] } }
+}
+
 // Makes a call's reports in the order of their times, with a write first in a tie.
 pub data Receiver {
   call: Call,
@@ -71,6 +75,7 @@ pub data Receiver {
 pub fn Receiver.new(call: Call) -> Receiver {
   var receiver = Receiver { call, matcher: Matcher(call.settings), rng: random.new(call.seed) }
   if call.expected_ppm is some(ppm) { receiver.matcher.expect_drift(ppm) }
+  receiver.next_write = call.producer.delay(0)
   receiver.time_next_read()
   receiver
 }
@@ -104,6 +109,9 @@ pub fn Receiver.write_until_read(edit self) {
 pub fn Receiver.read_until(edit self, time: Duration) {
   while @now() < time { @read() }
 }
+
+// How many items have ever left the buffer.
+pub fn Receiver.items_gone(self) -> Int { @matcher.ledger.written - @matcher.ledger.buffered }
 
 pub fn Receiver.expect_nothing_lost(self) {
   expect @matcher.ledger.refused == 0 and @matcher.ledger.skipped == 0 and @matcher.underruns == 0
@@ -144,6 +152,9 @@ fn Receiver.time_next_read(edit self) {
 fn Receiver.timestamp(self, at: Duration) -> Duration { at - at % @call.resolution }
 
 fn on_time(_: Int) -> Duration { 0s }
+
+// A `delay` for a test whose bounds were set for one sample of lateness.
+pub fn listed(n: Int, delays: List<Duration>) -> Duration { delays[n] }
 
 fn up_to(edit rng: random.Rng, most: Duration) -> Duration { most * rng.below(1001) / 1000 }
 

@@ -2,34 +2,19 @@
 
 import random
 import ratematch { Matcher, Settings }
-
-const voice = Settings { rate: 48_000.0, target: 4800, capacity: 9600, longest_gap: 96_000 }
+import ./call { Call, Consumer, Producer, Receiver, Stretch, listed, voice }
 
 type Missing = nothing | lost | silence
 
-fn Missing.has(self, block: Int) -> Bool {
-  match self {
-    :nothing => false
-    :lost => block % 10 == 7
-    :silence => block % 200 >= 125
+// It loses one block in ten, or is silent for the last 1.5 s of every 4 s.
+fn call_with(missing: Missing, cover: Size = 482, length: Duration = 10m) -> Call {
+  silences: List<Stretch> = match missing {
+    :nothing => []
+    :lost => [Stretch { first: 7, end: 8, cycle: 10 }]
+    :silence => [Stretch { first: 125, end: 200, cycle: 200 }]
   }
-}
 
-// A producer of 20 ms blocks, and a consumer that covers and then reads every 10 ms.
-data Call {
-  missing: Missing,
-  cover: Size,
-  settings: Settings = voice,
-  ppm: F64 = 100.0,
-  blocks: Int = 30_000,
-  // Each block is late by up to this.
-  lateness: Duration = 0s,
-  // A block that follows a missing one is this much later, as when a radio has to wake.
-  waking: Duration = 0s,
-  // Each block starts with this many items that the one before it had too.
-  overlap: Size = 0,
-  // Reads are of whole items, and any of them may slip.
-  is_scheduled: Bool = false,
+  Call { producer: Producer { silences }, consumer: Consumer { cover }, length }
 }
 
 // The readings after a write.
@@ -43,50 +28,32 @@ data Sample {
   smoothed_fill: F64,
 }
 
-// Returns a sample for each block that came. No item may be lost on the way.
-fn Call.run(self) -> Map<Int, Sample> {
-  var matcher = Matcher(@settings), samples = Map<Int, Sample>(), next_read = 5ms
-  var rng = random.new(1), at = 0s
-  for block in 0..@blocks {
-    waking = if @missing.has(block - 1) { @waking } else { 0s }
-    at = max(at, @due(block) + waking + @lateness * rng.below(1000) / 1000)
-    while next_read < at {
-      _ = matcher.cover_to(@cover)
-      if @is_scheduled {
-        _ = matcher.schedule(next_read, 480, (_, _) => true)
-      } else {
-        _ = matcher.convert(next_read, 480, lookahead: 1)
-      }
-
-      next_read += 10ms
-    }
-
-    if @missing.has(block) { continue }
-    overlap = if block == 0 { 0 } else { @overlap }
-    _ = matcher.write_numbered(at, 960 + overlap, position: 960 * block - overlap)
-    samples[block] = Sample {
+// Returns a sample for each block that came. No item may be lost on the way. Each block but the
+// first starts with `overlap` items that the one before it had too.
+fn samples(call: Call, overlap: Size = 0) -> Map<Int, Sample> {
+  var receiver = Receiver(call), found = Map<Int, Sample>()
+  for block in 0..call.blocks() {
+    at = receiver.next_write
+    if receiver.write(if block == 0 { 0 } else { overlap }) is none { continue }
+    matcher = receiver.matcher
+    found[block] = Sample {
       at,
       buffered: matcher.ledger.buffered,
-      delay: 960 * (block + 1) - (matcher.ledger.written - matcher.ledger.buffered),
+      delay: 960 * (block + 1) - receiver.items_gone(),
       trim_ppm: (F64(matcher.ratio) - 1.0) * 1e6,
       drift_ppm: matcher.drift_ppm(),
       smoothed_fill: matcher.smoothed_fill(),
     }
   }
 
-  expect matcher.ledger.refused == 0 and matcher.ledger.skipped == 0 and matcher.underruns == 0
-  samples
-}
-
-fn Call.due(self, block: Int) -> Duration {
-  micros = F64(block) * 20_000.0 / (1.0 + @ppm / 1e6)
-  (micros.round().to_int() else panic("it's small")) * 1us
+  receiver.expect_nothing_lost()
+  found
 }
 
 test "neither loss nor silence shifts the delay, the ratio or the drift" {
-  call = Call { missing: each(:lost, :silence), cover: each(482, 4800) }
-  whole = Call { ..call, missing: :nothing, cover: 0 }.run()
-  for block, sample in call.run() {
+  call = call_with(each(:lost, :silence), cover: each(482, 4800))
+  whole = samples(call_with(:nothing, cover: 0))
+  for block, sample in samples(call) {
     expect sample.at < 10s or sample.drift_ppm is not none
     if sample.drift_ppm is some(ppm) { expect ppm.is_near(100.0, 1.0) }
     if sample.at < 2m { continue }
@@ -96,28 +63,36 @@ test "neither loss nor silence shifts the delay, the ratio or the drift" {
 }
 
 test "how far the consumer covers makes no difference to the steering" {
-  call = Call { missing: each(:nothing, :lost, :silence), cover: 482, blocks: 3000 }
-  least = call.run()
-  for block, sample in Call { ..call, cover: each(5000, 9600) }.run() {
+  missing = each(Missing.all)
+  least = samples(call_with(missing, cover: 482, length: 1m))
+  for block, sample in samples(call_with(missing, cover: each(5000, 9600), length: 1m)) {
     expect sample.trim_ppm.is_near(least[block].trim_ppm, 0.001)
     expect sample.smoothed_fill.is_near(least[block].smoothed_fill, 0.001)
   }
 }
 
 test "drops and repeats keep the delay too, however far the consumer covers" {
-  (missing, cover) = (each(Missing.all), each(482, 9600))
-  call = Call { missing, cover, ppm: each(-300.0, 300.0), blocks: 9000, is_scheduled: true }
-  whole = Call { ..call, missing: :nothing, cover: 0 }.run()
-  for block, sample in call.run() {
+  var call = call_with(each(Missing.all), cover: each(482, 9600), length: 3m)
+  call.producer.ppm = each(-300.0, 300.0)
+  call.consumer.is_scheduled = true
+  whole =
+    samples(Call { ..call.with_every_block(), consumer: Consumer { ..call.consumer, cover: 0 } })
+  for block, sample in samples(call) {
     if sample.at >= 2m { expect (sample.delay - whole[block].delay).abs() <= 48 }
   }
 }
 
+// The block that ends each silence is late, as when a radio has to wake.
+fn waking(block: Int) -> Duration {
+  if block > 0 and block % 200 == 0 { 15ms } else { 0s }
+}
+
 test "the block after a silence doesn't shift the delay by being late or long" {
-  base = Call { missing: :silence, cover: 482, blocks: 9000 }
-  call = each(Call { ..base, waking: 15ms }, Call { ..base, overlap: 960 })
-  whole = Call { ..call, missing: :nothing }.run()
-  for block, sample in call.run() {
+  (is_late, overlap) = each((true, 0), (false, 960))
+  var call = call_with(:silence, length: 3m)
+  whole = samples(call.with_every_block(), overlap)
+  if is_late { call.producer.delay = waking }
+  for block, sample in samples(call, overlap) {
     // The late block itself finds fewer items buffered.
     if sample.at < 2m or block % 200 == 0 { continue }
     expect (sample.buffered - whole[block].buffered).abs() <= 24
@@ -129,29 +104,33 @@ test "the block after a silence doesn't shift the delay by being late or long" {
 // steered through a silence, by the few blocks before it, so that adds a little more than loss
 // does.
 test "among late reports, missing items don't shift the delay or add much wobble" {
-  call = Call { missing: each(:lost, :silence), cover: 482, blocks: 15_000, lateness: 8ms }
-  whole = Call { ..call, missing: :nothing }.run()
-  for block, sample in call.run() {
+  missing = each(Missing.lost, :silence)
+  var call = call_with(missing, length: 5m), rng = random.new(1)
+  call.producer.delay =
+    listed(_, List.filled_by(call.blocks() + 1, _ => 8ms * rng.below(1000) / 1000))
+  whole = samples(call.with_every_block())
+  for block, sample in samples(call) {
     if sample.at < 2m { continue }
     expect (sample.buffered - whole[block].buffered).abs() <= 24
-    expect 0.0 <= sample.trim_ppm <= if call.missing is :silence { 210.0 } else { 200.0 }
+    expect 0.0 <= sample.trim_ppm <= if missing is :silence { 210.0 } else { 200.0 }
   }
 }
 
 // It has run for a minute, and then covered for a second of silence. The next block is due at 61 s.
-fn matcher_in_silence(cover: Size) -> Matcher {
-  var matcher = Matcher(voice)
-  for tick in 0..6100 {
-    if tick < 6000 and tick % 2 == 0 { _ = matcher.write_numbered(tick * 10ms, 960, 480 * tick) }
-    _ = matcher.cover_to(cover)
-    _ = matcher.convert(tick * 10ms + 5ms, 480, lookahead: 1)
-  }
+// The silence lasts for 14 s more, but the longest gap is just 2 s.
+fn in_silence(cover: Size) -> Receiver {
+  var receiver = Receiver(Call {
+    settings: Settings { ..voice, longest_gap: 96_000 },
+    producer: Producer { ppm: 0.0, silences: [Stretch { first: 3000, end: 3750 }] },
+    consumer: Consumer { cover },
+  })
 
-  matcher
+  receiver.read_until(61s)
+  receiver
 }
 
 test "the goal and the smoothed fill hold through a silence, even if an old block comes again" {
-  var matcher = matcher_in_silence(each(482, 9600))
+  var matcher = in_silence(each(482, 9600)).matcher
   goal = matcher.goal
   expect matcher.write_numbered(61s, 960, position: 960 * 2999).skipped == 960
   expect matcher.goal == goal and 0.999_99 < goal < 1.000_01
@@ -159,7 +138,7 @@ test "the goal and the smoothed fill hold through a silence, even if an old bloc
 }
 
 test "in a silence, only a read that delivers stand-ins changes the goal" {
-  var matcher = matcher_in_silence(482)
+  var matcher = in_silence(482).matcher
   goal = matcher.goal
 
   // The consumer has missed five reads.
@@ -173,7 +152,7 @@ test "in a silence, only a read that delivers stand-ins changes the goal" {
 }
 
 test "a silence that ends with a jump or a new sender isn't taken for a shortage" {
-  var matcher = matcher_in_silence(4800)
+  var matcher = in_silence(4800).matcher
   match each(0, 1, 2) {
     0 => _ = matcher.write_numbered(61s, 960, position: 1 << 40)
     1 => _ = matcher.write(61s, 960)
@@ -187,12 +166,9 @@ test "a silence that ends with a jump or a new sender isn't taken for a shortage
 }
 
 test "the smoothed fill falls to what's buffered, once a silence outlasts the longest gap" {
-  var matcher = matcher_in_silence(4800)
-  for tick in 6100..7500 {
-    _ = matcher.cover_to(4800)
-    _ = matcher.convert(tick * 10ms + 5ms, 480, lookahead: 1)
-  }
-
+  var receiver = in_silence(4800)
+  receiver.read_until(75s)
+  matcher = receiver.matcher
   expect matcher.underruns == 1
   expect matcher.smoothed_fill().is_near(F64(matcher.ledger.buffered), 1.0)
 }
