@@ -56,6 +56,8 @@ pub fn Call.blocks(self) -> Int { @length.ms() / 20 }
 
 pub fn Call.reads(self) -> Int { @length.ms() / 10 }
 
+pub fn Call.drift_ppm(self) -> F64 { ((1e6 + @producer.ppm) / (1e6 + @consumer.ppm) - 1.0) * 1e6 }
+
 pub fn Call.with_every_block(self) -> Call {
   Call { ..self, producer: Producer { ..@producer, silences: [] } }
 }
