@@ -7,6 +7,9 @@ import ratematch { Matcher, Placement, Settings }
 
 pub const voice = Settings { rate: 48_000.0, target: 4800, capacity: 9600, longest_gap: 48_000_000 }
 
+// It has room for a source at another rate. Its consumer has to cover to 530.
+pub const wide = Settings { ..voice, max_trim: 100_000 }
+
 // The blocks or reads from `first` up to `end`, which are counted from 0. With a `cycle`, it's
 // those of each run of that many.
 pub data Stretch { first: Int, end: Int, cycle: Int? = none }
