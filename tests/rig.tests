@@ -20,7 +20,12 @@ pub data Stream {
   // Each report is late by up to this.
   lateness: Duration = 0s,
   pattern: Pattern = :scattered,
-  // When its next block is due, in seconds.
+  // Each report is made in this many calls at once.
+  pieces: Int = 1,
+  // This many of each block's last items are reported by themselves, when they're due.
+  tail: Size = 0,
+  is_tail_next: Bool = false,
+  // When its next report is due, in seconds.
   due: F64 = 0.0,
 }
 
@@ -47,6 +52,9 @@ pub data Rig {
   buffered: Int = 0,
   // With this, reads are of whole items, and one in this many is harmless. 0 means that none is.
   harmless_every: Int? = none,
+  // Each harmless place is the first of this many in a row, and this is the number of one of them.
+  harmless_in_a_row: Int = 1,
+  first_harmless: Int = 0,
   // The number in the stream of the item at the front of the buffer.
   front: Int = 0,
 }
@@ -112,16 +120,18 @@ pub fn Rig.run_with_pauses(
 }
 
 fn Rig.write(edit self) {
-  @buffered += @matcher.write(@timestamp(), @producer.block)
+  for _ in 0..@producer.pieces { @buffered += @matcher.write(@timestamp(), @producer.piece()) }
   @next_write = max(@now, @producer.tick(@matcher.settings.rate, edit @rng))
 }
 
 fn Rig.read(edit self) {
   before = @trim_ppm()
   elapsed = @timestamp() - (@matcher.last_read else @timestamp())
-  taken = if @harmless_every is some(gap) { @read_whole(gap) } else { @read_converted() }
-  @buffered -= taken
-  @front += taken
+  for _ in 0..@consumer.pieces {
+    taken = if @harmless_every is some(gap) { @read_whole(gap) } else { @read_converted() }
+    @buffered -= taken
+    @front += taken
+  }
 
   // The allowance is for the rig's own rounding.
   limit = F64(@matcher.settings.max_slew) * elapsed.float_seconds()
@@ -130,16 +140,16 @@ fn Rig.read(edit self) {
 }
 
 fn Rig.read_converted(edit self) -> Int {
-  @matcher.convert(@timestamp(), @consumer.block)?.taken else 0
+  @matcher.convert(@timestamp(), @consumer.piece())?.taken else 0
 }
 
 fn Rig.read_whole(edit self, gap: Int) -> Int {
-  front = @front
-  made = @matcher.schedule(@timestamp(), @consumer.block, (place, _) => {
-    gap > 0 and (front + place) % gap == 0
+  (front, in_a_row) = (@front - @first_harmless, @harmless_in_a_row)
+  made = @matcher.schedule(@timestamp(), @consumer.piece(), (place, _) => {
+    gap > 0 and (front + place).floor_mod(gap) < in_a_row
   }) else return 0
 
-  expect (made.drops + made.repeats).all(place => (front + place) % gap == 0)
+  expect (made.drops + made.repeats).all(place => (front + place).floor_mod(gap) < in_a_row)
   made.taken
 }
 
@@ -147,9 +157,17 @@ fn Rig.timestamp(self) -> Duration {
   Duration.from_float_seconds(@now) else panic("a test is shorter than a Duration's range")
 }
 
-// Moves on by a block, and returns when the next one will be reported.
+// How many items its next report has.
+fn Stream.count(self) -> Size {
+  if @is_tail_next { @tail } else { @block - @tail }
+}
+
+fn Stream.piece(self) -> Size { @count() / @pieces }
+
+// Moves on by a report, and returns when the next one will be made.
 fn Stream.tick(edit self, rate: F64, edit rng: random.Rng) -> F64 {
-  @due += F64(@block) / (rate * (1.0 + @ppm / 1e6))
+  @is_tail_next = @tail > 0 and not @is_tail_next
+  @due += F64(@count()) / (rate * (1.0 + @ppm / 1e6))
   share = match @pattern {
     :scattered => rng.float()
     :all_or_nothing(chance) => if rng.chance(chance) { 1.0 } else { 0.0 }
