@@ -1,4 +1,5 @@
-// README.md's rule about pauses, on settings, clocks and pauses that are drawn at random.
+// README.md's rule about pauses, across settings, clocks, stalls and late reports. The tests that
+// take a seed draw those at random. Most are chosen samples, which say nothing of other mixes.
 
 import random
 import ratematch { Jitter, Settings, Trim }

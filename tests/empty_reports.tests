@@ -2,6 +2,7 @@
 
 import random
 import ratematch { Matcher, OutOfOrder, Settings }
+import ./twitchy { twitchy }
 
 // What a user can read from a matcher.
 fn expect_same_readings(a: Matcher, b: Matcher) {
@@ -56,16 +57,6 @@ fn report_nothing(edit matcher: Matcher, kind: Kind, at: Duration) {
       expect made is none or (made?.drops == [] and made?.repeats == [])
     }
   }
-}
-
-// The ratio swings widely and fast, so that a short run has many slips, underruns and overflows.
-const twitchy = Settings {
-  rate: 1000.0,
-  target: 12,
-  capacity: 24,
-  max_trim: 500_000,
-  max_slew: 100_000_000,
-  response_time: 10ms,
 }
 
 test "reports of 0 items make no difference, wherever they come among other calls" (seed: u16) {

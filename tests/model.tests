@@ -2,16 +2,7 @@
 
 import random
 import ratematch { Jitter, Matcher, Rate, ResponseTime, Settings, Slew, Slip, Trim }
-
-// The ratio swings widely and fast, so that a short run has many slips.
-const twitchy = Settings {
-  rate: 1000.0,
-  target: 12,
-  capacity: 24,
-  max_trim: 500_000,
-  max_slew: 100_000_000,
-  response_time: 10ms,
-}
+import ./twitchy { twitchy }
 
 fn is_marked(item: Int, slip: Slip) -> Bool {
   item % (if slip is :drop { 3 } else { 2 }) == 0

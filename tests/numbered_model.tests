@@ -2,16 +2,7 @@
 
 import random
 import ratematch { Matcher, Placement, Settings }
-
-// The ratio swings widely and fast, so that a short run has many slips, underruns and overflows.
-const twitchy = Settings {
-  rate: 1000.0,
-  target: 12,
-  capacity: 24,
-  max_trim: 500_000,
-  max_slew: 100_000_000,
-  response_time: 10ms,
-}
+import ./twitchy { twitchy }
 
 // A run is the items between two breaks.
 data Label { run: Int, position: Int }
@@ -165,7 +156,10 @@ test "any mix of calls gets the model's answers and totals" (seed: u16) {
   }
 }
 
-test "the drift is that of plain writes of what each block advances by" (seed: u8) {
+// A long silence may count as a pause instead, which sparse_talk.tests covers.
+test "among short gaps, the drift is that of plain writes of what each block advances by" (
+  seed: u8,
+) {
   var rng = random.new(seed), model = Model { longest_gap: 20 }, estimates = 0
   settings = Settings { ..twitchy, max_trim: 1000, response_time: 1s, longest_gap: 20 }
   var numbered = Matcher(settings), plain = Matcher(settings)
