@@ -2,7 +2,8 @@
 // draws them at random.
 
 import ./allowances {
-  coarse_clock_shift, expect_slight, lateness_ratio_error, lateness_shift, slight_shift,
+  coarse_clock_shift, expect_slight, lateness_ratio_error, lateness_shift, ripple_shift,
+  slight_shift,
 }
 import ./call { Call, Consumer, Producer, Stretch, listed, wide }
 import ./comparison { Pair, compare }
@@ -31,6 +32,10 @@ fn on_coarse_clock(take call: Call, producer_ppm: F64, consumer_ppm: F64) -> Cal
   call.producer.ppm = producer_ppm
   call.consumer.ppm = consumer_ppm
   call
+}
+
+fn pause_at_one_minute(block: Int) -> Duration {
+  if block >= 3000 { 95ms } else { 0s }
 }
 
 test "nine minutes of silence after a hello don't shift the delay, for either kind of read" {
@@ -164,4 +169,28 @@ test "an early mute doesn't shift the delay of a source at another rate, if that
   var call = Call { ..early_mute(ppm), settings: wide, consumer: Consumer { cover: 530 } }
   call.producer.ppm = ppm
   expect compare(call).shift() <= slight_shift
+}
+
+// Even the slower producer has 30 s of blocks.
+test "short, frequent silences don't shift the delay at a large drift, in either clock" {
+  (producer_ppm, consumer_ppm, expected_ppm) =
+    each((-81_250.0, 0.0, -81_250.0), (0.0, -50_000.0, 52_631.579))
+  call = Call {
+    settings: wide,
+    producer: Producer { ppm: producer_ppm, silences: [Stretch { first: 16, end: 20, cycle: 20 }] },
+    consumer: Consumer { ppm: consumer_ppm, cover: 530 },
+    length: 33s,
+    expected_ppm,
+  }
+
+  expect compare(call).shift() <= ripple_shift
+}
+
+test "a producer's pause just before a mute is one underrun, and doesn't shift the delay" {
+  var call = Call { ..mute(3008, 9000), length: 4m }
+  call.producer.delay = pause_at_one_minute
+  var pair = Pair(call)
+  pair.read_until(call.length)
+  expect pair.quiet.matcher.underruns == 1 and pair.quiet.matcher.ledger.refused == 0
+  expect pair.comparison.shift() <= ripple_shift
 }

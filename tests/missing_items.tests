@@ -116,6 +116,17 @@ test "among late reports, missing items don't shift the delay or add much wobble
   }
 }
 
+test "talk that's shorter than the target stays in the buffer while reads are waiting" {
+  producer = Producer { silences: [Stretch { first: 4, end: Int.max_value() }] }
+  var receiver = Receiver(Call { producer })
+  while receiver.now() < 1m {
+    receiver.read()
+    expect receiver.matcher.is_filling and receiver.items_gone() == 0
+  }
+
+  expect receiver.matcher.underruns == 0 and receiver.matcher.ledger.buffered == 3840
+}
+
 // It has run for a minute, and then covered for a second of silence. The next block is due at 61 s.
 // The silence lasts for 14 s more, but the longest gap is just 2 s.
 fn in_silence(cover: Size) -> Receiver {

@@ -2,7 +2,7 @@
 
 import random
 import ratematch { Jitter, Matcher, Settings }
-import ./call { Call, Producer, Receiver, Stretch, on_clock }
+import ./call { Call, Producer, Receiver, Stretch, on_clock, voice }
 
 fn pause_in_each(block: Int, cycle: Int, pause: Duration) -> Duration { block / cycle * pause }
 
@@ -36,6 +36,19 @@ test "a gap of over half a second is only measured across if the talk before it 
   (talk, longest_gap) = each((1, 25), (41, 40))
   expect first_estimate(talk, cycle: talk + longest_gap, pause: 0s) is not none
   expect first_estimate(talk, cycle: talk + longest_gap + 1, pause: 0s) is none
+}
+
+// Each gap is 580 ms.
+test "a gap that's under twice the jitter is measured across, however short the talk" {
+  producer = Producer { silences: [Stretch { first: 1, end: 30, cycle: 30 }] }
+  var tolerant = Receiver(Call { producer, settings: Settings { ..voice, jitter: 300ms } })
+  while tolerant.matcher.drift_ppm() is none and tolerant.now() < 10s { tolerant.read() }
+  expect tolerant.matcher.drift_ppm() is some(ppm) and ppm.is_near(100.0, 1.0)
+
+  // A reading never goes back to none, so there hasn't been one.
+  var strict = Receiver(Call { producer })
+  strict.read_until(2m)
+  expect strict.matcher.drift_ppm() is none
 }
 
 // An item lasts a millisecond, and timestamps are exact.

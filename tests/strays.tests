@@ -29,6 +29,20 @@ test "a new item clears the count of those that were far behind" {
   expect matcher.ledger.buffered == 6
 }
 
+// Sixteen positions lie between 83 and 100, which is just the capacity.
+test "a block only counts as far behind if more than the capacity lies between it and the newest" {
+  (second, stored, buffered, skipped) = each((82, 2, 5, 16), (83, 0, 3, 18))
+  var matcher = Matcher(Settings { rate: 1000.0, target: 8, capacity: 16 })
+  _ = matcher.write_numbered(0ms, 1, position: 100)
+  for n, (position, count) in [(second, 1), (0, 4), (4, 4), (8, 4), (12, 3)] {
+    expect matcher.write_numbered((n + 1) * 1ms, count, position) == Placement { skipped: count }
+  }
+
+  expect matcher.write_numbered(6ms, 2, position: 15).stored == stored
+  expect matcher.write_numbered(7ms, 2, position: 17).stored == 2
+  expect matcher.ledger.buffered == buffered and matcher.ledger.skipped == skipped
+}
+
 test "a stray costs a call ten blocks, whether or not it's within the longest gap" {
   stray = each(1_000_000_000, 17_280_000)
   var receiver = Receiver(Call {})
