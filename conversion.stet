@@ -37,8 +37,10 @@ internal fn plan(
   lookahead: Size,
   buffered: Size,
 ) -> (Conversion, Phase)? {
+  proved require outputs > 0
+
   (taken, next_phase) = advance(phase, ratio, outputs)
   if taken > buffered { return none }
-  if outputs > 0 and advance(phase, ratio, outputs - 1).0 + lookahead >= buffered { return none }
+  if advance(phase, ratio, outputs - 1).0 + lookahead >= buffered { return none }
   (Conversion { outputs, phase, ratio, taken }, next_phase)
 }

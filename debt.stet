@@ -40,7 +40,7 @@ pub fn Debt.pay(
   average: Average,
   is_harmless: pure fn(Size, Slip) -> Bool,
 ) -> Schedule {
-  proved require count <= buffered
+  proved require 0 < count <= buffered
 
   claim result.outputs == count and result.taken <= buffered
   claim result.taken * units_per_item + @units == old @units + count * ratio.units
@@ -61,11 +61,8 @@ pub fn Debt.pay(
 
   paid = i128(schedule.taken - count) * units_per_item
   @units = Units.of(owed - paid) else panic("a total stays under 2^63 items")
-  if count > 0 {
-    @is_front_repeated = schedule.repeats.last() == schedule.taken
-    @converted = 0
-  }
-
+  @is_front_repeated = schedule.repeats.last() == schedule.taken
+  @converted = 0
   schedule
 }
 

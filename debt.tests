@@ -18,9 +18,8 @@ test "a debt waits for a place that's harmless for its kind of slip" {
 
 test "an item isn't repeated again by the next read" {
   var debt = Debt { units: -5 * units_per_item }
-  taken =
-    [1, 0, 1, 1, 1].map(count => debt.pay(frames, 1, count, 5, averaging(5), (_, _) => true).taken)
-  expect taken == [0, 0, 1, 0, 1]
+  taken = List.filled_by(4, _ => debt.pay(frames, 1, 1, 5, averaging(5), (_, _) => true).taken)
+  expect taken == [0, 1, 0, 1]
 }
 
 test "an old debt doesn't carry the average past the target, wherever the fill is just now" {

@@ -153,6 +153,12 @@ test "an item that's in the middle of a repeat doesn't slip again, even after an
   expect matcher.schedule(0ms, 8, (_, _) => true)?.repeats.first() == 1
 }
 
+test "nor does it after a read of 0 items" {
+  var matcher = matcher_in_mid_repeat()
+  expect matcher.schedule(0ms, 0, (_, _) => true)?.taken == 0
+  expect matcher.schedule(0ms, 8, (_, _) => true)?.repeats.first() == 1
+}
+
 test "the next item can slip, once a discard or a conversion has taken one in mid-repeat" {
   var matcher = matcher_in_mid_repeat()
   if each(true, false) {
