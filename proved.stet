@@ -37,10 +37,8 @@ pub fn ratio_is_gentle(edit matcher: Matcher, start: Duration, calls: [Call]) {
 // it had begun. Before the first read, an expected drift may still say where it starts.
 pub fn ratio_ignores_silence(edit matcher: Matcher, calls: [Call]) {
   proved require is_uncovered(matcher)
-  require calls.all(call => call is not :cover_to(_))
-  require matcher.last_read is not none or calls.all(call => call is not :expect_drift(_))
-  require calls.all(call => not (call is :write(_, count) and count > 0))
-  require calls.all(call => not (call is :write_numbered(_, count, _) and count > 0))
+  require calls.all(call => not call.ends_silence() and not call.covers())
+  require calls.all(call => not call.may_start_ratio(matcher))
 
   spec low = min(old matcher.ratio, old matcher.goal)
   spec high = max(old matcher.ratio, old matcher.goal)
@@ -57,6 +55,20 @@ pub fn ratio_ignores_silence(edit matcher: Matcher, calls: [Call]) {
 
 spec fn is_uncovered(matcher: Matcher) -> Bool {
   (matcher.current_numbering()?.covered else 0) == 0
+}
+
+fn Call.ends_silence(self) -> Bool {
+  match self {
+    :write(_, count) | :write_numbered(_, count, _) => count > 0
+    else => false
+  }
+}
+
+fn Call.covers(self) -> Bool { self is :cover_to(_) }
+
+// It's an expected drift, for a matcher that no read has asked for items yet.
+fn Call.may_start_ratio(self, matcher: Matcher) -> Bool {
+  self is :expect_drift(_) and matcher.last_read is none
 }
 
 // The drift depends on the timestamps, counts and positions alone. After any calls, it's what two
