@@ -8,8 +8,10 @@
 // Late reports can hide the pauses from all of them, so the finest track has the last word. If it
 // doubts an estimate, the last one stands.
 
+import ./median { median }
 import ./settings { Settings }
-import ./track { Span, Track, median, spans_kept }
+import ./span { Span }
+import ./track { Track, spans_kept }
 
 const periods_per_response = 10.0
 

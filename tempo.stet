@@ -5,8 +5,10 @@
 // reads can put off, and that error would add up for as long as the silence lasts. These are totals
 // from one checkpoint to the next, so they're only off by how late the first and the last were.
 
+import ./median { median }
 import ./settings { Settings }
-import ./track { Span, Track, median }
+import ./span { Span }
+import ./track { Track }
 
 // In seconds. Reads that are very late need the longer period to have a punctual one in it.
 const short_period = 0.5

@@ -7,8 +7,10 @@
 // A pause makes all later checkpoints late by the same amount, so it spoils just the span between
 // two of them. The line is broken there, and the pieces share only their slope.
 
-import sorted
+import ./fit { Fit }
+import ./median { median }
 import ./settings { Settings }
+import ./span { Span }
 
 pub const spans_kept = 64
 
@@ -23,10 +25,6 @@ const share_to_agree = 1.0 / 6.0
 
 // As many spans as it takes to support a fit.
 const least_lead = 4
-
-// From one checkpoint to the next: the seconds that its items last at the claimed rate, and how
-// many more they took.
-pub data Span { nominal: F64, lag: F64 }
 
 // `items` counts from the checkpoint before it.
 pub data Checkpoint { at: Duration, items: F64, span: Span }
@@ -227,96 +225,4 @@ fn Track.has_late_checkpoint(self, settings: Settings) -> Bool {
   }
 
   false
-}
-
-// It has less lag per second, even if each lag is off by `slack` seconds.
-fn Span.is_quicker(self, other: Span, slack: F64) -> Bool {
-  (@lag + slack) / @nominal < (other.lag - slack) / other.nominal
-}
-
-// Returns the lag per second, or none if that's too much to be drift.
-pub fn Span.slope(self, settings: Settings) -> F64? {
-  if @could_be_drift(settings) { @lag / @nominal } else { none }
-}
-
-pub fn Span.excess(self, usual_slope: F64) -> F64 { @lag - usual_slope * @nominal }
-
-fn Span.is_steady(self, usual_slope: F64, settings: Settings) -> Bool {
-  @excess(usual_slope).abs() <= settings.jitter.float_seconds() and @could_be_drift(settings)
-}
-
-// This shows that the checkpoint before it was late.
-pub fn Span.is_early(self, usual_slope: F64, settings: Settings) -> Bool {
-  @excess(usual_slope) < -settings.jitter.float_seconds()
-}
-
-// A late checkpoint can be part of the way up a pause, and split it between two spans. So a span
-// has to keep much closer to the usual slope if it follows a jump, or makes one with the last span.
-fn Span.is_rest_of_jump(self, last: Span, usual_slope: F64, settings: Settings) -> Bool {
-  jitter = settings.jitter.float_seconds()
-  (before, excess) = (last.excess(usual_slope), @excess(usual_slope))
-  excess.abs() > jitter / 4.0 and (before.abs() > jitter or (before + excess).abs() > jitter)
-}
-
-// This holds off pauses even when they're in most spans, where a median would side with them.
-fn Span.could_be_drift(self, settings: Settings) -> Bool {
-  elapsed = @nominal + @lag
-  most_drift = F64(settings.max_trim) / 1e6 * elapsed
-  elapsed > 0.0 and @lag.abs() <= most_drift + settings.jitter.float_seconds()
-}
-
-// Welford's running sums, of nominal time against itself (spread) and against lag (covariance).
-pub data Fit {
-  spread: F64 = 0.0,
-  covariance: F64 = 0.0,
-  spans: F64 = 0.0,
-  points_in_run: F64 = 1.0,
-  // How far the run's last checkpoint is from the mean of its checkpoints.
-  past_mean: Span = Span { nominal: 0.0, lag: 0.0 },
-}
-
-// Returns whether there's as much support for the slope as five checkpoints in a row give it, when
-// they're `period` seconds apart. One long span can cover that time, but nothing would check it.
-pub fn Fit.is_supported(self, period: F64) -> Bool {
-  @spans >= 4.0 and @spread >= 10.0 * period * period
-}
-
-// Returns the lag per second, or none if that's too much to be drift. Each span was allowed the
-// jitter, which adds up to too much if there are several in a second.
-pub fn Fit.slope(self, settings: Settings) -> F64? {
-  if @spread == 0.0 { return none }
-  Span { nominal: 1.0, lag: @covariance / @spread }.slope(settings)
-}
-
-fn Fit.extend(edit self, span: Span) {
-  nominal = @past_mean.nominal + span.nominal
-  lag = @past_mean.lag + span.lag
-  weight = @points_in_run / (@points_in_run + 1.0)
-  @spread += weight * nominal * nominal
-  @covariance += weight * nominal * lag
-  @past_mean = Span { nominal: weight * nominal, lag: weight * lag }
-  @spans += 1.0
-  @points_in_run += 1.0
-}
-
-fn Fit.break_run(edit self) {
-  self = Fit { spread: @spread, covariance: @covariance, spans: @spans }
-}
-
-// The median of the slopes, or of any other measure of lag, leaving out those that are none.
-pub fn median<T: Copy>(items: [T], slope_of: fn(Int, T) -> F64?) -> F64? {
-  require items.size <= spans_kept
-
-  var slopes = [0.0; spans_kept], count = 0
-  for i, item in items {
-    slopes[count] = slope_of(i, item) else continue
-    count += 1
-  }
-
-  if count == 0 { return none }
-
-  // Pauses only add lag, so the lower of two middle values is the safer one.
-  middle = (count - 1) / 2
-  sorted.select_nth(edit slopes[..count], middle, (a, b) => a < b)
-  slopes[middle]
 }
