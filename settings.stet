@@ -42,6 +42,13 @@ pub data Settings {
 // How many seconds the target lasts. No block should be longer.
 internal fn Settings.target_seconds(self) -> F64 { F64(@target) / @rate }
 
+// Spans between punctual reports keep this close to their slope. One that strays further may have a
+// late report at one end, or be part of a pause or a stall, even if it's within the jitter.
+internal fn Settings.close_seconds(self) -> F64 { @jitter.float_seconds() / 4.0 }
+
+// Less than this is only rounding, or a clock that wanders.
+internal fn Settings.slack_seconds(self) -> F64 { @jitter.float_seconds() / 64.0 }
+
 internal fn Settings.gap_limit(self) -> Size { @longest_gap else @capacity }
 
 internal fn Settings.response_seconds(self) -> F64 {

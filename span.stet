@@ -32,7 +32,8 @@ pub fn Span.is_early(self, usual_slope: F64, settings: Settings) -> Bool {
 pub fn Span.is_rest_of_jump(self, last: Span, usual_slope: F64, settings: Settings) -> Bool {
   jitter = settings.jitter.float_seconds()
   (before, excess) = (last.excess(usual_slope), @excess(usual_slope))
-  excess.abs() > jitter / 4.0 and (before.abs() > jitter or (before + excess).abs() > jitter)
+  excess.abs() > settings.close_seconds()
+    and (before.abs() > jitter or (before + excess).abs() > jitter)
 }
 
 // This holds off pauses even when they're in most spans, where a median would side with them.

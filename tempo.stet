@@ -21,9 +21,6 @@ const seconds_unseen = 3.0 * short_period
 // Late reads hardly ever make a span stray this many times as far as most do.
 const most_noise = 8.0
 
-// Less than this share of the jitter is only rounding, or a clock that wanders.
-const share_for_slack = 1.0 / 64.0
-
 // A slowness is the seconds that a second's worth of items take. Wherever one is called `measured`,
 // it's from the consumer's Pace.
 pub type Tempo {
@@ -61,12 +58,11 @@ pub fn Tempo.record(edit self, settings: Settings, measured: F64?, at: Duration,
   latest = @track.spans().last() else return
   @usual_slope = @track.rough_slope(settings, short_period, at)
   slope = measured.map(slowness => slowness - 1.0) else @usual_slope
-  (jitter, noise) = (settings.jitter.float_seconds(), @noise(settings))
-  slack = share_for_slack * jitter
+  (noise, slack) = (@noise(settings), settings.slack_seconds())
 
   // The jitter draws the line for a pause, unless reads are too late to be measured by it.
   is_trusted = measured is not none and not @track.doubts(settings, slope)
-  most = jitter + slack + if is_trusted { 0.0 } else { most_noise * noise }
+  most = settings.jitter.float_seconds() + slack + if is_trusted { 0.0 } else { most_noise * noise }
   is_jump = latest.excess(slope).abs() > most
   if not is_jump and @pending is some(span) and span.excess(slope) <= most {
     @nominal += span.nominal
@@ -76,7 +72,9 @@ pub fn Tempo.record(edit self, settings: Settings, measured: F64?, at: Duration,
 
   @pending = if is_jump or @was_jump { none } else { latest }
   @was_jump = is_jump
-  if noise > jitter / 4.0 and @track.spans().size >= spans_to_judge_period { @period = long_period }
+  if noise > settings.close_seconds() and @track.spans().size >= spans_to_judge_period {
+    @period = long_period
+  }
 }
 
 // How many seconds a span typically strays by, among those that can't be pauses.

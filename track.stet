@@ -157,10 +157,8 @@ pub fn Track.rough_fit(self, settings: Settings, usual_slope: F64) -> Fit {
 // This is none if the period is too short to have a punctual report. That shows as lag that's often
 // made up again, which a pause never is. Frequent stalls do too, but the spans between them agree.
 pub fn Track.noise(self, settings: Settings, usual_slope: F64) -> Noise? {
-  jitter = settings.jitter.float_seconds()
-
   // A few spans can agree by chance, so this starts with one that strays by half of the jitter.
-  var squares = jitter * jitter / 4.0, steady = 0.0
+  var squares = (settings.jitter.float_seconds() / 2.0).powi(2), steady = 0.0
   var recoveries = 0.0, was_early = false
   for i, span in @spans() {
     if @is_calm(i, usual_slope, settings) {
@@ -176,8 +174,8 @@ pub fn Track.noise(self, settings: Settings, usual_slope: F64) -> Noise? {
 
   seconds = (squares / (steady + 1.0)).sqrt()
   is_often_late = steady < steady_spans_per_recovery * recoveries
-  is_clear =
-    seconds <= jitter / 4.0 or (recoveries == 0.0 and @span_count >= spans_to_show_lateness)
+  is_clear = seconds <= settings.close_seconds()
+    or (recoveries == 0.0 and @span_count >= spans_to_show_lateness)
   if is_often_late and not is_clear { return none }
   Noise { seconds, is_often_late, is_clear }
 }
@@ -188,7 +186,7 @@ fn Track.is_calm(self, i: Size, usual_slope: F64, settings: Settings) -> Bool {
 
   ends_stall = i > 0
     and @kept[i - 1].is_early(usual_slope, settings)
-    and @kept[i].excess(usual_slope) < -settings.jitter.float_seconds() / 4.0
+    and @kept[i].excess(usual_slope) < -settings.close_seconds()
   @kept[i].is_steady(usual_slope, settings) and not ends_stall
 }
 
@@ -216,8 +214,8 @@ pub fn Track.doubts(self, settings: Settings, slope: F64) -> Bool {
 // The span that makes up for a late checkpoint is quicker than those on both sides of it. Neither a
 // pause nor a change of rate does that.
 fn Track.has_late_checkpoint(self, settings: Settings) -> Bool {
-  // This allows for a clock that wanders, and for rounding to microseconds.
-  slack = max(settings.jitter.float_seconds() / 64.0, 1e-6)
+  // However small the jitter, timestamps are rounded to microseconds.
+  slack = max(settings.slack_seconds(), 1e-6)
   spans = @spans()
   for i in 2..spans.size {
     middle = spans[i - 1]
