@@ -23,6 +23,9 @@ const finest_period = 0.5
 // or three seconds apart, whatever the blocks, but not from the scraps in a constant stutter.
 const least_support = 0.7
 
+// An estimate's margin is this many standard errors.
+const errors_in_margin = 3.0
+
 // The last of these covers an hour, which is enough to judge any longer period by.
 const finer_tracks = 8
 
@@ -36,6 +39,13 @@ data Estimate {
   margin: F64,
   // Without support, it can overrule a coarser track, but isn't good enough to report.
   is_supported: Bool,
+}
+
+// What one of them makes of it.
+data Finding {
+  estimate: Estimate,
+  // It's none for the scraps between stalls. They can show that there are pauses, but that's all.
+  weight: F64?,
 }
 
 pub type Pace {
@@ -62,7 +72,7 @@ pub fn Pace.record(edit self, settings: Settings, at: Duration, count: Int, miss
 
   if count == 0 { return }
   items = @count_block(settings, F64(count), F64(missing))
-  period = settings.response_seconds() / periods_per_response
+  period = main_period(settings)
   @record_finer(settings, period, at, items)
   if @main.record(settings, period, at, items) is none { return }
 
@@ -75,17 +85,15 @@ pub fn Pace.record(edit self, settings: Settings, at: Duration, count: Int, miss
 
   // The first one may stand for good, and most of its spans were judged by tracks that knew little.
   if @slowness is none and newest is some(finer) and finer.rules_out(slope) { return }
-  finest = if period > finest_period { @finer[0] } else { @main }
-  if finest.doubts(settings, slope) { return }
+  if @finest(period).doubts(settings, slope) { return }
   @slowness = 1.0 + slope
 }
 
 // Its slowness, or a rough one until that's known. `now` is the time of its latest report.
 pub fn Pace.rough_slowness(self, settings: Settings, now: Duration) -> F64 {
   if @slowness is some(measured) { return measured }
-  period = settings.response_seconds() / periods_per_response
-  finest = if period > finest_period { @finer[0] } else { @main }
-  1.0 + finest.rough_slope(settings, min(period, finest_period), now)
+  period = main_period(settings)
+  1.0 + @finest(period).rough_slope(settings, min(period, finest_period), now)
 }
 
 // `record` on a copy, since a claim can't make a call that edits.
@@ -93,6 +101,13 @@ pub fn Pace.after(self, settings: Settings, at: Duration, count: Int, missing: I
   var pace = self
   pace.record(settings, at, count, missing)
   pace
+}
+
+fn main_period(settings: Settings) -> F64 { settings.response_seconds() / periods_per_response }
+
+// With a short enough main `period`, the finer tracks aren't used.
+fn Pace.finest(self, period: F64) -> read Track {
+  if period > finest_period { @finer[0] } else { @main }
 }
 
 // How many items a block counts for. Over a long silence, a pause is no more lag than drift would
@@ -110,10 +125,10 @@ fn Pace.count_block(edit self, settings: Settings, items: F64, missing: F64) -> 
 }
 
 // Each track's checkpoints are the next one's reports, so most calls only touch the first.
-fn Pace.record_finer(edit self, settings: Settings, main_period: F64, at: Duration, items: F64) {
+fn Pace.record_finer(edit self, settings: Settings, longest_period: F64, at: Duration, items: F64) {
   var period = finest_period, report = (at, items)
   for edit track in @finer {
-    if period >= main_period { return }
+    if period >= longest_period { return }
     checkpoint = track.record(settings, period, report.0, report.1) else return
     report = (checkpoint.at, checkpoint.items)
     period *= 2.0
@@ -122,44 +137,58 @@ fn Pace.record_finer(edit self, settings: Settings, main_period: F64, at: Durati
 
 // Works up from the finest track, and returns the best estimate that any of them has.
 fn Pace.finer_estimate(self, settings: Settings) -> Estimate? {
-  var best: Estimate? = none, best_weight = 0.0, period = finest_period / 2.0
+  var best: Finding? = none, period = finest_period
   for track in @finer {
+    if track.spans().is_empty() { break }
+    if examine(track, settings, period, best?.estimate) is some(found) {
+      best = found.or_finer(best)
+    }
+
     period *= 2.0
-    spans = track.spans()
-    if spans.is_empty() { break }
-    median_slope = median(in_pairs(spans), (_, span) => span.slope(settings))
-    usual = without_pauses(median_slope, best) else continue
-    noise = track.noise(settings, usual) else continue
-    var fit = track.fit(settings, period, usual, is_wary: true)
-    is_supported = fit.is_supported(max(period, least_support))
-
-    // Runs that are too short to measure can still show that there are pauses between them.
-    if best is none and not is_supported and noise.is_clear {
-      fit = track.rough_fit(settings, usual)
-    }
-
-    slope = fit.slope(settings) else continue
-    margin = 3.0 * noise.seconds / fit.spread.sqrt()
-
-    // The scraps between stalls can show that there are pauses, but they carry no weight.
-    if noise.is_often_late {
-      if best is none { best = Estimate { slope, margin, is_supported: false } }
-      continue
-    }
-
-    // They only give way to an estimate that agrees with them, and can be reported or is as sure.
-    if best is some(scraps) and best_weight == 0.0 {
-      if scraps.rules_out(slope) or (not is_supported and margin > scraps.margin) { continue }
-    }
-
-    // A longer period has more punctual checkpoints, but keeps fewer of them between two pauses.
-    weight = fit.spread * period
-    if weight <= best_weight { continue }
-    best_weight = weight
-    best = Estimate { slope, margin, is_supported: is_supported or (best?.is_supported else false) }
   }
 
-  best
+  best?.estimate
+}
+
+// `finer` is the best estimate of the tracks before this one. It returns none if the track has no
+// spans that could be drift, or its checkpoints are too often late, or it has no run to fit.
+fn examine(track: Track, settings: Settings, period: F64, finer: Estimate?) -> Finding? {
+  median_slope = median(in_pairs(track.spans()), (_, span) => span.slope(settings))
+  usual = try without_pauses(median_slope, finer)
+  noise = try track.noise(settings, usual)
+  var fit = track.fit(settings, period, usual, is_wary: true)
+  is_supported = fit.is_supported(max(period, least_support))
+
+  // Runs that are too short to measure can still show that there are pauses between them.
+  if finer is none and not is_supported and noise.is_clear {
+    fit = track.rough_fit(settings, usual)
+  }
+
+  slope = try fit.slope(settings)
+  margin = errors_in_margin * noise.seconds / fit.spread.sqrt()
+  if noise.is_often_late {
+    return Finding { estimate: Estimate { slope, margin, is_supported: false }, weight: none }
+  }
+
+  // A longer period has more punctual checkpoints, but keeps fewer of them between two pauses.
+  Finding { estimate: Estimate { slope, margin, is_supported }, weight: fit.spread * period }
+}
+
+// The better of this and a finer track's finding. Either one's support will do.
+fn Finding.or_finer(self, best: Finding?) -> Finding {
+  finer = best else return self
+  if not @beats(finer) { return finer }
+  is_supported = @estimate.is_supported or finer.estimate.is_supported
+  Finding { ..self, estimate: Estimate { ..@estimate, is_supported } }
+}
+
+fn Finding.beats(self, finer: Finding) -> Bool {
+  weight = @weight else return false
+  if finer.weight is some(finer_weight) { return weight > finer_weight }
+
+  // Scraps only give way to an estimate that agrees with them, and can be reported or is as sure.
+  not finer.estimate.rules_out(@estimate.slope)
+    and (@estimate.is_supported or @estimate.margin <= finer.estimate.margin)
 }
 
 fn Pace.main_slope(self, settings: Settings, period: F64) -> F64? {
