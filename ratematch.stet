@@ -8,6 +8,7 @@ pub module
 
 must only panic explicitly
 
+import ./clocks { Clocks, Occasion }
 import ./conversion
 import ./debt { Average, Debt }
 import ./exact { units_per_item }
@@ -77,10 +78,7 @@ pub type Matcher {
   timetable: Timetable = Timetable(),
   // The consumer's, in the latest silence.
   tempo: Tempo = Tempo(1.0),
-  producer: Pace = Pace(),
-  consumer: Pace = Pace(),
-  // The user's word for the drift, as a fraction. It's only used while there's no estimate.
-  expected_drift: F64 = 0.0,
+  clocks: Clocks = Clocks {},
 }
   claim @ledger.capacity == @settings.capacity
   claim steering.is_in_range(@ratio, @settings) and steering.is_in_range(@goal, @settings)
@@ -122,17 +120,21 @@ pub type Matcher {
   }
 
   // The expected drift lasts until another is given.
-  claim every pub method except [expect_drift] { identical(@expected_drift, old @expected_drift) }
+  claim every pub method except [expect_drift] {
+    identical(@clocks.expected_drift, old @clocks.expected_drift)
+  }
 
   // There's no estimate before the first read.
-  claim @last_read is not none or @consumer.slowness is none
+  claim @last_read is not none or @clocks.consumer.slowness is none
 
   // A stream's measurement changes only when that stream reports.
   claim every pub method except [write, write_numbered] {
-    identical(@producer, old @producer) and @last_write == old @last_write
+    identical(@clocks.producer, old @clocks.producer) and @last_write == old @last_write
   }
 
-  claim every pub method except [convert, schedule] { identical(@consumer, old @consumer) }
+  claim every pub method except [convert, schedule] {
+    identical(@clocks.consumer, old @clocks.consumer)
+  }
 
   // Only the two kinds of read use up fractions, and only `schedule` repeats anything.
   claim every pub method except [convert] { @phase == old @phase }
@@ -156,7 +158,7 @@ pub fn Matcher.new(settings: Settings) -> Matcher {
   claim result.ledger.read == 0 and result.ledger.dropped == 0 and result.ledger.repeated == 0
   claim result.ledger.stand_ins == 0 and result.ledger.skipped == 0
   claim result.ledger.overwriting == 0 and result.numbering is none
-  claim result.expected_drift == 0.0
+  claim result.clocks.expected_drift == 0.0
 
   level = Level(time_constant: settings.smoothing_seconds())
   Matcher { settings, ledger: Ledger(settings.capacity), level }
@@ -165,7 +167,7 @@ pub fn Matcher.new(settings: Settings) -> Matcher {
 // How much faster the producer's clock is than the consumer's. It's none until both streams have
 // run for about 0.7 of the response time, and made at least seven reports. An estimate that late
 // reports leave in doubt is refused, so it may stay none, or stay as it was.
-pub fn Matcher.drift_ppm(self) -> F64? { (try @drift()) * 1e6 }
+pub fn Matcher.drift_ppm(self) -> F64? { (try @clocks.drift()) * 1e6 }
 
 // Gives the drift to steer by until there's an estimate, such as `drift_ppm` from an earlier call
 // between the same devices. It replaces any earlier value, and counts for no more than `max_trim`.
@@ -187,12 +189,12 @@ pub fn Matcher.expect_drift(edit self, ppm: F64) fails NotFinite {
   claim if old @last_read is not none { @ratio == old @ratio and @goal == old @goal }
 
   if not ppm.is_finite() { fail NotFinite { ppm } }
-  if @drift() is not none { return }
+  if @clocks.drift() is not none { return }
 
   // The ratio couldn't follow any more, and the fill could never be steered back against it.
   most = F64(@settings.max_trim)
   drift = ppm.clamp(-most, most) / 1e6
-  @expected_drift = drift
+  @clocks.expected_drift = drift
   if @last_read is none {
     @goal = steering.trimmed(@settings, drift)
     @ratio = @goal
@@ -222,7 +224,8 @@ pub fn Matcher.write(edit self, at: Duration, count: Size) -> Size fails OutOfOr
 
   // Refused items are ticks of the producer's clock too.
   claim if succeeds and count > 0 {
-    @last_write == at and identical(@producer, (old @producer).after(@settings, at, count))
+    @last_write == at
+      and identical(@clocks.producer, (old @clocks.producer).after(@settings, at, count))
   }
 
   claim if succeeds and count > 0 { @numbering is none }
@@ -233,13 +236,13 @@ pub fn Matcher.write(edit self, at: Duration, count: Size) -> Size fails OutOfOr
   if count == 0 { return 0 }
   @last_write = at
   @forget_numbering()
-  @producer.record(@settings, at, count)
+  @clocks.producer.record(@settings, at, count)
   stored = @ledger.store(count)
   @writes.record(@settings, at, stored)
   @level.record(at, @fill())
 
   // Reading real items doesn't change the goal, so it doesn't chase a buffer that a pause drains.
-  @goal = steering.goal(@settings, @assumed_drift(), @surplus())
+  @goal = steering.goal(@settings, @clocks.assumed_drift(), @surplus())
   stored
 }
 
@@ -271,7 +274,10 @@ pub fn Matcher.write_numbered(edit self, at: Duration, count: Size, position: In
   spec came = min(count, advanced)
   claim if succeeds and count > 0 {
     @last_write == at
-      and identical(@producer, (old @producer).after(@settings, at, came, advanced - came))
+      and identical(
+        @clocks.producer,
+        (old @clocks.producer).after(@settings, at, came, advanced - came),
+      )
   }
 
   claim if advanced == 0 { @goal == old @goal }
@@ -286,14 +292,15 @@ pub fn Matcher.write_numbered(edit self, at: Duration, count: Size, position: In
 
   var current = @numbering else Numbering(position)
   advance = current.advance(position, count)
-  slowness = @producer_slowness(is_after_gap: advance > count)
+  occasion: Occasion = if advance > count { :gap(@last_read) } else { :block }
+  slowness = @clocks.producer_slowness(@settings, occasion)
   if current.break_if_paused(@ledger.buffered, position, count) and not @is_filling { @underrun() }
   most_fill = if @is_filling { @settings.target } else { @settings.capacity }
   placement = current.place(edit @ledger, position, count, most_fill)
   @numbering = current
   if advance == 0 { return placement }
   new = min(count, advance)
-  @producer.record(@settings, at, new, missing: advance - new)
+  @clocks.producer.record(@settings, at, new, missing: advance - new)
 
   // Blocks from before an underrun say nothing of when items are due after it.
   if @is_filling { @timetable = Timetable() }
@@ -302,7 +309,7 @@ pub fn Matcher.write_numbered(edit self, at: Duration, count: Size, position: In
   appended = placement.stand_ins + placement.stored
   @writes.record(@settings, at, new - refused)
   @level.record_block(at, @fill(), came: new - refused, appended, covered: current.covered, due)
-  @goal = steering.goal(@settings, @assumed_drift(), @surplus())
+  @goal = steering.goal(@settings, @clocks.assumed_drift(), @surplus())
   placement
 }
 
@@ -356,7 +363,7 @@ pub fn Matcher.convert(edit self, at: Duration, count: Size, lookahead: Size = 0
   claim @goal == old @goal or (succeeds and result is not none and has_only_cover(old self))
 
   claim if succeeds {
-    identical(@consumer, (old @consumer).after(@settings, at, count))
+    identical(@clocks.consumer, (old @clocks.consumer).after(@settings, at, count))
   }
 
   claim never allocates
@@ -418,7 +425,7 @@ pub fn Matcher.schedule(
   claim @goal == old @goal or (succeeds and result is not none and has_only_cover(old self))
 
   claim if succeeds {
-    identical(@consumer, (old @consumer).after(@settings, at, count))
+    identical(@clocks.consumer, (old @clocks.consumer).after(@settings, at, count))
   }
 
   claim if succeeds {
@@ -517,7 +524,7 @@ fn Matcher.begin_read(edit self, at: Duration, count: Size) -> Bool {
   may_read = not @is_filling or @ledger.buffered >= @settings.target
   if count == 0 { return may_read }
   @last_read = at
-  @consumer.record(@settings, at, count)
+  @clocks.consumer.record(@settings, at, count)
   @level.record(at, @fill())
   if not may_read { return false }
   if @is_in_silence() { @guess_until(at, count) }
@@ -534,19 +541,16 @@ fn Matcher.begin_read(edit self, at: Duration, count: Size) -> Bool {
   true
 }
 
-// Brings the guess at a silent producer up to a read of `count` items. It goes at the estimate of
-// the drift, or else at the expected one.
+// Brings the guess at a silent producer up to a read of `count` items.
 fn Matcher.guess_until(edit self, at: Duration, count: Size) {
   proved require @is_in_silence()
 
-  if @timetable.guess is none { @tempo = Tempo(@consumer.rough_slowness(@settings, at)) }
-  @tempo.record(@settings, @consumer.slowness, at, count)
-  slowness = if @producer.slowness is some(measured) and @consumer.slowness is not none {
-    @tempo.corrected(measured)
-  } else {
-    @tempo.slowness(@consumer.slowness) / (1.0 + @expected_drift)
+  if @timetable.guess is none {
+    @tempo = Tempo(@clocks.consumer.rough_slowness(@settings, at))
   }
 
+  @tempo.record(@settings, @clocks.consumer.slowness, at, count)
+  slowness = @clocks.producer_slowness(@settings, :silence(@tempo))
   @timetable.guess_until(@settings, slowness, at)
 }
 
@@ -555,27 +559,8 @@ fn Matcher.end_read(edit self, at: Duration) {
   @level.record(at, @fill())
   guess = @timetable.guess else return
   surplus = @level.mean_with(guess, @covered()) - F64(@settings.target)
-  @goal = steering.goal(@settings, @assumed_drift(), surplus)
+  @goal = steering.goal(@settings, @clocks.assumed_drift(), surplus)
 }
-
-// Until the producer is measured, it's taken to go at the expected drift. A rough rate for the
-// consumer takes a while to find, and only matters if items are missing.
-fn Matcher.producer_slowness(self, is_after_gap: Bool) -> F64 {
-  if @producer.slowness is some(measured) { return measured }
-  consumer = if is_after_gap and @last_read is some(at) {
-    @consumer.rough_slowness(@settings, at)
-  } else {
-    @consumer.slowness else 1.0
-  }
-
-  consumer / (1.0 + @expected_drift)
-}
-
-// The fill is steered around this.
-fn Matcher.assumed_drift(self) -> F64 { @drift() else @expected_drift }
-
-// Any error in the clock that gives the timestamps is in both measurements, and cancels out.
-fn Matcher.drift(self) -> F64? { (try @consumer.slowness) / (try @producer.slowness) - 1.0 }
 
 // Slips that are owed count as made, so a long wait for a harmless place doesn't ask for more.
 fn Matcher.fill(self) -> F64 { F64(@ledger.buffered) - F64(@phase) - @debt.items() }
@@ -626,7 +611,7 @@ internal fn Matcher.current_numbering(self) -> Numbering? { @numbering }
 // The claims above use these definitions, which are never compiled.
 
 internal spec fn Matcher.has_measured(self, producer: Pace, consumer: Pace) -> Bool {
-  identical(@producer, producer) and identical(@consumer, consumer)
+  identical(@clocks.producer, producer) and identical(@clocks.consumer, consumer)
 }
 
 // The totals change by just what the user is told to do, and items are refused only for lack of
