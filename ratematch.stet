@@ -18,9 +18,9 @@ import ./numbering { Numbering }
 import ./pace { Pace }
 import ./sawtooth { Sawtooth }
 import ./settings
+import ./silence { Silence }
 import ./slips
 import ./steering
-import ./tempo { Tempo }
 import ./timetable { Timetable }
 
 pub type Settings = settings.Settings
@@ -76,8 +76,7 @@ pub type Matcher {
   reads: Sawtooth = Sawtooth(),
   numbering: Numbering? = none,
   timetable: Timetable = Timetable(),
-  // The consumer's, in the latest silence.
-  tempo: Tempo = Tempo(1.0),
+  silence: Silence? = none,
   clocks: Clocks = Clocks {},
 }
   claim @ledger.capacity == @settings.capacity
@@ -91,7 +90,7 @@ pub type Matcher {
   claim @covered() <= (@settings.longest_gap else @settings.capacity)
 
   // There's only a guess at a silent producer once reads have reached the stand-ins for it.
-  claim @timetable.guess is none or @is_in_silence()
+  claim @silence is none or @is_in_silence()
 
   claim every pub method except [write_numbered, cover_to] {
     @ledger.stand_ins == old @ledger.stand_ins
@@ -303,8 +302,9 @@ pub fn Matcher.write_numbered(edit self, at: Duration, count: Size, position: In
   @clocks.producer.record(@settings, at, new, missing: advance - new)
 
   // Blocks from before an underrun say nothing of when items are due after it.
-  if @is_filling { @timetable = Timetable() }
-  due = @timetable.record(@settings, slowness, at, advance, new)
+  if @is_filling { @forget_timetable() }
+  due = @timetable.record(@settings, slowness, at, advance, new, @silence?.guess)
+  @silence = none
   refused = count - placement.skipped - placement.overwriting - placement.stored
   appended = placement.stand_ins + placement.stored
   @writes.record(@settings, at, new - refused)
@@ -344,7 +344,7 @@ pub fn Matcher.forget_numbering(edit self) {
   claim @debt == old @debt and @is_filling == old @is_filling and @underruns == old @underruns
 
   @numbering = none
-  @timetable = Timetable()
+  @forget_timetable()
   @level.stop_covering()
 }
 
@@ -545,19 +545,20 @@ fn Matcher.begin_read(edit self, at: Duration, count: Size) -> Bool {
 fn Matcher.guess_until(edit self, at: Duration, count: Size) {
   proved require @is_in_silence()
 
-  if @timetable.guess is none {
-    @tempo = Tempo(@clocks.consumer.rough_slowness(@settings, at))
-  }
+  if @silence is none { @silence = silence.begin(@settings, @clocks, @timetable, at) }
+  if edit @silence is some(current) { current.record(@settings, @clocks, @timetable, at, count) }
+}
 
-  @tempo.record(@settings, @clocks.consumer.slowness, at, count)
-  slowness = @clocks.producer_slowness(@settings, :silence(@tempo))
-  @timetable.guess_until(@settings, slowness, at)
+// A silence's guess is made from the timetable, so it goes too.
+fn Matcher.forget_timetable(edit self) {
+  @timetable = Timetable()
+  @silence = none
 }
 
 // Records a read that got its items. In a silence no block will set the goal, so the guess does.
 fn Matcher.end_read(edit self, at: Duration) {
   @level.record(at, @fill())
-  guess = @timetable.guess else return
+  guess = @silence?.guess else return
   surplus = @level.mean_with(guess, @covered()) - F64(@settings.target)
   @goal = steering.goal(@settings, @clocks.assumed_drift(), surplus)
 }
@@ -580,7 +581,7 @@ fn Matcher.average_fill(self, at: Duration, count: Size, buffered: Size, smoothe
   left = F64(buffered - @covered() - count) + @reads.lead(@settings, at)
 
   // A guess has no sawtooth, and the smoothed fill holds while there is one.
-  if @timetable.guess is some(guess) { return Average(left + guess.items, left + guess.items) }
+  if @silence?.guess is some(guess) { return Average(left + guess.items, left + guess.items) }
   slow = smoothed + F64(count) * (F64(@ratio) - 1.0)
   quick = left - @writes.lead(@settings, at)
   margin = @writes.unevenness + @reads.unevenness

@@ -137,6 +137,23 @@ test "an old debt stops at the target however far the consumer covers, and in a 
   expect matcher.schedule(60_005ms, 10, (_, _) => true)?.taken == 10 + 2 * direction
 }
 
+test "a silence lasts from the first read of only stand-ins until a new item or a new sender" {
+  var matcher = small_matcher()
+  _ = matcher.write_numbered(0ms, 20, position: 0)
+  expect matcher.convert(0ms, 20) is not none and matcher.silence is none
+  _ = matcher.cover_to(10)
+  expect matcher.convert(20ms, 5) is not none and matcher.silence is not none
+  _ = matcher.write_numbered(21ms, 20, position: 0)
+  expect matcher.silence is not none
+  if each(true, false) {
+    _ = matcher.write_numbered(30ms, 10, position: 30)
+  } else {
+    matcher.forget_numbering()
+  }
+
+  expect matcher.silence is none
+}
+
 // Its last read began to repeat the item at the front, and at least one more repeat is due.
 fn matcher_in_mid_repeat() -> Matcher {
   var matcher = matcher_in_debt(-1)

@@ -4,7 +4,7 @@
 // silence would seem late too. So this keeps a running average of when items come, which includes
 // both their wait for the end of a block and the usual lateness.
 //
-// While reads deliver stand-ins for a silence, there's no block to go by, so it keeps a guess.
+// While reads deliver stand-ins for a silence, there's no block to go by, so it makes a guess.
 
 import ./settings { Settings }
 
@@ -30,13 +30,13 @@ pub type Timetable {
   behind: F64 = 0.0,
   // How much of its usual weight the average has. A guess wears it down, and blocks restore it.
   weight: F64 = 1.0,
-  pub readonly guess: Guess? = none,
 }
 
 pub fn Timetable.new() -> Timetable { Timetable {} }
 
 // Records a block that moves the newest position on by `advance`, and has the last `new` of those
-// items. `slowness` is the producer's.
+// items. `slowness` is the producer's. If the block ends a silence, it's judged by the last `guess`
+// instead.
 pub fn Timetable.record(
   edit self,
   settings: Settings,
@@ -44,8 +44,9 @@ pub fn Timetable.record(
   at: Duration,
   advance: Int,
   new: Int,
+  guess: Guess? = none,
 ) -> Due {
-  spacing = @guess?.spacing else (slowness / settings.rate)
+  spacing = guess?.spacing else (slowness / settings.rate)
 
   // By this block alone, its middle item is due now.
   var behind = F64(new) / 2.0, wait = behind * spacing, past_wait = wait
@@ -54,8 +55,8 @@ pub fn Timetable.record(
     expected = @wait(spacing) + F64(advance) * spacing - (at - last).float_seconds()
 
     // A guess's error builds up, so the blocks after a long one soon take over the timetable.
-    if @guess is some(guess) {
-      @weight *= (-(guess.at - last).float_seconds().abs() / settings.response_seconds()).exp()
+    if guess is some(latest) {
+      @weight *= (-(latest.at - last).float_seconds().abs() / settings.response_seconds()).exp()
     }
 
     // A block that's out by more than the buffer or its filter can absorb starts a new timetable.
@@ -66,7 +67,7 @@ pub fn Timetable.record(
       wait = expected + share * (wait - expected)
 
       // A silence keeps the length that it was guessed to have, whatever the rate turns out to be.
-      passed = F64(if @guess is none { advance } else { new })
+      passed = F64(if guess is none { advance } else { new })
       behind = share * behind + (1.0 - share) * (@behind + passed)
     }
   }
@@ -78,10 +79,10 @@ pub fn Timetable.record(
 
 // Guesses what a silent producer had made by the time of a read, if it went at `slowness` for all
 // of the silence.
-pub fn Timetable.guess_until(edit self, settings: Settings, slowness: F64, at: Duration) {
-  last = @last_block else return
+pub fn Timetable.guess(self, settings: Settings, slowness: F64, at: Duration) -> Guess? {
+  last = try @last_block
   spacing = slowness / settings.rate
-  @guess = Guess { at, items: ((at - last).float_seconds() - @wait(spacing)) / spacing, spacing }
+  Guess { at, items: ((at - last).float_seconds() - @wait(spacing)) / spacing, spacing }
 }
 
 // How many seconds after the last block the next item is due.

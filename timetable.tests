@@ -35,26 +35,22 @@ test "a guess goes at the latest slowness, whatever was assumed before it" {
   var timetable = Timetable()
   assumed = each(0.9, 1.0, 1.1)
   for n in 0..=100 { _ = timetable.record(blocks, assumed, n * 22ms, 20, 20) }
-  timetable.guess_until(blocks, assumed, 2500ms)
-  timetable.guess_until(blocks, 1.1, 3311ms)
-  expect timetable.guess is some(guess) and guess.items.is_near(1000.0, 1e-6)
+  expect timetable.guess(blocks, 1.1, 3311ms) is some(guess) and guess.items.is_near(1000.0, 1e-6)
 }
 
-test "the block after a silence is judged by the guess, and ends it" {
+test "the block after a silence is judged by the guess" {
   var timetable = steady(20_020us)
-  timetable.guess_until(blocks, 1.001, 12_000ms)
-  expect timetable.record(blocks, 1.0, 12_010ms, 10_000, 20).age.is_near(0.010, 1e-4)
-  expect timetable.guess is none
+  guess = timetable.guess(blocks, 1.001, 12_000ms)
+  expect timetable.record(blocks, 1.0, 12_010ms, 10_000, 20, guess).age.is_near(0.010, 1e-4)
 }
 
 test "after a long guess, a late block hardly moves the past, and the next few outweigh it" {
   var timetable = steady()
-  timetable.guess_until(blocks, 1.0, 302s)
-  expect timetable.record(blocks, 1.0, 302_040ms, 300_000, 20).age.is_near(0.050, 0.002)
+  long_guess = timetable.guess(blocks, 1.0, 302s)
+  expect timetable.record(blocks, 1.0, 302_040ms, 300_000, 20, long_guess).age.is_near(0.050, 0.002)
   for n in 0..19 {
     _ = timetable.record(blocks, 1.0, 302_040ms + max(n - 1, 0) * 20ms, 20, 20)
   }
 
-  timetable.guess_until(blocks, 1.0, 303_390ms)
-  expect timetable.guess is some(guess) and guess.items.is_near(1000.0, 4.0)
+  expect timetable.guess(blocks, 1.0, 303_390ms) is some(guess) and guess.items.is_near(1000.0, 4.0)
 }
