@@ -1,21 +1,12 @@
 // Turns a ratio into whole drops and repeats, and remembers those that haven't been made yet.
 
+import ./average { Average }
 import ./exact { Ratio, units_per_item }
 import ./settings { Settings }
 import ./slips { Schedule, Slip }
 
 // The range holds more items than a Ledger's totals do.
 type Units = i128 where -(1 << 120) <= it <= 1 << 120
-
-// The least and the most that the fill may be averaging, by the ways that there are to tell.
-pub data Average { least: Size, most: Size }
-
-pub fn Average.new(one: F64, other: F64) -> Average {
-  Average { least: whole_items(min(one, other)), most: whole_items(max(one, other)) }
-}
-
-// A fill that's short of missing items can be negative, and a guess can be past any capacity.
-fn whole_items(fill: F64) -> Size { (fill + 0.5).to_int_clamped(0, 1 << 56) }
 
 pub type Debt {
   // Drops that are owed, or repeats if it's negative. An item is 10^15 units.
@@ -30,7 +21,7 @@ pub fn Debt.new() -> Debt { Debt {} }
 
 pub fn Debt.items(self) -> F64 { F64(@units) / F64(units_per_item) }
 
-// Adds what a read owes at this ratio, and pays what it can at harmless places.
+// Adds what a read owes at this ratio, and pays what `average` has room for at harmless places.
 pub fn Debt.pay(
   edit self,
   settings: Settings,
@@ -48,15 +39,12 @@ pub fn Debt.pay(
   owed = @units + i128(count) * (ratio.units - units_per_item)
   due = whole_items_due(owed, settings)
   first = if @is_front_repeated { 1 } else { 0 }
-
-  // A debt can be out of date by the time that it's paid, as after an overflow. So no slip may
-  // carry the average fill past the target, where it would do more harm than good.
   schedule = if owed > 0 {
-    spare = max(min(average.least - settings.target, buffered - count), 0)
+    spare = min(average.room_for_drops(settings), buffered - count)
     slips.with_drops(count, first, Int(min(due, i128(spare))), is_harmless)
   } else {
-    short = max(settings.target - average.most, 0)
-    slips.with_repeats(count, first, Int(min(due, i128(min(short, count)))), is_harmless)
+    short = min(average.room_for_repeats(settings), count)
+    slips.with_repeats(count, first, Int(min(due, i128(short))), is_harmless)
   }
 
   paid = i128(schedule.taken - count) * units_per_item

@@ -8,15 +8,15 @@ pub module
 
 must only panic explicitly
 
+import ./average { Average, Fill, Sawteeth }
 import ./clocks { Clocks, Occasion }
 import ./conversion
-import ./debt { Average, Debt }
+import ./debt { Debt }
 import ./exact { units_per_item }
 import ./ledger
 import ./level { Level }
 import ./numbering { Numbering }
 import ./pace { Pace }
-import ./sawtooth { Sawtooth }
 import ./settings
 import ./silence { Silence }
 import ./slips
@@ -72,8 +72,7 @@ pub type Matcher {
   pub readonly last_read: Duration? = none,
   debt: Debt = Debt(),
   level: Level,
-  writes: Sawtooth = Sawtooth(),
-  reads: Sawtooth = Sawtooth(),
+  sawteeth: Sawteeth = Sawteeth {},
   numbering: Numbering? = none,
   timetable: Timetable = Timetable(),
   silence: Silence? = none,
@@ -237,7 +236,7 @@ pub fn Matcher.write(edit self, at: Duration, count: Size) -> Size fails OutOfOr
   @forget_numbering()
   @clocks.producer.record(@settings, at, count)
   stored = @ledger.store(count)
-  @writes.record(@settings, at, stored)
+  @sawteeth.writes.record(@settings, at, stored)
   @level.record(at, @fill())
 
   // Reading real items doesn't change the goal, so it doesn't chase a buffer that a pause drains.
@@ -307,7 +306,7 @@ pub fn Matcher.write_numbered(edit self, at: Duration, count: Size, position: In
   @silence = none
   refused = count - placement.skipped - placement.overwriting - placement.stored
   appended = placement.stand_ins + placement.stored
-  @writes.record(@settings, at, new - refused)
+  @sawteeth.writes.record(@settings, at, new - refused)
   @level.record_block(at, @fill(), came: new - refused, appended, covered: current.covered, due)
   @goal = steering.goal(@settings, @clocks.assumed_drift(), @surplus())
   placement
@@ -398,7 +397,7 @@ pub fn Matcher.convert(edit self, at: Duration, count: Size, lookahead: Size = 0
     return none
   }
 
-  @reads.record(@settings, at, count)
+  @sawteeth.reads.record(@settings, at, count)
   @phase = phase
   @ledger.remove(planned.taken)
   @debt.count_conversion(@settings, count)
@@ -480,6 +479,9 @@ pub fn Matcher.schedule(
 
   claim if succeeds and result is none { came_up_empty(old self, self) }
 
+  // This comes first, since `begin_read` moves the filter on, and restarts it at the target if
+  // reads were waiting. Slips are limited by the fill that it had measured, as the user could read
+  // it.
   smoothed = @smoothed_fill() + @slips_owed()
   if not @begin_read(at, count) { return none }
   if count == 0 { return slips.empty() }
@@ -488,7 +490,7 @@ pub fn Matcher.schedule(
     return none
   }
 
-  @reads.record(@settings, at, count)
+  @sawteeth.reads.record(@settings, at, count)
   average = @average_fill(at, count, @ledger.buffered, smoothed)
   planned = @debt.pay(@settings, @ratio, count, @ledger.buffered, average, is_harmless)
   @ledger.remove(planned.taken, dropped: planned.drops.size, repeated: planned.repeats.size)
@@ -572,20 +574,10 @@ fn Matcher.covered(self) -> Size { @numbering?.covered else 0 }
 // Only stand-ins for what comes after the newest item are left to read.
 fn Matcher.is_in_silence(self) -> Bool { @covered() >= max(@ledger.buffered, 1) }
 
-// What the fill averages, to the nearest item, for a read of `count` that has begun. `buffered` is
-// what it found, and `smoothed` is the smoothed fill before it, with no slips counted as made.
-//
-// That's slow to show a pause or an overflow, so this also takes the sawtooth out of the fill as it
-// is now. How far the user covers has nothing to do with either.
+// The average that limits the slips of a read that has begun, and found `buffered` items.
 fn Matcher.average_fill(self, at: Duration, count: Size, buffered: Size, smoothed: F64) -> Average {
-  left = F64(buffered - @covered() - count) + @reads.lead(@settings, at)
-
-  // A guess has no sawtooth, and the smoothed fill holds while there is one.
-  if @silence?.guess is some(guess) { return Average(left + guess.items, left + guess.items) }
-  slow = smoothed + F64(count) * (F64(@ratio) - 1.0)
-  quick = left - @writes.lead(@settings, at)
-  margin = @writes.unevenness + @reads.unevenness
-  Average(slow, min(max(slow, quick - margin), quick + margin))
+  fill = Fill { buffered, covered: @covered(), smoothed, guess: @silence?.guess }
+  @sawteeth.average(@settings, at, count, @ratio, fill)
 }
 
 fn Matcher.surplus(self) -> F64 {
