@@ -40,7 +40,7 @@ pub fn Debt.pay(
   due = whole_items_due(owed, settings)
   first = if @is_front_repeated { 1 } else { 0 }
   schedule = if owed > 0 {
-    spare = min(average.room_for_drops(settings), buffered - count)
+    spare = max(min(average.room_for_drops(settings), buffered - count), 0)
     slips.with_drops(count, first, Int(min(due, i128(spare))), is_harmless)
   } else {
     short = min(average.room_for_repeats(settings), count)

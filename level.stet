@@ -59,13 +59,13 @@ pub fn Level.record(edit self, at: Duration, fill: F64) {
 // Records that stand-ins were appended past the newest item.
 pub fn Level.cover(edit self, stand_ins: Size) { @uncounted += F64(stand_ins) }
 
-// Records a numbered block that brought `came` new items and `appended` stand-ins and items, and
-// left `covered` stand-ins past them. Whatever else it adds to the fill was missing.
+// Records a numbered block. It had `kept` new items that weren't refused, `appended` stand-ins and
+// items, and left `covered` stand-ins past them. Whatever else it adds to the fill was missing.
 pub fn Level.record_block(
   edit self,
   at: Duration,
   fill: F64,
-  came: Size,
+  kept: Size,
   appended: Size,
   covered: Size,
   due: Due,
@@ -73,7 +73,7 @@ pub fn Level.record_block(
   passed = max(@uncounted - F64(covered), 0.0)
   @uncounted = min(@uncounted, F64(covered))
   @record(at, fill)
-  missing = passed + F64(appended - came)
+  missing = passed + F64(appended - kept)
   if missing > 0.0 { @backdate(at, missing, due) }
   @held = @fill + @offsets.second
 }

@@ -53,14 +53,14 @@ test "missing items count as if each had come when it was due" (missing: u8, cov
   end = max(Int(missing) + 10, Int(covered))
   (appended, ahead) = (end - covered, end - missing - 10)
   due = Due { age: 0.005, spacing: 0.001 }
-  lossy.record_block(at, F64(end), came: 10, appended, covered: ahead, due)
+  lossy.record_block(at, F64(end), kept: 10, appended, covered: ahead, due)
 
   // Another block brings the rest, so that nothing is left out.
   whole.record(at + 50ms, 300.0)
   lossy.record_block(
     at + 50ms,
     300.0,
-    came: 290 - Int(missing),
+    kept: 290 - Int(missing),
     appended: 300 - end,
     covered: 0,
     due,

@@ -21,7 +21,7 @@ import ./settings
 import ./silence { Silence }
 import ./slips
 import ./steering
-import ./timetable { Timetable }
+import ./timetable { Due, Guess, Timetable }
 
 pub type Settings = settings.Settings
 pub type Conversion = conversion.Conversion
@@ -238,9 +238,7 @@ pub fn Matcher.write(edit self, at: Duration, count: Size) -> Size fails OutOfOr
   stored = @ledger.store(count)
   @sawteeth.writes.record(@settings, at, stored)
   @level.record(at, @fill())
-
-  // Reading real items doesn't change the goal, so it doesn't chase a buffer that a pause drains.
-  @goal = steering.goal(@settings, @clocks.assumed_drift(), @surplus())
+  @steer()
   stored
 }
 
@@ -268,48 +266,91 @@ pub fn Matcher.write_numbered(edit self, at: Duration, count: Size, position: In
   }
 
   // It's a report of its new items, and of those that are missing before them.
-  spec advanced = max(position + count - (old self).first_new(position, count), 0)
-  spec came = min(count, advanced)
+  spec advance = max(position + count - (old self).first_new(position, count), 0)
+  spec new = min(count, advance)
   claim if succeeds and count > 0 {
     @last_write == at
       and identical(
         @clocks.producer,
-        (old @clocks.producer).after(@settings, at, came, advanced - came),
+        (old @clocks.producer).after(@settings, at, new, advance - new),
       )
   }
 
-  claim if advanced == 0 { @goal == old @goal }
+  claim if advance == 0 { @goal == old @goal }
   claim never allocates
 
   _ = time_since(@last_write, at)
   if count == 0 { return Placement {} }
   @last_write = at
+  (placement, news) = @place_block(position, count)
+  arrival = news else return placement
+  due = @measure_block(at, arrival)
+  @record_fill(at, arrival, due)
+  @steer()
+  placement
+}
+
+// What a block that has new items brought.
+data Arrival {
+  new: Size,
+  // The items before those that haven't come.
+  missing: Size,
+  // The new items that weren't refused.
+  kept: Size,
+  // The stand-ins and items that went at the end of the buffer.
+  appended: Size,
+  // The last guess of the silence that it ended, if there was one.
+  guess: Guess?,
+}
+
+// Gives a block its places. The arrival is none if it has no new items.
+fn Matcher.place_block(edit self, position: Int, count: Size) -> (Placement, Arrival?) {
   if @numbering is some(last) and last.is_ended_by(@settings, position, count) {
     @forget_numbering()
   }
 
   var current = @numbering else Numbering(position)
   advance = current.advance(position, count)
-  occasion: Occasion = if advance > count { :gap(@last_read) } else { :block }
-  slowness = @clocks.producer_slowness(@settings, occasion)
   if current.break_if_paused(@ledger.buffered, position, count) and not @is_filling { @underrun() }
   most_fill = if @is_filling { @settings.target } else { @settings.capacity }
   placement = current.place(edit @ledger, position, count, most_fill)
   @numbering = current
-  if advance == 0 { return placement }
-  new = min(count, advance)
-  @clocks.producer.record(@settings, at, new, missing: advance - new)
+  if advance == 0 { return (placement, none) }
 
-  // Blocks from before an underrun say nothing of when items are due after it.
-  if @is_filling { @forget_timetable() }
-  due = @timetable.record(@settings, slowness, at, advance, new, @silence?.guess)
+  guess = @silence?.guess
   @silence = none
+  new = min(count, advance)
   refused = count - placement.skipped - placement.overwriting - placement.stored
   appended = placement.stand_ins + placement.stored
-  @sawteeth.writes.record(@settings, at, new - refused)
-  @level.record_block(at, @fill(), came: new - refused, appended, covered: current.covered, due)
-  @goal = steering.goal(@settings, @clocks.assumed_drift(), @surplus())
-  placement
+  (placement, Arrival { new, missing: advance - new, kept: new - refused, appended, guess })
+}
+
+// Records a block's timing, and returns when the items before it were due.
+fn Matcher.measure_block(edit self, at: Duration, arrival: Arrival) -> Due {
+  (new, missing) = (arrival.new, arrival.missing)
+
+  // The block is judged by what was known of the producer before it.
+  occasion: Occasion = if missing > 0 { :gap(@last_read) } else { :block }
+  slowness = @clocks.producer_slowness(@settings, occasion)
+  @clocks.producer.record(@settings, at, new, missing)
+
+  // What came before an underrun says nothing of when items are due after it.
+  if @is_filling { @timetable = Timetable() }
+  guess = if @is_filling { none } else { arrival.guess }
+  @timetable.record(@settings, slowness, at, missing + new, new, guess)
+}
+
+// Records what a block did to the fill, with the missing items as if they had come when `due`.
+fn Matcher.record_fill(edit self, at: Duration, arrival: Arrival, due: Due) {
+  @sawteeth.writes.record(@settings, at, arrival.kept)
+  @level.record_block(at, @fill(), arrival.kept, arrival.appended, @covered(), due)
+}
+
+// Sets the goal after a write. Reading real items doesn't change it, so it doesn't chase a buffer
+// that a pause drains.
+fn Matcher.steer(edit self) {
+  surplus = if @is_filling { 0.0 } else { @level.mean() - F64(@settings.target) }
+  @goal = steering.goal(@settings, @clocks.assumed_drift(), surplus)
 }
 
 // Call this before a read, so that missing items don't cause an underrun. It returns how many
@@ -343,7 +384,8 @@ pub fn Matcher.forget_numbering(edit self) {
   claim @debt == old @debt and @is_filling == old @is_filling and @underruns == old @underruns
 
   @numbering = none
-  @forget_timetable()
+  @timetable = Timetable()
+  @silence = none
   @level.stop_covering()
 }
 
@@ -551,12 +593,6 @@ fn Matcher.guess_until(edit self, at: Duration, count: Size) {
   if edit @silence is some(current) { current.record(@settings, @clocks, @timetable, at, count) }
 }
 
-// A silence's guess is made from the timetable, so it goes too.
-fn Matcher.forget_timetable(edit self) {
-  @timetable = Timetable()
-  @silence = none
-}
-
 // Records a read that got its items. In a silence no block will set the goal, so the guess does.
 fn Matcher.end_read(edit self, at: Duration) {
   @level.record(at, @fill())
@@ -578,10 +614,6 @@ fn Matcher.is_in_silence(self) -> Bool { @covered() >= max(@ledger.buffered, 1) 
 fn Matcher.average_fill(self, at: Duration, count: Size, buffered: Size, smoothed: F64) -> Average {
   fill = Fill { buffered, covered: @covered(), smoothed, guess: @silence?.guess }
   @sawteeth.average(@settings, at, count, @ratio, fill)
-}
-
-fn Matcher.surplus(self) -> F64 {
-  if @is_filling { 0.0 } else { @level.mean() - F64(@settings.target) }
 }
 
 // One gap while the buffer refills is better than a stutter in every block.
