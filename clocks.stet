@@ -28,7 +28,7 @@ pub fn Clocks.drift(self) -> F64? { (try @consumer.slowness) / (try @producer.sl
 pub fn Clocks.assumed_drift(self) -> F64 { @drift() else @expected_drift }
 
 // The producer goes as it was measured to, or else at the expected drift from the consumer.
-pub fn Clocks.producer_slowness(self, settings: Settings, occasion: Occasion) -> F64 {
+pub inline fn Clocks.producer_slowness(self, settings: Settings, occasion: Occasion) -> F64 {
   @measured_slowness(occasion)
     else (@consumer_slowness(settings, occasion) / (1.0 + @expected_drift))
 }

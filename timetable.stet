@@ -37,7 +37,7 @@ pub fn Timetable.new() -> Timetable { Timetable {} }
 // Records a block that moves the newest position on by `advance`, and has the last `new` of those
 // items. `slowness` is the producer's. If the block ends a silence, it's judged by the last `guess`
 // instead.
-pub fn Timetable.record(
+pub inline fn Timetable.record(
   edit self,
   settings: Settings,
   slowness: F64,

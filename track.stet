@@ -122,7 +122,13 @@ pub fn Track.rough_slope(self, settings: Settings, period: F64, now: Duration) -
 
 // Fits the checkpoints by least squares, with a separate intercept for each unbroken run.
 // A wary fit also leaves out what may be the rest of a pause, and so needs more checkpoints.
-pub fn Track.fit(self, settings: Settings, period: F64, usual_slope: F64, is_wary: Bool) -> Fit {
+pub inline fn Track.fit(
+  self,
+  settings: Settings,
+  period: F64,
+  usual_slope: F64,
+  is_wary: Bool,
+) -> Fit {
   spans = @spans()
   var fit = Fit {}, was_steady = false
   for i, span in spans {

@@ -4,7 +4,7 @@ part of ratematch
 
 // Reports that the producer has `count` more items, and returns how many of them to store. The rest
 // don't fit, and are lost. If it has any items, the numbering is forgotten.
-pub fn Matcher.write(edit self, at: Duration, count: Size) -> Size fails OutOfOrder {
+pub inline fn Matcher.write(edit self, at: Duration, count: Size) -> Size fails OutOfOrder {
   claim fails == (old @last_write is some(previous) and at < previous)
   claim if fails or count == 0 { identical(self, old self) }
   claim if succeeds {
@@ -121,7 +121,7 @@ fn Matcher.place_block(edit self, position: Int, count: Size) -> (Placement, Arr
 }
 
 // Records a block's timing, and returns when the items before it were due.
-fn Matcher.measure_block(edit self, at: Duration, arrival: Arrival) -> Due {
+inline fn Matcher.measure_block(edit self, at: Duration, arrival: Arrival) -> Due {
   (new, missing) = (arrival.new, arrival.missing)
 
   // The block is judged by what was known of the producer before it.
@@ -143,7 +143,7 @@ fn Matcher.record_fill(edit self, at: Duration, arrival: Arrival, due: Due) {
 
 // Sets the goal after a write. Reading real items doesn't change it, so it doesn't chase a buffer
 // that a pause drains.
-fn Matcher.steer(edit self) {
+inline fn Matcher.steer(edit self) {
   surplus = if @is_filling { 0.0 } else { @level.mean() - F64(@settings.target) }
   @goal = steering.goal(@settings, @clocks.assumed_drift(), surplus)
 }
