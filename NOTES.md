@@ -1,7 +1,8 @@
 # Notes
 
 ## Rules that must always hold
-They're in a user's words. README.md explains the terms, and gives the limits that they mention.
+They're in a user's words. README.md explains the terms, and gives [the limits](README.md#limits)
+that they mention.
 
 ### Items
 1. No item goes missing or appears from nowhere: items written plus repeats equal items read,
@@ -46,7 +47,7 @@ They're in a user's words. README.md explains the terms, and gives the limits th
     don't make the ratio wobble. That needs a response time of about 100 blocks or more, a capacity
     with room above the target for a block of each stream, and for schedules enough harmless places,
     wherever they fall in a block. A slip may pass the target at a high or low point of the
-    sawtooth, but slips that are out of date don't carry the average past it.
+    sawtooth, but within the limits, slips that are out of date don't carry the average past it.
 14. The ratio is steered as if missing items had come on time. Within the limits, neither loss,
     silence nor how far I cover shifts my delay. That holds for a covered silence of any length up
     to the longest gap, whenever it begins and for both kinds of read. My delay may shift by the

@@ -1,14 +1,42 @@
 # ratematch
-Keeps a buffer between two independently clocked streams near its target fill. You keep the buffer,
-and report timestamped counts. The matcher filters out the sawtooth of block transfers, estimates
-the drift, and gives you a gently changing ratio to resample by. For items that can't be
-interpolated, it schedules rare drops and repeats, at places that you say are harmless. If your
-blocks are numbered, it keeps time through lost packets and unsent silence.
+A producer and a consumer that claim the same rate never quite have it, as with a microphone and a
+speaker that each run on their own clock. So the buffer between them slowly empties or overflows.
+This package keeps that buffer near the fill that you choose.
 
-Add it with `stet add PATH-TO-THIS-FOLDER clocks/ratematch`. To see both uses at work, with a
-drifting clock and a pause, run `stet run demo/main.stet` here.
+You keep the buffer, and tell a `Matcher` the time and the number of items of each write and read.
+It estimates how far the clocks differ, and gives you a gently changing ratio to
+[resample](#resampling) by. For items that can't be interpolated, such as video frames, it
+[schedules rare drops and repeats](#dropping-and-repeating) instead. If your blocks are numbered, it
+also keeps time through [lost packets and unsent silence](#lost-packets-and-silence).
+
+Before you rely on it, read its [limits](#limits), [what's proved](#whats-proved) and
+[what's only tested](#whats-only-tested).
+
+## Getting started
+To see it at work, with a drifting clock and a pause, run `stet run demo/main.stet` in this folder.
+To use it, run `stet add PATH-TO-THIS-FOLDER clocks/ratematch` in your own project. Each example
+below is a whole program, so you can save it there as example.stet and run `stet run example.stet`.
+Its comments show what it prints.
+
+These words are used throughout:
+- An **item** is one sample or frame, and a **block** is the items of one write or read. A
+  **report** is a call that tells the matcher of one.
+- The **fill** is how many items are buffered, and the **target** is the average fill to aim for.
+  Blocks make the fill rise and fall around its average, which is the **sawtooth**.
+- The **drift** is how much faster the producer's clock is than the consumer's, in parts per million
+  (ppm). A **pause** is time that a stream loses and never makes up, and isn't drift.
+- The **ratio** is how many items to take from the buffer for each one that's delivered.
+- A **slip** is one item that's dropped or repeated, to follow the ratio without resampling.
+- A **stand-in** is an item that you make up in place of one that's missing, such as a silent
+  sample. To **cover** is to append stand-ins before a read, in case the next block doesn't come.
+- A **break** is a point in the buffer where numbered items stop following on from those before
+  them, as after a jump. A late item from before the latest break is skipped.
+- An **underrun** is when the buffer runs out of the items that reads need. At the start, and after
+  an underrun, reads are **waiting**: they return none until one of them finds the target buffered.
 
 ## Resampling
+This is the package's main job. Call `write` for each block that the producer makes, and `convert`
+for each one that the consumer needs.
 ```stet
 import clocks/ratematch { Matcher, Settings }
 
@@ -42,6 +70,8 @@ For a resampler of your own, use `conversion.phase` and `conversion.ratio`. The 
 output, so above 1 it drains the buffer. Some resamplers want its reciprocal.
 
 ## Dropping and repeating
+For items that can't be interpolated, call `schedule` in place of `convert`. It only slips at places
+that you say are harmless.
 ```stet
 import clocks/ratematch { Matcher, Settings }
 
@@ -61,11 +91,11 @@ fn main() {
 ```
 Given enough harmless places, the buffer's real average settles near the target, wherever they fall
 in a block. So a slip may pass the target at a high or low point of the sawtooth. But slips that are
-out of date, as after a pause or an overflow, stop once the average has reached it. For the first
-second or so after one of those, uneven or late blocks can put that off by about their unevenness
-or lateness.
+out of date, as after a pause or an overflow, stop once the average has reached it.
 
 ## Lost packets and silence
+If each block says where in the stream it belongs, call `write_numbered` in place of `write`. Blocks
+may then be lost, repeated or reordered, and the producer needn't send its silences.
 ```stet
 import clocks/ratematch { Matcher, Settings }
 
@@ -102,8 +132,8 @@ doesn't wrap, so unwrap a 32-bit RTP timestamp first. The first block goes at th
 starts the numbering. An item is *new* if it's past all of the numbering's positions. Items that are
 left after those that you skip, overwrite with and store are refused.
 
-- **Jumps** come first. If more than `longest_gap` positions lie between the newest item and the
-  block, it goes at the end, after a break, with no stand-ins.
+- **Jumps** are looked for first. If more than `longest_gap` positions lie between the newest item
+  and the block, it goes at the end, after a break, with no stand-ins.
 - **Gaps.** Each position between the buffer's end and the block gets a stand-in. They only get the
   room that the whole block leaves, up to the capacity, or up to the target while reads are waiting
   (`is_filling`). If that cuts the gap short, there's a break before the block.
@@ -115,27 +145,26 @@ left after those that you skip, overwrite with and store are refused.
 - **Refused items** never get stand-ins, and there's a break after them.
 - **Covering.** `cover_to(fill)` returns how many stand-ins to append before a read, and they take
   the next positions. Cover to what the read takes at the highest ratio, rounded up, plus any
-  lookahead, such as 482 for 480 outputs and a lookahead of 1. A schedule that's covered to just its
-  count has nothing to drop, so its drops wait until a silence ends. Stand-ins never pass the
-  capacity, or reach more than `longest_gap` past the newest item. There are none while reads are
-  waiting, or without a numbering.
+  lookahead, such as 482 for 480 outputs and a lookahead of 1. Stand-ins never pass the capacity, or
+  reach more than `longest_gap` past the newest item. There are none while reads are waiting, or
+  without a numbering.
 - **Strays.** A block with items is *far behind* if more than the capacity's worth of positions lie
   between its last item and the newest. It's skipped, and its items are counted. Once that count has
   reached the capacity, the next such block starts a new numbering. Any new item or new numbering
   clears the count. So among blocks that come in order, **one stray gets no more real items skipped
-  than twice the capacity plus two blocks.** Positions can't say which block is the stray, so a run
-  of very old blocks that's longer than the capacity is played, and strays that keep clearing the
-  count keep the real blocks out.
+  than twice the capacity plus two blocks.**
 - **A new sender** needs `forget_numbering()`, or as many of its items may be skipped as after a
   stray. A plain write that has items forgets the numbering too. The buffer and the drift stay.
 
 Stand-ins count as written, and are read, slipped and discarded like any item. `ledger` has totals
 of `stand_ins`, and of `skipped` and `overwriting` items, which don't count as written.
+Numbering your writes consecutively, without covering, changes no answer.
 
-The ratio is steered as if missing items had come on time, so neither loss, silence nor how far you
-cover shifts the delay. `smoothed_fill()` counts them that way too, and holds while stand-ins cover
-past the newest item. An item that first comes in a later block, as a redundant copy does, isn't
-missing. It's late, and the delay allows for that.
+The ratio is steered as if missing items had come on time. So within the
+[limits](#in-a-silence), neither loss, silence nor how far you cover shifts the delay, which is how
+long items wait in the buffer. `smoothed_fill()` counts missing items that way too, and holds while
+stand-ins cover past the newest item. An item that first comes in a later block, as a redundant copy
+does, isn't missing. It's late, and the delay allows for that.
 
 ### Silences and the drift
 For the drift, a block is a report of as many items as it advances the newest position by, and one
@@ -144,10 +173,8 @@ that starts a numbering of just its own. But over a long silence a pause looks j
 report of just its own items.
 
 Here a silence is a gap of more than half a second, or of twice `jitter` if that's more. The talk is
-the items that have come since the block that ended the last silence. The limits for pauses and
-stutters below count such a silence as a pause too. So with exact timestamps, talk of three seconds
-and three blocks at a time gets an estimate, however long the silences. Shorter talk between longer
-silences may get none, even if it never pauses, and a second now and then gets none.
+the items that have come since the block that ended the last silence. With exact timestamps, talk
+of three seconds and three blocks at a time gets an estimate, however long the silences.
 
 ### Long silences
 A covered silence may begin at any time, and last up to `longest_gap`. While reads deliver stand-ins
@@ -156,23 +183,12 @@ If a silence isn't covered, the ratio only finishes the move that it had begun.
 
 Nothing says how fast a silent producer's clock runs. So it's taken to go at the last estimate of
 the drift, or else at [the one that you expect](#a-drift-that-you-already-know), or with no drift.
-**The delay may shift by that guess's error times the length of the silence,** and is steered back
-afterwards. For example, a drift of 100 ppm that isn't known yet adds 30 ms in five minutes. If
-that's more than the buffer has to spare, the silence ends with a gap that's cut short, or with an
-underrun.
-
-- The guess starts from how late the last four targets or so of items came. It can't tell a pause
-  among those from lateness, so the delay may be off by part of either until the producer is back.
-- The guess keeps in step with the items that the consumer asks for, so errors in the timestamps
-  don't add up. However long the silence, the delay moves by no more than about the reads' lateness,
-  or the clock's resolution for each stream. `jitter` has to cover that resolution.
-- A backlog from a consumer's pause drains gently during a silence. It isn't in the buffer yet, so
-  `discard_to` can't remove it. A pause may go unnoticed if it's no longer than about `jitter` plus
-  the reads' lateness.
-- If the consumer's clock is further than `max_trim` from the timestamps' own, that error may pass
-  for such pauses and add to the guess's, whatever drift you expect. Raise `max_trim` to cover it.
+The delay may shift by that guess's error, and is steered back afterwards.
+[The limits](#in-a-silence) say by how much.
 
 ## A drift that you already know
+An estimate takes several seconds to find. If you know the drift from an earlier call between the
+same devices, give it to `expect_drift`.
 ```stet
 import clocks/ratematch { Matcher, Settings }
 
@@ -221,7 +237,7 @@ From the first estimate on it isn't used, and giving it changes nothing. It neve
 | `capacity` | | What the buffer holds. Twice the target is usual, and it can't be under the target. Leave room above that for a block of each stream, or the ratio will keep the buffer overflowing. |
 | `max_trim` | 1000 ppm | How far the ratio may be from 1. It has to be more than the drift, and than each stream's error against the timestamps' clock. |
 | `max_slew` | 100 ppm/s | How fast the ratio may change. |
-| `jitter` | 2 ms | How late even the most punctual reports can be, including the clock's resolution. A longer delay that's never made up is a pause. If you poll for whole blocks, add the polling period. If the drift stays none, see [Late reports](#late-reports). |
+| `jitter` | 2 ms | How late even the most punctual reports can be, including the clock's resolution. A longer delay that's never made up is a pause. If you poll for whole blocks, add the polling period. If the drift stays none, see [Late reports](#with-late-reports). |
 | `response_time` | 10 s, or 100 times as long as the target lasts if that's more | About how long it takes to correct most of an error in the fill. If it's under about 100 blocks, they make the ratio wobble. |
 | `longest_gap` | The capacity | The most items in a row that may be missing from numbered writes, and get stand-ins. Make it longer than your longest silence. |
 
@@ -232,21 +248,11 @@ From the first estimate on it isn't used, and giving it changes nothing. It neve
 - **A report of 0 items** has to be in order too, but it changes nothing, and its timestamp isn't
   remembered. Such a read returns none if reads are waiting for a target that the buffer hasn't
   reached, and otherwise a result with no outputs that takes nothing.
+- **Don't retry** a read that returned none, or items that were refused. They have already counted
+  as ticks of their stream's clock.
 - **Pauses** needn't be announced. After an underrun, reads return none until the buffer is back at
   its target. A backlog drains gently, or at once with `discard_to(target)`, which returns how many
-  items to remove from the front. With exact timestamps, a pause of twice `jitter` or more is left
-  out of the drift, at any target and response time, and a shorter one may not be. To measure
-  between pauses, it's then enough that the stream runs for three seconds and three reports at a
-  time. [Late reports](#late-reports) gives the limit for other streams.
-- **A stutter** is the one exception with exact timestamps. That's a pause in most seconds, or
-  between most reports of a stream that reports less than once a second. It may pass for drift if
-  the stream loses no more than `jitter` in each second's worth of items, plus `max_trim` of the
-  time that they take. For a stream that reports less often, read each report for each second. What
-  it loses is the average, and includes its own clock's error. By default, the limit is 3 ms in each
-  second, or 4 ms between reports that are 2 s apart.
-- **A stall** is a delay that's made up, and isn't drift. But one that's made up no faster than the
-  limit for a stutter, 3 ms in each second by default, is a pause and a fast clock. Their reports
-  are the very same, so that shows as drift if it goes on for about a quarter of the time or more.
+  items to remove from the front.
 - **Readings** are `ratio`, `drift_ppm()`, `smoothed_fill()`, `slips_owed()`, `underruns`, and the
   totals in `ledger`. The drift is none for about the first 0.7 of the response time, and until
   each stream has made at least seven reports. With late reports it may stay none, and the fill is
@@ -255,9 +261,58 @@ From the first estimate on it isn't used, and giving it changes nothing. It neve
 - **A call** takes under 100 ns on average with 10 ms blocks, and about 500 ns with 2 s blocks, plus
   your closure while a slip is due. Numbering and covering add under 100 ns to a block, and a
   covered silence may double or triple the time of a large read. Only a schedule that has a slip
-  allocates. A total that passes 2^63 items panics.
+  allocates.
 
-## Late reports
+## Limits
+All of the package's limits are here:
+- [In the buffer](#in-the-buffer): what the settings need, short talk, covering and strays.
+- [With exact timestamps](#with-exact-timestamps): what can pass for drift, or leave no estimate.
+- [With late reports](#with-late-reports): how late they may be, and the setting that helps.
+- [In a silence](#in-a-silence): what can shift the delay.
+
+Unless it says otherwise, an example is a call of 48,000 items a second, with a target of 4,800.
+
+### In the buffer
+- **The fill only settles with suitable settings.** It needs a response time of about 100 blocks or
+  more, and a capacity with room above the target for a block of each stream. Settings that fall
+  short are still accepted.
+- **Talk that's shorter than the target stays in the buffer while reads are waiting.** Covering adds
+  nothing then, so an 80 ms hello at the start of a call isn't played until more items come.
+- **Covering past the target adds delay after a producer's pause or a new numbering, and may get
+  items refused.** The new items go behind the stand-ins that are already there. For example, if you
+  cover to 9,600, a pause of 1 s gets 480 items refused, and adds about 85 ms that then has to
+  drain.
+- **Slips that are out of date can miss the target a little.** For the first second or so after a
+  pause or an overflow, uneven or late blocks can put them off by about their unevenness or
+  lateness.
+- **Positions can't say which block is the stray.** So a run of very old blocks that's longer than
+  the capacity is played, and strays that keep clearing the count keep the real blocks out.
+
+### With exact timestamps
+Apart from the exceptions below, a pause of twice `jitter` or more is left out of the drift, at any
+target and response time. A shorter one may not be. To measure between pauses, it's enough that the
+stream runs for three seconds and three reports at a time. A silence that's longer than the talk
+before it counts as a pause, here and with late reports.
+- **A stutter can pass for drift.** That's a pause in most seconds, or between most reports of a
+  stream that reports less than once a second. It may pass for drift if the stream loses no more
+  than `jitter` in each second's worth of items, plus `max_trim` of the time that they take. For a
+  stream that reports less often, read each report for each second. What it loses is the average,
+  and includes its own clock's error. By default, this *limit for a stutter* is 3 ms in each second,
+  or 4 ms between reports that are 2 s apart.
+- **A stall that's made up slowly can pass for drift.** A stall is a delay that's made up, and
+  usually isn't taken for drift. But one that's made up no faster than the limit for a stutter has
+  the very same reports as a pause and a fast clock. So it shows as drift if it goes on for about a
+  quarter of the time or more. One that's somewhat faster than that limit can show too. With a
+  response time of 2 s, a 50 ms stall that's made up at 5 ms a second puts the reading off for 10 s,
+  by up to 2,900 ppm. If a silence begins just then, that reading stands all through it.
+- **Short pauses can briefly pass for drift after a clock changes its rate.** With a response time
+  of 30 s and a 4 ms pause every 5 s, a clock that goes from 300 ppm slow to 300 ppm fast later
+  reads as low as -568 ppm, for 3 s. An estimate may also wait at such a time, since exact
+  timestamps can look late around close pauses.
+- **Short talk may get no estimate.** That goes for talk of under three seconds or three blocks
+  between longer silences, even if it never pauses. A second now and then gets none.
+
+### With late reports
 Timestamps can't always tell pauses from lateness, so **an estimate that's in doubt is refused.**
 The last one then stands, or the drift stays none.
 
@@ -268,13 +323,11 @@ that loses more than `jitter` isn't counted, since it may be a pause, and a stal
 
 By default, 20 ms blocks that are up to 8 ms late get an estimate, and so do 450 ms blocks up to
 1 ms late. At 2 ms late, those hardly ever do. A block is due when its last item is, so uneven
-blocks that you report as they begin count as late. Exact timestamps can look late too, around close
-pauses, so an estimate may wait if a clock is changing its rate just then.
+blocks that you report as they begin count as late.
 
-### The limit
-Pauses aren't mistaken for drift if the response time is at least 10 s and 100 blocks, as the
-default is, the stream's clock is within `max_trim`, and the stream fits either row. The times in
-brackets are for the default `jitter`.
+**The limit for late reports** is this. Pauses aren't mistaken for drift if the response time is at
+least 10 s and 100 blocks, as the default is, the stream's clock keeps one rate that's within
+`max_trim`, and the stream fits either row. The times in brackets are for the default `jitter`.
 
 | Each pause lasts at least | Each report is late by at most | Between pauses it runs for at least |
 |-|-|-|
@@ -308,7 +361,40 @@ pauses. With reports 30 ms late on average and a 5 s response time, errors of 2,
 seen. The default `jitter` refuses nearly all such estimates, but a wider one lets them through, so
 lengthen the response time when you widen it.
 
+**A noisy estimate, or a coarse clock's wrong one, displaces a right expected drift,** since any
+estimate takes its place. For example, with a 10 ms clock, streams that are 500 and 400 ppm fast
+read as no drift, so a later silence shifts the delay by 100 ppm of its length.
+
+### In a silence
+- **The delay may shift by the guess's error times the length of the silence,** and is steered back
+  afterwards. For example, a drift of 100 ppm that isn't known yet adds 30 ms in five minutes. If
+  that's more than the buffer has to spare, the silence ends with a gap that's cut short, or with an
+  underrun.
+- **A pause just before a silence can't be told from lateness.** The guess starts from how late the
+  last four targets or so of items came, so the delay may be off by part of either until the
+  producer is back.
+- **A producer's pause inside a silence isn't seen.** Only the consumer's is, so if both streams
+  pause there, the silence may end in an underrun.
+- **A consumer's short pause may go unnoticed,** if it's no longer than about `jitter` plus the
+  reads' lateness. The backlog from a longer one drains gently. It isn't in the buffer yet, so
+  `discard_to` can't remove it.
+- **Late reads and a coarse clock shift the delay a little.** The guess keeps in step with the items
+  that the consumer asks for, so these errors don't add up. However long the silence, they move the
+  delay by no more than about the reads' lateness, or the clock's resolution for each stream.
+  `jitter` has to cover that resolution.
+- **If the timestamps' clock changes its rate in a silence, that shows as drift,** since only the
+  consumer is being measured. If NTP makes it 200 ppm faster, a drift of 100 ppm reads as 300, and
+  the delay shifts by that error.
+- **The consumer's clock has to be within `max_trim` of the timestamps' own.** Otherwise its error
+  may pass for pauses and add to the guess's, whatever drift you expect. Raise `max_trim` to cover
+  it.
+- **A schedule that's covered to just its count has nothing to drop,** so its drops wait until the
+  silence ends.
+- **A very large drift can move a schedule's delay, even if it's expected.** With schedules and a
+  producer that's 88,435 ppm fast, a mute moves the delay by about 425 items for a while.
+
 ## What's proved
+`stet prove` shows that these hold for every input, and `stet test` runs the tests below.
 - Items written plus repeats equal items read, dropped and still buffered. The totals start at 0,
   and each call changes them by just what it tells you to do. The refused total is exactly the items
   that didn't fit.
@@ -375,21 +461,21 @@ with late reports, stalls and pauses:
   tried with targets from 50 ms to 8 s and response times from 2 s to 15 minutes, for both streams
   and both kinds of read, with regular and random pauses. Pauses that fall just short of a stutter
   are tried with large blocks.
-- The limit for late reports, and which estimates are refused. tests/limit.tests draws streams from
-  inside the limit, and a search of 5,000,000 of them found none that broke it. The worst was off
-  by 70% of what it allows. Pauses among stalls, and other streams outside the limit, are only
-  sampled.
-- Pauses among silences and losses aren't drift, and which silences count as pauses.
+- Pauses aren't drift within the limit for late reports, and doubtful estimates are refused.
+  tests/limit.tests draws streams from inside the limit, and a search of 5,000,000 of them found
+  none that broke it. The worst was off by 70% of what it allows. Pauses among stalls, and other
+  streams outside the limit, are only sampled.
+- Pauses among silences and losses aren't drift, and the right silences count as pauses.
   tests/sparse_talk.tests draws them, with exact timestamps.
 - The fill settles near its target without overshooting, most of an error is corrected in the
   response time, and blocks don't make the ratio wobble. It settles again after any mix of pauses,
   discards and kinds of read.
 - Loss, silence and covering don't shift the delay or the drift. That's tried with both kinds of
   read, late reports, and uneven blocks that go missing in bursts.
-- The limit for long silences. tests/long_silences.tests compares the delay with that when every
-  block is sent, for silences of up to ten minutes. It draws their starts and lengths, both clocks,
-  the kind of read, how far it covers, the consumer's pauses, late reads and coarse timestamps. Late
-  blocks are only sampled.
+- A long silence shifts the delay by no more than its limits say. The tests compare the delay with
+  that when every block is sent, for silences of up to ten minutes. tests/any_silences.tests draws
+  their starts and lengths, both clocks, the kind of read, how far it covers, the consumer's pauses,
+  late reads and coarse timestamps. Late blocks are only sampled, in tests/long_silences.tests.
 - The fill is steered around an expected drift, a silent producer goes at it, and the first estimate
   takes over from it. That's tried with both kinds of read, with right, wrong and wild values, and
   on drawn silences, with drifts of up to 9%. Giving it partway through a call or a silence is only
