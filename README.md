@@ -161,7 +161,7 @@ of `stand_ins`, and of `skipped` and `overwriting` items, which don't count as w
 Numbering your writes consecutively, without covering, changes no answer.
 
 The ratio is steered as if missing items had come on time. So within the
-[limits](#in-a-silence), neither loss, silence nor how far you cover shifts the delay, which is how
+[limits](#limits), neither loss, silence nor how far you cover shifts the delay, which is how
 long items wait in the buffer. `smoothed_fill()` counts missing items that way too, and holds while
 stand-ins cover past the newest item. An item that first comes in a later block, as a redundant copy
 does, isn't missing. It's late, and the delay allows for that.
